@@ -1,0 +1,87 @@
+// A wagon's timetable: the stops that it has yet to make, in order.
+import ./barn { Bales }
+
+pub type Purpose = urgent | top_up
+
+// For an urgent stop, `bales` are set aside on the wagon. For a top-up they're only a wish.
+// `deadline` is the last tick at which the barn is sure to have straw, whatever the weather does.
+pub data Stop { barn: Int, purpose: Purpose, bales: Bales, arrives: Int, deadline: Int }
+
+pub fn Stop.reserved(self) -> Int {
+  if @purpose == :urgent { @bales } else { 0 }
+}
+
+pub fn Stop.wished(self) -> Int {
+  if @purpose == :top_up { @bales } else { 0 }
+}
+
+pub type Round { pub readonly stops: List<Stop> }
+  claim every later in 0..@stops.size {
+    every earlier in 0..later { @stops[earlier].arrives < @stops[later].arrives }
+  }
+  // A top-up never takes time that's needed: every stop from a top-up onward meets its deadline.
+  claim every later in 0..@stops.size {
+    every earlier in 0..=later {
+      if @stops[earlier].purpose == :top_up { @stops[later].arrives <= @stops[later].deadline }
+    }
+  }
+
+pub fn Round.new() -> Round { Round { stops: [] } }
+
+// The bales that are set aside for the urgent barns ahead.
+pub fn Round.reserved(self) -> Int { @stops.sum(Stop.reserved) }
+
+// The bales that the top-ups ahead would like.
+pub fn Round.wished(self) -> Int { @stops.sum(Stop.wished) }
+
+// Whether a stop can go in at this position, if it puts back all the later ones by `delay`. An
+// urgent barn that may already be too late is still worth going to, but never behind a top-up.
+pub fn Round.has_time_for(self, position: Int, stop: Stop, delay: Size) -> Bool {
+  if not (0 <= position <= @stops.size) { return false }
+
+  (before, after) = (@stops[..position], @stops[position..])
+  is_in_order = before.all(other => other.arrives < stop.arrives)
+    and after.all(other => stop.arrives < other.arrives + delay)
+  may_be_late = stop.purpose == :urgent and before.all(other => other.purpose == :urgent)
+  is_in_order
+    and (stop.arrives <= stop.deadline or may_be_late)
+    and after.all(other => other.arrives + delay <= other.deadline)
+}
+
+pub fn Round.insert(edit self, position: Int, stop: Stop, delay: Size) {
+  proved require @has_time_for(position, stop, delay)
+  claim @stops.size == old @stops.size + 1 and @stops[position] == stop
+  claim every at in 0..position { @stops[at] == old @stops[at] }
+  claim every at in position..old @stops.size {
+    spec was = old @stops[at]
+    (@stops[at + 1].barn, @stops[at + 1].purpose) == (was.barn, was.purpose)
+      and (@stops[at + 1].bales, @stops[at + 1].deadline) == (was.bales, was.deadline)
+      and @stops[at + 1].arrives == was.arrives + delay
+  }
+
+  claim @stops.sum(Stop.reserved) == old @stops.sum(Stop.reserved) + stop.reserved()
+
+  for at in position..@stops.size { @stops[at].arrives += delay }
+  @stops.insert(position, stop)
+}
+
+// How many of the wagon's bales the next stop is offered. The top-ups share whatever isn't set
+// aside, in proportion to their wishes, so what an urgent barn leaves goes to its neighbors.
+pub fn Round.offer(self, cargo: Int) -> Int {
+  require @stops.size > 0 and cargo >= @reserved()
+  claim if @stops[0].purpose == :urgent { result == @stops[0].bales }
+
+  // What's left is enough for all the urgent barns that come later.
+  claim result >= 0 and cargo - result >= @stops[1..].sum(Stop.reserved)
+
+  next = @stops[0]
+  if next.purpose == :urgent { return next.bales }
+  (cargo - @reserved()) * next.bales / max(@wished(), 1)
+}
+
+pub fn Round.cross_off(edit self) {
+  require @stops.size > 0
+  claim @stops == old @stops[1..]
+
+  _ = @stops.remove(0)
+}
