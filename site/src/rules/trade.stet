@@ -1,0 +1,133 @@
+// The merchant's whole trade: the ledger, each wagon's round, and the clock. The dispatcher only
+// proposes stops, so however it chooses them, it can't break the promises that are claimed here.
+import ./barn { Barn, Chill }
+import ./ledger { Ledger }
+import ./round { Purpose, Round, Stop }
+
+// There's a round for each of the ledger's wagons.
+pub type Trade {
+  pub readonly ledger: Ledger,
+  pub readonly rounds: List<Round> = [],
+  pub readonly now: Int = 0,
+}
+  claim @rounds.size == @ledger.wagons.size
+  // A wagon always carries all that's set aside for the urgent barns ahead of it.
+  claim every wagon, round in @rounds { @ledger.wagons[wagon] >= round.stops.sum(Stop.reserved) }
+  // No stop is ever missed.
+  claim every round in @rounds {
+    every stop in round.stops { stop.arrives >= @now }
+  }
+  claim every round in @rounds {
+    every stop in round.stops { is_true_to_barn(stop, @ledger.barns, @now) }
+  }
+
+// The barn will really last until the stop's deadline, and if it's urgent, enough is set aside to
+// fill it from empty.
+spec fn is_true_to_barn(stop: Stop, barns: [Barn], now: Int) -> Bool {
+  0 <= stop.barn < barns.size
+    and stop.deadline <= now + barns[stop.barn].safe_ticks()
+    and (stop.purpose == :top_up or stop.bales == barns[stop.barn].capacity)
+}
+
+// The harm that a top-up could do never happens: no barn stands empty while it waits behind one.
+pub proof fn nobody_runs_out_behind_a_top_up(trade: Trade, wagon: Int, top_up: Int, waiting: Int) {
+  require 0 <= wagon < trade.rounds.size
+  require 0 <= top_up <= waiting < trade.rounds[wagon].stops.size
+  require trade.rounds[wagon].stops[top_up].purpose == :top_up
+  claim trade.ledger.barns[trade.rounds[wagon].stops[waiting].barn].bales > 0
+}
+
+pub fn Trade.new(take barns: List<Barn>) -> Trade { Trade { ledger: Ledger(barns) } }
+
+pub fn Trade.add_stack(edit self) -> Int { @ledger.add_stack() }
+
+pub fn Trade.add_wagon(edit self) -> Int {
+  @rounds.push(Round())
+  @ledger.add_wagon()
+}
+
+pub fn Trade.harvest(edit self, stack: Int, bales: Size) { @ledger.harvest(stack, bales) }
+pub fn Trade.load(edit self, wagon: Int, stack: Int) { @ledger.load(wagon, stack) }
+
+// ## Booking
+
+// The bales on a wagon that aren't set aside for an urgent barn.
+pub fn Trade.spare(self, wagon: Int) -> Int { @ledger.wagons[wagon] - @rounds[wagon].reserved() }
+
+// A stop that the dispatcher would like to add at this position of a wagon's round. It would put
+// back the later stops by `delay`.
+pub data Proposal {
+  wagon: Int,
+  barn: Int,
+  purpose: Purpose,
+  position: Int,
+  arrives: Int,
+  delay: Size,
+}
+
+fn Trade.stop_for(self, proposal: Proposal) -> Stop {
+  barn = @ledger.barns[proposal.barn]
+  Stop {
+    barn: proposal.barn,
+    purpose: proposal.purpose,
+    bales: if proposal.purpose == :urgent { barn.capacity } else { barn.room() },
+    arrives: proposal.arrives,
+    deadline: @now + barn.safe_ticks(),
+  }
+}
+
+pub fn Trade.allows(self, proposal: Proposal) -> Bool {
+  stop = @stop_for(proposal)
+  stop.arrives >= @now
+    and stop.reserved() <= @spare(proposal.wagon)
+    and @rounds[proposal.wagon].has_time_for(proposal.position, stop, proposal.delay)
+}
+
+// Adds the stop if that's allowed, and returns whether it was.
+pub fn Trade.book(edit self, proposal: Proposal) -> Bool {
+  require 0 <= proposal.wagon < @rounds.size
+  claim identical(@ledger, old @ledger)
+  claim if not result { identical(self, old self) }
+  claim if result {
+    @rounds[proposal.wagon].stops[proposal.position].barn == proposal.barn
+  }
+
+  // A top-up leaves just as much set aside for the urgent barns as there was.
+  claim if proposal.purpose == :top_up {
+    @rounds[proposal.wagon].stops.sum(Stop.reserved)
+      == old @rounds[proposal.wagon].stops.sum(Stop.reserved)
+  }
+
+  if not @allows(proposal) { return false }
+  @rounds[proposal.wagon].insert(proposal.position, @stop_for(proposal), proposal.delay)
+  true
+}
+
+// ## The passing of time
+
+pub data Delivery { wagon: Int, barn: Int, purpose: Purpose, bales: Int }
+
+// Makes the stops that are due, and then lets one tick pass. `chills` has each barn's weather.
+pub fn Trade.tick(edit self, chills: [Chill]) -> List<Delivery> {
+  var deliveries = List<Delivery>()
+  for wagon in 0..@rounds.size {
+    if @rounds[wagon].stops.first()?.arrives == @now { deliveries.push(@make_stop(wagon)) }
+  }
+
+  @ledger.bed_down(chills)
+  @now += 1
+  deliveries
+}
+
+fn Trade.make_stop(edit self, wagon: Int) -> Delivery {
+  require @rounds[wagon].stops.size > 0
+
+  // Whatever top-ups came first, an urgent barn is filled to the brim.
+  spec next = old @rounds[wagon].stops[0]
+  claim if next.purpose == :urgent { @ledger.barns[next.barn].room() == 0 }
+
+  Stop { barn, purpose, .. } = copy @rounds[wagon].stops[0]
+  bales = @ledger.deliver(wagon, barn, @rounds[wagon].offer(@ledger.wagons[wagon]))
+  @rounds[wagon].cross_off()
+  Delivery { wagon, barn, purpose, bales }
+}
