@@ -21,7 +21,10 @@ pub fn Lanes.place_of(self, junction: Int) -> Vec2 { @junctions[junction].at }
 pub fn Lanes.lay(edit self, points: [Vec2]) {
   if points.size < 2 { return }
 
+  // Both ends are fixed first, or the lane could stop at a junction of its own just short of
+  // another.
   var last = @junction_at(points[0])
+  finish = @junction_at(points[points.size - 1])
   for k in 1..points.size {
     (from, to) = (points[k - 1], points[k])
     steps = ((to - from).length() / 3).to_int_clamped() + 1
@@ -31,6 +34,8 @@ pub fn Lanes.lay(edit self, points: [Vec2]) {
       last = next
     }
   }
+
+  @join(last, finish)
 }
 
 // The nearest junction within reach, or else a new one.

@@ -29,3 +29,11 @@ test "lanes that don't meet aren't joined" {
   lanes.lay([vec2(0, 40), vec2(300, 40)])
   expect paces_between(lanes, vec2(0, 0), vec2(300, 40)) is none
 }
+
+test "a lane that ends just short of another is joined to it" {
+  length = each(100..125)
+  var lanes = Lanes()
+  lanes.lay([vec2(0, 0), vec2(0, 100)])
+  lanes.lay([vec2(F32(length), 0), vec2(11, 0)])
+  expect paces_between(lanes, vec2(F32(length), 0), vec2(0, 100)) is not none
+}
