@@ -5,7 +5,7 @@ pub type Chill = Int where 0 <= it <= 100
 
 // Each tick, the animals put this much wear on the bale that they're lying on.
 const mild_wear = 40
-pub const hardest_wear = 100
+pub const hardest_wear = 120
 
 pub fn wear_per_tick(chill: Chill) -> Int {
   claim mild_wear <= result <= hardest_wear

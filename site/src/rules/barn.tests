@@ -8,9 +8,9 @@ fn ticks_until_empty(take barn: Barn, chill: Chill) -> Int {
   ticks
 }
 
-test "the hardest frost uses bedding two and a half times as fast as a mild day" {
-  barn = Barn(20, 10, 1000)
-  expect ticks_until_empty(barn, 0) == 250
+test "the hardest frost uses bedding three times as fast as a mild day" {
+  barn = Barn(20, 10, 1200)
+  expect ticks_until_empty(barn, 0) == 300
   expect ticks_until_empty(barn, 100) == 100
   expect barn.safe_ticks() == 99
 }
@@ -21,7 +21,7 @@ test "the forecast is exact in steady weather" (bales: Bales, extra_life: u8, ch
 }
 
 test "a barn takes only what it has room for" {
-  var barn = Barn(20, 14, 1000)
+  var barn = Barn(20, 14, 1200)
   expect barn.accept(4) == 4
   expect barn.accept(4) == 2
   expect barn.bales == 20

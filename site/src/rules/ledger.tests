@@ -1,5 +1,5 @@
 test "bales go from the field to a stack, a wagon and a barn, and are used there" {
-  var ledger = Ledger([Barn(20, 5, 100)])
+  var ledger = Ledger([Barn(20, 5, 120)])
   (stack, wagon) = (ledger.add_stack(), ledger.add_wagon())
   ledger.harvest(stack, 200)
   ledger.load(wagon, stack)

@@ -1,6 +1,6 @@
 // Barn 0 is nearly empty, and is sure to last 29 ticks. Barn 1 is half full.
 fn trade_with(cargo: Size) -> Trade {
-  var trade = Trade([Barn(20, 3, 1000), Barn(30, 15, 1000)])
+  var trade = Trade([Barn(20, 3, 1200), Barn(30, 15, 1200)])
   (stack, wagon) = (trade.add_stack(), trade.add_wagon())
   trade.harvest(stack, cargo)
   trade.load(wagon, stack)

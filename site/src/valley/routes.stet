@@ -7,7 +7,7 @@ const too_far: F32 = 1e9
 
 // The shortest ways between one junction and all the others. `toward` has the next junction on the
 // way back to the origin.
-pub type Routes { origin: Int, paces: List<F32>, toward: List<Int> }
+pub type Routes { pub readonly origin: Int, paces: List<F32>, toward: List<Int> }
 
 // This is Dijkstra's algorithm.
 pub fn Routes.new(lanes: Lanes, origin: Int) -> Routes {

@@ -1,0 +1,93 @@
+// The whole simulation, with nothing of how it looks.
+import random { Rng }
+import shading { Vec2, vec2 }
+import ../rules/barn { BaleLife, Bales, Barn, Chill, wear_per_tick }
+import ../rules/ledger { stack_capacity }
+import ../rules/trade { Delivery, Trade }
+import ./calendar { ticks_per_day }
+import ./dispatcher { Wagon }
+import ./district { District }
+import ./journey { Journey }
+import ./settlement { Farm }
+import ./weather { Weather }
+
+pub const most_stacks = 12
+pub const wagons_per_stack = 3
+
+const first_stacks: List<Vec2> = [
+  vec2(330, 270), vec2(800, 200), vec2(1270, 270), vec2(330, 730), vec2(800, 800), vec2(1270, 730),
+]
+
+// What the fields send to each stack in a tick.
+const bales_harvested = 1
+
+// `chills` has the weather at each barn.
+pub type Valley {
+  pub readonly district: District,
+  pub readonly trade: Trade,
+  pub readonly weather: Weather = Weather(),
+  pub readonly wagons: List<Wagon> = [],
+  pub readonly chills: List<Chill>,
+  pub offers_top_ups: Bool = true,
+  rng: Rng,
+}
+
+pub fn Valley.new(seed: Int) -> Valley {
+  var rng = random.new(seed)
+  district = District(edit rng)
+  trade = Trade(district.farms.map(farm => stock_barn(farm, edit rng)))
+  var valley = Valley { chills: List.filled(district.farms.size, 0), district, trade, rng }
+  for wanted in first_stacks {
+    _ = valley.place_stack(wanted, bales: stack_capacity * 2 / 3)
+  }
+
+  valley
+}
+
+// A full barn lasts about three weeks in mild weather.
+fn stock_barn(farm: Farm, edit rng: Rng) -> Barn {
+  wear = rng.between(16, 23) * ticks_per_day * wear_per_tick(0)
+  bales = rng.between(farm.capacity / 5 + 1, farm.capacity)
+  Barn(farm.capacity, Bales(bales), BaleLife(wear / farm.capacity))
+}
+
+// ## What the player can do
+
+pub fn Valley.lay_lane(edit self, points: [Vec2]) { @district.lay_lane(points) }
+pub fn Valley.bring_cold(edit self, at: Vec2) { @weather.bring_cold(at) }
+
+// Where a stack would stand if it were asked for here.
+pub fn Valley.site_for_stack(self, wanted: Vec2) -> Vec2? {
+  if @district.stacks.size < most_stacks { @district.site_near(wanted) } else { none }
+}
+
+// Builds a stack with its own wagons, and returns whether there was a site for it. It starts with
+// enough to load them once.
+pub fn Valley.place_stack(edit self, wanted: Vec2, bales: Size = 450) -> Bool {
+  site = @site_for_stack(wanted) else return false
+  stack = @trade.add_stack()
+  @trade.harvest(stack, bales)
+  for home in @district.build_yard(site, wagons_per_stack) {
+    _ = @trade.add_wagon()
+    journey = Journey(@district.lanes.place_of(home), @trade.now)
+    @wagons.push(Wagon { stack, home, journey, returns: @trade.now })
+  }
+
+  true
+}
+
+// ## The passing of time
+
+pub fn Valley.tick(edit self) -> List<Delivery> {
+  @weather.tick(@trade.now, edit @rng)
+  for barn, farm in @district.farms { @chills[barn] = @weather.chill_at(farm.at) }
+  deliveries = @trade.tick(@chills)
+
+  for stack in 0..@district.stacks.size { @trade.harvest(stack, bales_harvested) }
+  for number, wagon in @wagons {
+    if wagon.returns <= @trade.now { @trade.load(number, wagon.stack) }
+  }
+
+  dispatcher.dispatch(edit @trade, edit @district, edit @wagons, @chills, @offers_top_ups)
+  deliveries
+}

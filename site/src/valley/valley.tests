@@ -1,0 +1,93 @@
+import ./journey
+
+const year = 40 * ticks_per_day
+
+// Runs the valley, and returns how many barns were ever empty. A blizzard renews a band of cold
+// across the north every two days.
+fn barns_emptied(edit valley: Valley, ticks: Int, has_blizzard: Bool = false) -> Int {
+  var emptied = Set<Int>()
+  for tick in 0..ticks {
+    if has_blizzard and tick % (2 * ticks_per_day) == 0 {
+      for k in 0..24 {
+        valley.bring_cold(vec2(F32(k % 12) * 130, 150 + F32(k / 12) * 170))
+      }
+    }
+
+    _ = valley.tick()
+    for number, barn in valley.trade.ledger.barns {
+      if barn.bales == 0 { emptied.add(number) }
+    }
+  }
+
+  emptied.size
+}
+
+test "left to itself, the merchant keeps the promise through a whole year" {
+  set_time_limit(120s)
+  var valley = Valley(each(1..=8))
+  expect valley.district.stacks.size == 6
+  expect barns_emptied(edit valley, year) == 0
+}
+
+test "a long blizzard empties barns, and more stacks save them" {
+  set_time_limit(120s)
+  var neglected = Valley(1), prepared = Valley(1)
+  for k in 0..6 { expect prepared.place_stack(vec2(200 + F32(k) * 240, 290)) }
+  expect barns_emptied(edit neglected, year / 2, has_blizzard: true) > 10
+  expect barns_emptied(edit prepared, year / 2, has_blizzard: true) == 0
+}
+
+test "there's a limit to the stacks" {
+  var valley = Valley(1)
+  for k in 0..40 {
+    _ = valley.place_stack(vec2(200 + F32(k % 10) * 130, 200 + F32(k / 10) * 200))
+  }
+
+  expect valley.district.stacks.size == 12 and valley.wagons.size == 36
+}
+
+data Move { kind: MoveKind, x: u8, y: u8, then_ticks: u8 }
+type MoveKind = lane | stack | cold | toggle_top_ups
+
+fn Move.play(self, edit valley: Valley) {
+  at = vec2(F32(@x) * 7 - 90, F32(@y) * 4.5 - 70)
+  match @kind {
+    :lane => valley.lay_lane([at, vec2(at.y, at.x / 2)])
+    :stack => _ = valley.place_stack(at)
+    :cold => valley.bring_cold(at)
+    :toggle_top_ups => valley.offers_top_ups = not valley.offers_top_ups
+  }
+}
+
+// The proofs take the timetable on trust, so this checks that the wagons can really keep to it.
+fn tick_and_check(edit valley: Valley) {
+  now = F64(valley.trade.now)
+  before = valley.wagons.map(wagon => wagon.journey.place_at(now))
+  for made in valley.tick() {
+    gate = valley.district.lanes.place_of(valley.district.farms[made.barn].gate)
+    expect (before[made.wagon] - gate).length() < 0.01
+  }
+
+  for number, wagon in valley.wagons {
+    at = wagon.journey.place_at(now + 1)
+    expect (at - before[number]).length() < journey.pace + 0.01
+    if wagon.returns <= valley.trade.now {
+      expect (at - valley.district.lanes.place_of(wagon.home)).length() < 0.01
+      expect valley.trade.rounds[number].stops.is_empty()
+    }
+  }
+
+  booked = valley.trade.rounds.flat_map(round => round.stops.map(stop => stop.barn))
+  expect Set.of(booked).size == booked.size
+}
+
+test "whatever the player does, wagons keep their pace and deliver only at the gate" (
+  moves: [Move; 5],
+) {
+  set_time_limit(120s)
+  var valley = Valley(1)
+  for move in moves {
+    move.play(edit valley)
+    for _ in 0..move.then_ticks { tick_and_check(edit valley) }
+  }
+}
