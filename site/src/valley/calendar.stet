@@ -21,5 +21,5 @@ pub fn season_of(tick: Int) -> Season { Season.all[tick / ticks_per_day / days_p
 pub fn Season.depth(self, tick: Int) -> F32 {
   seasons = F32(tick % (4 * days_per_season * ticks_per_day)) / (days_per_season * ticks_per_day)
   from_middle = abs(modulo(seasons - F32(Int(self)) + 1.5, 4) - 2)
-  smoothstep(0.75, 0.25, from_middle)
+  smoothstep(0.6, 0.4, from_middle)
 }

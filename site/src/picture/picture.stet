@@ -1,0 +1,56 @@
+// Draws the valley, from the ground up.
+import browser
+import gpu
+import graphics { Frame }
+import shading { black }
+import ../valley/district { District }
+import ../valley/journey { Time }
+import ../valley/lanes { Stretch }
+import ../valley/valley { Valley }
+import ./camera { Camera }
+import ./ground
+import ./paint { Look }
+import ./roads
+import ./trees { Tree }
+
+// What's kept on the GPU between frames. It can all be made again if the GPU is lost.
+pub type Picture { scenery: Scenery }
+
+// The things that change only when the map does.
+type Scenery { edition: Int, stretches: gpu.Buffer<Stretch>, trees: gpu.Buffer<Tree> }
+
+fn Scenery.new(district: District) -> Scenery {
+  Scenery {
+    edition: district.edition,
+    stretches: gpu.Buffer.of(district.lanes.stretches),
+    trees: gpu.Buffer.of(trees.plant(district)),
+  }
+}
+
+pub fn Picture.new(valley: Valley) -> Picture { Picture { scenery: Scenery(valley.district) } }
+
+pub fn Picture.draw(
+  edit self,
+  canvas: HTMLCanvasElement,
+  valley: Valley,
+  time: Time,
+  camera: Camera,
+) {
+  if @scenery.edition != valley.district.edition { @scenery = Scenery(valley.district) }
+
+  var frame = Frame.new(canvas)
+  look = Look {
+    land: valley.district.land,
+    view: camera.view(),
+    pixel: camera.view().size.y / F32(frame.height),
+    time: F32(time),
+    foliage: ground.foliage_at(valley.trade.now),
+  }
+
+  frame.render_to_screen(black, (edit pass) => {
+    pass.camera = look.view
+    pass.fill(pixel => ground.color_at(pixel.position_2d(), look))
+    roads.draw(edit pass, @scenery.stretches, look)
+    trees.draw(edit pass, @scenery.trees, look)
+  })
+}

@@ -1,0 +1,46 @@
+// Lanes, which turn into plank bridges where they cross the river.
+import gpu
+import graphics { RenderPass }
+import shading { Quad, Rgba, Vec2, noise, sin, smoothstep, srgb }
+import ../valley/land { river_half_width }
+import ../valley/lanes { Stretch }
+import ./paint { Look, ink, to_line }
+
+const half_width: F32 = 2.7
+const dirt = srgb(0x6c6a62)
+const planks = srgb(0x94785a)
+
+// All the verges go down before any of the surfaces, so that lanes merge where they meet.
+pub fn draw(edit pass: RenderPass, stretches: gpu.Buffer<Stretch>, look: Look) {
+  pass.draw_quads(
+    stretches,
+    :alpha,
+    stretch => Quad.stroke(stretch.from, stretch.to, 8),
+    (pixel, stretch) => verge(pixel.position_2d(), stretch, look),
+  )
+  pass.draw_quads(
+    stretches,
+    :alpha,
+    stretch => Quad.stroke(stretch.from, stretch.to, 8),
+    (pixel, stretch) => surface(pixel.position_2d(), stretch, look),
+  )
+}
+
+fn bridging(at: Vec2, look: Look) -> F32 {
+  look.cover(look.land.river_distance(at) - river_half_width - 5)
+}
+
+fn verge(at: Vec2, stretch: Stretch, look: Look) -> Rgba {
+  bridge = bridging(at, look)
+  edge = to_line(at, stretch.from, stretch.to) - half_width - 1.1 - bridge * 1.8
+  (look.foliage.pasture * 0.4).mix(ink, bridge).with_alpha(look.cover(edge))
+}
+
+fn surface(at: Vec2, stretch: Stretch, look: Look) -> Rgba {
+  bridge = bridging(at, look)
+  edge = to_line(at, stretch.from, stretch.to) - half_width - bridge * 1.6
+  along = at.dot((stretch.to - stretch.from).normalize_or_zero())
+  gaps = smoothstep(0.5, 1, sin(along * 2.6)) * smoothstep(1.5, 0.5, look.pixel)
+  color = (dirt * (0.8 + noise(at / 2) * 0.3)).mix(planks * (1 - gaps * 0.5), bridge)
+  color.with_alpha(look.cover(edge))
+}
