@@ -36,7 +36,7 @@ task play {
 
     graphics.resize_to_display(canvas)
     camera.window = vec2(F32(canvas.client_width), F32(canvas.client_height)).max(vec2(1, 1))
-    picture.draw(canvas, world.valley, world.time(), camera)
+    picture.draw(canvas, world, camera)
   }
 }
 

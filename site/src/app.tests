@@ -1,28 +1,55 @@
 import shading { vec2 }
 import test_tabs { open_tab }
 import ./picture/trees
-import ./valley/valley { Valley }
-import ./viewer { Viewer, is_blue, is_dirt, is_green }
+import ./viewer { Viewer, is_blue, is_dark, is_dirt, is_gold, is_green }
 
 with test_tabs
 
 test "the picture has fields, the river, lanes and trees where the map has them" {
   set_time_limit(120s)
-  district = Valley(1).district
-  viewer = Viewer()
+  var viewer = Viewer()
   viewer.redraw()
+  district = viewer.world.valley.district
 
   expect is_green(viewer.color_at(vec2(1100, 420)))
   expect is_blue(viewer.color_at(district.land.river_at(500)))
   expect is_dirt(viewer.color_at(district.lanes.place_of(0)))
 
-  // In autumn the luckiest trees are red. This one stands alone, so no other covers it.
+  // In autumn the luckiest trees are russet. This one stands alone, so no other covers it.
   wood = trees.plant(district).filter(tree => district.land.rim(tree.at) < 0.9)
   tree = wood.first_where(
     tree => tree.luck > 0.8 and wood.count(other => (other.at - tree.at).length() < 22) == 1
   ) else panic("there's no such tree")
   leaves = viewer.color_at(tree.at)
   expect Int(leaves.r) > Int(leaves.g) + 25
+}
+
+test "a low barn has gold only at the bottom, and fills when its wagon has come" {
+  set_time_limit(120s)
+  var viewer = Viewer()
+  viewer.redraw()
+  stops = viewer.world.valley.trade.rounds.flat_map(round => round.stops)
+  farms = copy viewer.world.valley.district.farms
+  stop = stops.first_where(
+    stop => stop.purpose == :urgent and farms[stop.barn].capacity > 24 and stop.arrives < 140
+  ) else panic("no large urgent barn is due")
+  farm = farms[stop.barn]
+  (top, bottom) = (farm.at - vec2(0, 3), farm.at + vec2(0, farm.radius() - 3.5))
+  expect is_dark(viewer.color_at(top)) and is_gold(viewer.color_at(bottom))
+
+  viewer.skip(5s)
+  expect is_gold(viewer.color_at(top))
+}
+
+test "a stack that's half full has bales in its southern rows alone" {
+  set_time_limit(120s)
+  var viewer = Viewer()
+  viewer.redraw()
+  for stack, at in viewer.world.valley.district.stacks {
+    expect 300 < viewer.world.valley.trade.ledger.stacks[stack] < 700
+    expect is_gold(viewer.color_at(at + vec2(3.8, 7.4)))
+      and is_dark(viewer.color_at(at + vec2(3.8, -12)))
+  }
 }
 
 test "without a GPU, the page says what it needs" {

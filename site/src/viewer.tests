@@ -2,9 +2,10 @@
 import shading { Vec2, vec2 }
 import test_tabs { BrowserTab, TestColor, css, open_blank_tab, wait }
 import ./picture/camera { Camera }
+import ./world { World }
 
-// `camera` follows the page's own, to say where on the screen a place in the valley should be.
-pub data Viewer { tab: BrowserTab, camera: Camera }
+// `world` and `camera` are twins of the page's own, which say what should be where on the screen.
+pub data Viewer { tab: BrowserTab, world: World, camera: Camera }
 
 // Drawing in software is slow, so it's only turned on by `redraw`.
 pub fn Viewer.new() -> Viewer {
@@ -15,12 +16,25 @@ pub fn Viewer.new() -> Viewer {
   tab.visit("/")
   var camera = Camera()
   camera.window = vec2(996, 678)
-  Viewer { tab, camera }
+  Viewer { tab, world: World(1), camera }
 }
 
-pub fn Viewer.redraw(self) {
+// Lets time pass in the page and in its twin.
+pub fn Viewer.watch(edit self, time: Duration) {
+  wait(time)
+  for _ in 0..time.ms() / 10 { @world.advance(0.01) }
+}
+
+pub fn Viewer.redraw(edit self) {
   @tab.set_gpu_drawing(true)
-  wait(35ms)
+  @watch(40ms)
+}
+
+// Lets time pass with the drawing off, and then draws.
+pub fn Viewer.skip(edit self, time: Duration) {
+  @tab.set_gpu_drawing(false)
+  @watch(time)
+  @redraw()
 }
 
 pub fn Viewer.color_at(self, place: Vec2) -> TestColor {
@@ -37,3 +51,11 @@ pub fn is_blue(color: TestColor) -> Bool { Int(color.b) > Int(color.g) + 10 and 
 pub fn is_dirt(color: TestColor) -> Bool {
   85 < color.r < 125 and (Int(color.r) - color.g).abs() < 8 and color.b < color.r
 }
+
+pub fn is_gold(color: TestColor) -> Bool {
+  color.r > 205 and color.g > 135 and Int(color.r) > Int(color.b) + 45
+}
+
+pub fn is_dark(color: TestColor) -> Bool { color.r < 55 and color.g < 55 and color.b < 55 }
+pub fn is_red(color: TestColor) -> Bool { color.r > 170 and Int(color.r) > Int(color.g) + 70 }
+pub fn is_mint(color: TestColor) -> Bool { color.g > 150 and Int(color.g) > Int(color.r) + 50 }

@@ -12,7 +12,7 @@ const deep_water = srgb(0x1b3e56)
 const shallows = srgb(0x366a7e)
 
 table foliage_of(season: Season) -> Foliage {
-  :autumn => foliage(0x31504a, 0x4d5340, 0x443c40, 0x6e3a36, 0x39553f)
+  :autumn => foliage(0x31504a, 0x4d5340, 0x443c40, 0x664232, 0x39553f)
   :winter => foliage(0x37505a, 0x4a5a64, 0x393d4c, 0x4a4c5c, 0x364a52)
   :spring => foliage(0x2d5c46, 0x436b42, 0x423f3e, 0x96707f, 0x3f7a4a)
   :summer => foliage(0x2a5640, 0x586238, 0x385a3a, 0x36683a, 0x27583e)

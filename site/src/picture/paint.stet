@@ -4,6 +4,8 @@ import ../valley/land { Land }
 
 pub const gold = srgb(0xffc53d)
 pub const pale_gold = srgb(0xffeaa6)
+pub const ember = srgb(0xff5a3c)
+pub const mint = srgb(0x6ff0d0)
 pub const ink = srgb(0x0b1417)
 
 // The sun is low in the northwest, so a thing one pace high throws its shadow this far.

@@ -4,13 +4,15 @@ import gpu
 import graphics { Frame }
 import shading { black }
 import ../valley/district { District }
-import ../valley/journey { Time }
 import ../valley/lanes { Stretch }
 import ../valley/valley { Valley }
+import ../world { World }
+import ./barns
 import ./camera { Camera }
 import ./ground
 import ./paint { Look }
 import ./roads
+import ./stacks
 import ./trees { Tree }
 
 // What's kept on the GPU between frames. It can all be made again if the GPU is lost.
@@ -29,13 +31,8 @@ fn Scenery.new(district: District) -> Scenery {
 
 pub fn Picture.new(valley: Valley) -> Picture { Picture { scenery: Scenery(valley.district) } }
 
-pub fn Picture.draw(
-  edit self,
-  canvas: HTMLCanvasElement,
-  valley: Valley,
-  time: Time,
-  camera: Camera,
-) {
+pub fn Picture.draw(edit self, canvas: HTMLCanvasElement, world: World, camera: Camera) {
+  valley = world.valley
   if @scenery.edition != valley.district.edition { @scenery = Scenery(valley.district) }
 
   var frame = Frame.new(canvas)
@@ -43,7 +40,7 @@ pub fn Picture.draw(
     land: valley.district.land,
     view: camera.view(),
     pixel: camera.view().size.y / F32(frame.height),
-    time: F32(time),
+    time: F32(world.time()),
     foliage: ground.foliage_at(valley.trade.now),
   }
 
@@ -52,5 +49,7 @@ pub fn Picture.draw(
     pass.fill(pixel => ground.color_at(pixel.position_2d(), look))
     roads.draw(edit pass, @scenery.stretches, look)
     trees.draw(edit pass, @scenery.trees, look)
+    stacks.draw(edit pass, valley, look)
+    barns.draw(edit pass, world, look)
   })
 }

@@ -37,9 +37,7 @@ pub fn Valley.new(seed: Int) -> Valley {
   district = District(edit rng)
   trade = Trade(district.farms.map(farm => stock_barn(farm, edit rng)))
   var valley = Valley { chills: List.filled(district.farms.size, 0), district, trade, rng }
-  for wanted in first_stacks {
-    _ = valley.place_stack(wanted, bales: stack_capacity * 2 / 3)
-  }
+  for wanted in first_stacks { _ = valley.place_stack(wanted, bales: stack_capacity) }
 
   valley
 }
@@ -74,6 +72,34 @@ pub fn Valley.place_stack(edit self, wanted: Vec2, bales: Size = 450) -> Bool {
   }
 
   true
+}
+
+// ## How the barns are doing
+
+// The forecast: how many ticks until this barn is empty, in the weather that it has now.
+pub fn Valley.ticks_left(self, barn: Int) -> Int {
+  @trade.ledger.barns[barn].ticks_left(@chills[barn])
+}
+
+pub type Status = stocked | top_up_coming | urgent | empty
+
+pub fn Valley.statuses(self) -> List<Status> {
+  var statuses = List.filled(@chills.size, Status.stocked)
+  for round in @trade.rounds {
+    for stop in round.stops {
+      statuses[stop.barn] = if stop.purpose == :urgent { :urgent } else { :top_up_coming }
+    }
+  }
+
+  for number, barn in @trade.ledger.barns {
+    if barn.bales == 0 {
+      statuses[number] = :empty
+    } else if statuses[number] == :stocked and @ticks_left(number) <= dispatcher.urgent_ticks {
+      statuses[number] = :urgent
+    }
+  }
+
+  statuses
 }
 
 // ## The passing of time
