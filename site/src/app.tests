@@ -1,7 +1,7 @@
 import shading { vec2 }
 import test_tabs { open_tab }
 import ./picture/trees
-import ./viewer { Viewer, is_blue, is_dark, is_dirt, is_gold, is_green }
+import ./viewer { Viewer, is_blue, is_dark, is_dirt, is_gold, is_green, is_white }
 
 with test_tabs
 
@@ -50,6 +50,23 @@ test "a stack that's half full has bales in its southern rows alone" {
     expect is_gold(viewer.color_at(at + vec2(3.8, 7.4)))
       and is_dark(viewer.color_at(at + vec2(3.8, -12)))
   }
+}
+
+test "each wagon is drawn where it has got to, with a horse in front and its load behind" {
+  set_time_limit(120s)
+  var viewer = Viewer()
+  viewer.skip(1s)
+
+  // The twin can be a frame ahead of the page, so this looks at the middles of things.
+  var horses = 0, loads = 0, loaded = 0
+  for wagon, pose in viewer.world.poses {
+    if is_white(viewer.color_at(pose.at + pose.horse * 4.5)) { horses += 1 }
+    if viewer.world.valley.trade.ledger.wagons[wagon] < 120 { continue }
+    loaded += 1
+    if is_gold(viewer.color_at(pose.at + vec2(-6, 1.7).rotate(pose.cart))) { loads += 1 }
+  }
+
+  expect (horses, loads) == (18, loaded) and loaded > 3
 }
 
 test "without a GPU, the page says what it needs" {

@@ -59,3 +59,4 @@ pub fn is_gold(color: TestColor) -> Bool {
 pub fn is_dark(color: TestColor) -> Bool { color.r < 55 and color.g < 55 and color.b < 55 }
 pub fn is_red(color: TestColor) -> Bool { color.r > 170 and Int(color.r) > Int(color.g) + 70 }
 pub fn is_mint(color: TestColor) -> Bool { color.g > 150 and Int(color.g) > Int(color.r) + 50 }
+pub fn is_white(color: TestColor) -> Bool { color.r > 170 and color.g > 170 and color.b > 170 }

@@ -1,5 +1,6 @@
-// The valley as a person watches it: running in real time.
+// The valley as a person watches it: running in real time, and moving smoothly between its ticks.
 import shading { exp, mix }
+import ./motion { Pose, Toss, toss_ticks }
 import ./valley/calendar { ticks_per_day }
 import ./valley/journey { Time }
 import ./valley/settlement { farm_count }
@@ -7,9 +8,15 @@ import ./valley/valley { Valley }
 
 pub const ticks_per_second = 12.0
 
-// `partial_tick` is how far the clock has got toward the valley's next tick, from 0 to 1.
-// `levels` has how full each barn looks, which follows the truth smoothly.
-pub type World { pub valley: Valley, pub readonly levels: List<F32>, partial_tick: F64 = 0.0 }
+// `levels` has how full each barn looks, which follows the truth smoothly, and `poses` has each
+// wagon. `partial_tick` is how far the clock has got toward the valley's next tick, from 0 to 1.
+pub type World {
+  pub valley: Valley,
+  pub readonly levels: List<F32>,
+  pub readonly poses: List<Pose> = [],
+  pub readonly tosses: List<Toss> = [],
+  partial_tick: F64 = 0.0,
+}
 
 // The first day has already passed, so that there are wagons on the lanes from the start.
 pub fn World.new(seed: Int) -> World {
@@ -21,17 +28,45 @@ pub fn World.new(seed: Int) -> World {
 pub fn World.time(self) -> Time { F64(@valley.trade.now) + @partial_tick }
 
 pub fn World.advance(edit self, seconds: F64) {
-  @partial_tick += seconds * ticks_per_second
-  while @partial_tick >= 1.0 {
+  var ticks = @partial_tick + seconds * ticks_per_second
+  @partial_tick = 0.0
+  while ticks >= 1.0 {
     @tick()
-    @partial_tick -= 1.0
+    ticks -= 1.0
   }
 
-  catching_up = 1 - exp(F32(seconds) * -5)
-  for number, barn in @valley.trade.ledger.barns {
-    level = F32(barn.wear_left()) / F32(barn.capacity * barn.bale_life)
-    @levels[number] = mix(@levels[number], level, catching_up)
+  @partial_tick = ticks
+  @move_wagons()
+  @ease_levels(F32(seconds))
+}
+
+fn World.tick(edit self) {
+  deliveries = @valley.tick()
+  now = @time()
+  @move_wagons()
+  @tosses.retain(toss => toss.thrown + toss_ticks > F32(now))
+  for made in deliveries {
+    (pose, farm) = (@poses[made.wagon], @valley.district.farms[made.barn])
+    @tosses.append(motion.tosses(made.bales, pose.at - pose.cart * 7, farm.at, now))
   }
 }
 
-fn World.tick(edit self) { _ = @valley.tick() }
+fn World.move_wagons(edit self) {
+  for number, wagon in @valley.wagons {
+    at = wagon.journey.place_at(@time())
+    if number < @poses.size {
+      @poses[number].move_to(at)
+    } else {
+      // A new wagon faces along the lane that runs round its stack.
+      heading = (at - @valley.district.stacks[wagon.stack]).normalize_or_zero().perpendicular()
+      @poses.push(Pose { at, horse: heading, cart: heading })
+    }
+  }
+}
+
+fn World.ease_levels(edit self, seconds: F32) {
+  for number, barn in @valley.trade.ledger.barns {
+    level = F32(barn.wear_left()) / F32(barn.capacity * barn.bale_life)
+    @levels[number] = mix(level, @levels[number], exp(seconds * -4))
+  }
+}

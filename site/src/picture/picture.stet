@@ -14,6 +14,7 @@ import ./paint { Look }
 import ./roads
 import ./stacks
 import ./trees { Tree }
+import ./wagons
 
 // What's kept on the GPU between frames. It can all be made again if the GPU is lost.
 pub type Picture { scenery: Scenery }
@@ -51,5 +52,6 @@ pub fn Picture.draw(edit self, canvas: HTMLCanvasElement, world: World, camera: 
     trees.draw(edit pass, @scenery.trees, look)
     stacks.draw(edit pass, valley, look)
     barns.draw(edit pass, world, look)
+    wagons.draw(edit pass, world, look)
   })
 }
