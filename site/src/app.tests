@@ -1,9 +1,20 @@
-import shading { vec2 }
+import shading { Vec2, vec2 }
 import test_tabs { open_tab }
 import ./picture/trees
-import ./viewer { Viewer, is_blue, is_dark, is_dirt, is_gold, is_green, is_white }
+import ./viewer { Viewer, is_blue, is_dark, is_dirt, is_gold, is_green, is_straw, is_white }
+import ./world { World }
 
 with test_tabs
+
+// Places on the lanes, away from wagons and bridges, from the barest to the most thickly strewn.
+fn lanes_by_wisps(world: World) -> List<Vec2> {
+  (district, wisps) = (world.valley.district, world.wisps.batches.flat_map(batch => batch.wisps))
+  district.lanes.junctions
+    .map(junction => junction.at)
+    .filter(at => district.land.river_distance(at) > 25)
+    .filter(at => world.poses.all(pose => (pose.at - at).length() > 35))
+    .sorted_by(at => wisps.count(wisp => (wisp.at - at).length() < 8))
+}
 
 test "the picture has fields, the river, lanes and trees where the map has them" {
   set_time_limit(120s)
@@ -13,7 +24,7 @@ test "the picture has fields, the river, lanes and trees where the map has them"
 
   expect is_green(viewer.color_at(vec2(1100, 420)))
   expect is_blue(viewer.color_at(district.land.river_at(500)))
-  expect is_dirt(viewer.color_at(district.lanes.place_of(0)))
+  expect is_dirt(viewer.color_at(lanes_by_wisps(viewer.world)[0]))
 
   // In autumn the luckiest trees are russet. This one stands alone, so no other covers it.
   wood = trees.plant(district).filter(tree => district.land.rim(tree.at) < 0.9)
@@ -60,13 +71,23 @@ test "each wagon is drawn where it has got to, with a horse in front and its loa
   // The twin can be a frame ahead of the page, so this looks at the middles of things.
   var horses = 0, loads = 0, loaded = 0
   for wagon, pose in viewer.world.poses {
-    if is_white(viewer.color_at(pose.at + pose.horse * 4.5)) { horses += 1 }
+    if is_white(viewer.color_at(pose.at + pose.horse * 6)) { horses += 1 }
     if viewer.world.valley.trade.ledger.wagons[wagon] < 120 { continue }
     loaded += 1
-    if is_gold(viewer.color_at(pose.at + vec2(-6, 1.7).rotate(pose.cart))) { loads += 1 }
+    if is_gold(viewer.color_at(pose.at + vec2(-7, 2).rotate(pose.cart))) { loads += 1 }
   }
 
   expect (horses, loads) == (18, loaded) and loaded > 3
+}
+
+test "in a minute, wisps paint the busiest lane and leave the quietest bare" {
+  set_time_limit(180s)
+  var viewer = Viewer()
+  viewer.skip(60s)
+
+  places = lanes_by_wisps(viewer.world)
+  expect is_dirt(viewer.color_at(places[0]))
+  expect is_straw(viewer.color_at(places[places.size - 1]))
 }
 
 test "without a GPU, the page says what it needs" {

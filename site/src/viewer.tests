@@ -30,10 +30,13 @@ pub fn Viewer.redraw(edit self) {
   @watch(40ms)
 }
 
-// Lets time pass with the drawing off, and then draws.
+// Lets whole seconds pass with few frames and no drawing, and then draws.
 pub fn Viewer.skip(edit self, time: Duration) {
   @tab.set_gpu_drawing(false)
+  @tab.set_frame_rate(5)
   @watch(time)
+  @tab.set_frame_rate(60)
+  @watch(200ms)
   @redraw()
 }
 
@@ -60,3 +63,5 @@ pub fn is_dark(color: TestColor) -> Bool { color.r < 55 and color.g < 55 and col
 pub fn is_red(color: TestColor) -> Bool { color.r > 170 and Int(color.r) > Int(color.g) + 70 }
 pub fn is_mint(color: TestColor) -> Bool { color.g > 150 and Int(color.g) > Int(color.r) + 50 }
 pub fn is_white(color: TestColor) -> Bool { color.r > 170 and color.g > 170 and color.b > 170 }
+
+pub fn is_straw(color: TestColor) -> Bool { color.r > 150 and Int(color.r) > Int(color.b) + 30 }

@@ -1,10 +1,12 @@
 // The valley as a person watches it: running in real time, and moving smoothly between its ticks.
 import shading { exp, mix }
 import ./motion { Pose, Toss, toss_ticks }
+import ./rules/ledger { wagon_capacity }
 import ./valley/calendar { ticks_per_day }
 import ./valley/journey { Time }
 import ./valley/settlement { farm_count }
 import ./valley/valley { Valley }
+import ./wisps { Wisps }
 
 pub const ticks_per_second = 12.0
 
@@ -15,6 +17,7 @@ pub type World {
   pub readonly levels: List<F32>,
   pub readonly poses: List<Pose> = [],
   pub readonly tosses: List<Toss> = [],
+  pub readonly wisps: Wisps = Wisps(),
   partial_tick: F64 = 0.0,
 }
 
@@ -44,10 +47,21 @@ fn World.tick(edit self) {
   deliveries = @valley.tick()
   now = @time()
   @move_wagons()
+  @shed_wisps()
   @tosses.retain(toss => toss.thrown + toss_ticks > F32(now))
   for made in deliveries {
     (pose, farm) = (@poses[made.wagon], @valley.district.farms[made.barn])
     @tosses.append(motion.tosses(made.bales, pose.at - pose.cart * 7, farm.at, now))
+  }
+}
+
+// Wisps are dropped along the move that each wagon has just made, so they fall from its tail.
+fn World.shed_wisps(edit self) {
+  now = @valley.trade.now
+  for number, wagon in @valley.wagons {
+    (from, to) = (wagon.journey.place_at(F64(now - 1)), wagon.journey.place_at(F64(now)))
+    load = F32(@valley.trade.ledger.wagons[number]) / wagon_capacity
+    @wisps.shed(from, to, load, wagon.stack, now)
   }
 }
 

@@ -13,11 +13,12 @@ import ./ground
 import ./paint { Look }
 import ./roads
 import ./stacks
+import ./trails { Trails }
 import ./trees { Tree }
 import ./wagons
 
 // What's kept on the GPU between frames. It can all be made again if the GPU is lost.
-pub type Picture { scenery: Scenery }
+pub type Picture { scenery: Scenery, trails: Trails = Trails() }
 
 // The things that change only when the map does.
 type Scenery { edition: Int, stretches: gpu.Buffer<Stretch>, trees: gpu.Buffer<Tree> }
@@ -45,10 +46,13 @@ pub fn Picture.draw(edit self, canvas: HTMLCanvasElement, world: World, camera: 
     foliage: ground.foliage_at(valley.trade.now),
   }
 
+  @trails.update(world.wisps)
+  glow = @trails.render_glow(edit frame, look)
   frame.render_to_screen(black, (edit pass) => {
     pass.camera = look.view
     pass.fill(pixel => ground.color_at(pixel.position_2d(), look))
     roads.draw(edit pass, @scenery.stretches, look)
+    @trails.draw(edit pass, glow, look)
     trees.draw(edit pass, @scenery.trees, look)
     stacks.draw(edit pass, valley, look)
     barns.draw(edit pass, world, look)

@@ -8,7 +8,7 @@ import ../rules/ledger { wagon_capacity }
 import ../world { World }
 import ./paint { Look, coat, gold, ink, pale_gold, shadow_cast, to_box, to_line, turned }
 
-const paintwork = srgb(0x4aa3f0)
+const paintwork = srgb(0x2f8cf5)
 const boards = srgb(0x1d3550)
 const wheel = srgb(0x8c3424)
 const dapple = srgb(0xf2ede2)
@@ -18,6 +18,9 @@ const mane = srgb(0x5a5048)
 const bed_center = vec2(-7.5, 0)
 const block = vec2(3.1, 3.4)
 const columns_and_rows = vec2(4, 2)
+
+// Wagons are drawn larger than life, to stand out among the barns.
+const enlargement: F32 = 1.2
 
 data Rig { pose: Pose, load: F32 }
 
@@ -31,8 +34,8 @@ pub fn draw(edit pass: RenderPass, world: World, look: Look) {
   pass.draw_quads(
     gpu.Buffer.of(rigs),
     :premultiplied,
-    rig => Quad.square(rig.pose.at, 23),
-    (pixel, rig) => rig.color_at(pixel.position_2d() - rig.pose.at, look),
+    rig => Quad.square(rig.pose.at, 24 * enlargement),
+    (pixel, rig) => rig.color_at((pixel.position_2d() - rig.pose.at) / enlargement, look),
   )
   pass.draw_quads(
     gpu.Buffer.of(world.tosses),
@@ -43,14 +46,14 @@ pub fn draw(edit pass: RenderPass, world: World, look: Look) {
 }
 
 fn Rig.color_at(self, offset: Vec2, look: Look) -> Rgba {
-  shadow = offset - shadow_cast * 2.5
+  shadow = offset - shadow_cast * 1.2
   to_shadow = min(
     to_box(turned(shadow, @pose.cart) - bed_center, vec2(7.5, 4.7), 2),
     to_line(shadow, @pose.horse * 3, @pose.horse * 11) - 2,
   )
 
   var layers = transparent
-  coat(edit layers, ink, smoothstep(3, -1, to_shadow) * 0.7)
+  coat(edit layers, ink, smoothstep(5, 0.5, to_shadow) * 0.93)
   paint_horse(edit layers, turned(offset, @pose.horse), @pose.paces, look)
   paint_cart(edit layers, turned(offset, @pose.cart) - bed_center, @load, look)
   layers
@@ -70,8 +73,8 @@ fn paint_horse(edit layers: Rgba, at: Vec2, paces: F32, look: Look) {
 // The load is taken from the back first.
 fn paint_cart(edit layers: Rgba, at: Vec2, load: F32, look: Look) {
   half_size = block * columns_and_rows / 2
-  coat(edit layers, wheel, look.cover(to_box(at.abs() - vec2(4, 5.1), vec2(2.3, 0.7), 0.5)))
-  coat(edit layers, paintwork, look.cover(to_box(at, half_size + 1.35, 1.3)))
+  coat(edit layers, wheel, look.cover(to_box(at.abs() - vec2(4, 5.4), vec2(2.3, 0.7), 0.5)))
+  coat(edit layers, paintwork, look.cover(to_box(at, half_size + 1.6, 1.3)))
   coat(edit layers, boards, look.cover(to_box(at, half_size, 0.4)))
 
   cell = ((at + half_size) / block).map(floor)
