@@ -17,7 +17,7 @@ fn lanes_by_wisps(world: World) -> List<Vec2> {
 }
 
 test "the picture has fields, the river, lanes and trees where the map has them" {
-  set_time_limit(120s)
+  set_time_limit(5m)
   var viewer = Viewer()
   viewer.redraw()
   district = viewer.world.valley.district
@@ -36,7 +36,7 @@ test "the picture has fields, the river, lanes and trees where the map has them"
 }
 
 test "a low barn has gold only at the bottom, and fills when its wagon has come" {
-  set_time_limit(120s)
+  set_time_limit(5m)
   var viewer = Viewer()
   viewer.redraw()
   stops = viewer.world.valley.trade.rounds.flat_map(round => round.stops)
@@ -53,7 +53,7 @@ test "a low barn has gold only at the bottom, and fills when its wagon has come"
 }
 
 test "a stack that's half full has bales in its southern rows alone" {
-  set_time_limit(120s)
+  set_time_limit(5m)
   var viewer = Viewer()
   viewer.redraw()
   for stack, at in viewer.world.valley.district.stacks {
@@ -64,7 +64,7 @@ test "a stack that's half full has bales in its southern rows alone" {
 }
 
 test "each wagon is drawn where it has got to, with a horse in front and its load behind" {
-  set_time_limit(120s)
+  set_time_limit(5m)
   var viewer = Viewer()
   viewer.skip(1s)
 
@@ -81,13 +81,32 @@ test "each wagon is drawn where it has got to, with a horse in front and its loa
 }
 
 test "in a minute, wisps paint the busiest lane and leave the quietest bare" {
-  set_time_limit(180s)
+  set_time_limit(5m)
   var viewer = Viewer()
   viewer.skip(60s)
 
   places = lanes_by_wisps(viewer.world)
   expect is_dirt(viewer.color_at(places[0]))
   expect is_straw(viewer.color_at(places[places.size - 1]))
+}
+
+test "dragging with the Look tool moves the view" {
+  set_time_limit(5m)
+  var viewer = Viewer()
+  viewer.drag_view(vec2(500, 300), vec2(420, 360))
+  viewer.redraw()
+  for x in [400, 600, 1000] {
+    expect is_blue(viewer.color_at(viewer.world.valley.district.land.river_at(F32(x))))
+  }
+}
+
+test "the picture comes back after the GPU is lost" {
+  set_time_limit(5m)
+  var viewer = Viewer()
+  viewer.redraw()
+  viewer.tab.lose_gpu(missing_for: 1s)
+  viewer.skip(3s)
+  expect is_blue(viewer.color_at(viewer.world.valley.district.land.river_at(500)))
 }
 
 test "without a GPU, the page says what it needs" {

@@ -40,6 +40,21 @@ pub fn Viewer.skip(edit self, time: Duration) {
   @redraw()
 }
 
+pub fn Viewer.point_at(self, place: Vec2) {
+  pixel = @camera.pixel_of(place)
+  @tab.point_at(css("canvas"), F64(pixel.x), F64(pixel.y))
+}
+
+// Drags the view with the Look tool.
+pub fn Viewer.drag_view(edit self, from: Vec2, to: Vec2) {
+  @tab.click("Look")
+  @tab.point_at(css("canvas"), F64(from.x), F64(from.y))
+  @tab.pointer_down()
+  @tab.point_at(css("canvas"), F64(to.x), F64(to.y))
+  @tab.pointer_up()
+  @camera.drag(from, to, 1)
+}
+
 pub fn Viewer.color_at(self, place: Vec2) -> TestColor {
   pixel = @camera.pixel_of(place)
   @tab.color_at(css("canvas"), F64(pixel.x), F64(pixel.y))

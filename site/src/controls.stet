@@ -1,0 +1,54 @@
+// What the player has chosen, and the gestures that are waiting for the next frame.
+import shading { Vec2, vec2 }
+import extra/gestures { Motion, Pointers }
+import ./hand { Gesture, Tool }
+
+pub var tool = Tool.cold
+
+var pointers = Pointers.new()
+var is_using_tool = false
+var waiting: List<Gesture> = []
+
+pub fn choose(choice: Tool) { @tool = choice }
+
+pub fn take_gestures() -> List<Gesture> { replace(edit @waiting, []) }
+
+fn pixel_of(event: PointerEvent) -> Vec2 { vec2(F32(event.x), F32(event.y)) }
+
+// One finger or the main button uses the tool. Any other press moves the view.
+pub fn press(event: PointerEvent) {
+  @pointers.press(event)
+  @is_using_tool = @pointers.count() == 1 and event.button == 0
+  @waiting.push(if @is_using_tool { :press(pixel_of(event), @tool) } else { :leave })
+}
+
+pub fn move(event: PointerEvent) {
+  if @pointers.move(event) is some(motion) and (@tool == :look or not @is_using_tool) {
+    move_view(motion)
+    @waiting.push(:leave)
+  } else {
+    @waiting.push(:point(pixel_of(event)))
+  }
+}
+
+pub fn lift(event: PointerEvent) {
+  @pointers.lift(event)
+  @waiting.push(:release)
+}
+
+pub fn cancel(event: PointerEvent) {
+  @pointers.cancel(event)
+  leave()
+}
+
+pub fn leave() { @waiting.push(:leave) }
+
+pub fn turn_wheel(event: PointerEvent) {
+  event.prevent_default()
+  move_view(gestures.wheel(event, always_zooms: true))
+}
+
+fn move_view(motion: Motion) {
+  to = vec2(F32(motion.x), F32(motion.y))
+  @waiting.push(:drag_view(to - vec2(F32(motion.dx), F32(motion.dy)), to, F32(motion.scale)))
+}

@@ -1,0 +1,76 @@
+// The canvas, and the loop that runs the valley and draws it on each frame.
+import browser
+import gpu
+import graphics
+import shading { vec2 }
+import ./controls
+import ./hand { Hand }
+import ./picture/camera { Camera }
+import ./picture/picture { Picture }
+import ./world { World }
+
+// Each time that the browser grants a GPU, it gets a new number.
+type Graphics = awaited | missing | ready(number: Int)
+
+var screen: HTMLCanvasElement? = none
+var support = Graphics.awaited
+
+// A browser may take its GPU away, as after a long sleep, and then have none for a while.
+task find_gpu {
+  var number = 0
+  loop {
+    number += 1
+    @support = if await gpu.start() { :ready(number) } else { :missing }
+    if @support != :missing {
+      await gpu.lost()
+      @support = :awaited
+    }
+
+    await sleep(2s)
+  }
+}
+
+// The world belongs to this task, so it outlasts any one GPU.
+task play {
+  run while @screen is some(canvas)
+
+  var world = World(1), camera = Camera(), hand = Hand()
+  var picture: Picture? = none, drawn_with = Graphics.awaited
+  var last_frame = await Window.next_frame()
+  loop {
+    // A hidden tab gets no frames, so the gap is limited.
+    now = await Window.next_frame()
+    seconds = min(now - last_frame, 250.0) / 1000.0
+    last_frame = now
+
+    camera.window = vec2(F32(canvas.client_width), F32(canvas.client_height)).max(vec2(1, 1))
+    for gesture in controls.take_gestures() { hand.make(gesture, edit world.valley, edit camera) }
+    hand.keep_working(edit world.valley, camera)
+    world.advance(seconds)
+
+    if drawn_with != @support {
+      drawn_with = @support
+      picture = if @support is :ready(_) { Picture(world.valley) } else { none }
+    }
+
+    graphics.resize_to_display(canvas)
+    if edit picture is some(painter) { painter.draw(canvas, world, camera) }
+  }
+}
+
+pub view Stage() {
+  <canvas
+    class="tool-{controls.tool.name}"
+    role="img"
+    aria-label="A valley of barns, lanes and straw wagons"
+    on.mount={@screen = element}
+    on.pointerdown={controls.press(event)}
+    on.pointermove={controls.move(event)}
+    on.pointerup={controls.lift(event)}
+    on.pointercancel={controls.cancel(event)}
+    on.pointerleave={controls.leave()}
+    on.wheel={controls.turn_wheel(event)}
+    on.contextmenu={event.prevent_default()}
+  ></canvas>
+  if @support == :missing { <p class="panel no-gpu">"This page needs WebGPU."</p> }
+}

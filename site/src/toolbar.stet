@@ -1,0 +1,41 @@
+// The tools along the bottom of the window.
+import icons { Icon }
+import ./controls
+import ./hand { Tool }
+
+table label_of(tool: Tool) -> Str {
+  :look => "Look"
+  :cold => "Cold"
+}
+
+table hint_for(tool: Tool) -> Str {
+  :look => "Drag to move, and scroll or pinch to zoom."
+  :cold => "Brush cold weather over some barns, and their animals use up to three times the straw."
+}
+
+view ToolIcon(tool: Tool) {
+  match tool {
+    :look => <Icon name={icons.hand}/>
+    :cold => <Icon name={icons.snowflake}/>
+  }
+}
+
+pub view Toolbar() {
+  <footer class="dock">
+    <p class="hint">{hint_for(controls.tool)}</p>
+    <div class="panel toolbar">
+      <div role="group" aria-label="Tools">
+        for tool in Tool.all {
+          <button
+            class="ghost"
+            aria-pressed={controls.tool == tool}
+            on.click={controls.choose(tool)}
+          >
+            <ToolIcon tool={tool}/>
+            {label_of(tool)}
+          </button>
+        }
+      </div>
+    </div>
+  </footer>
+}
