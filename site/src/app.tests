@@ -1,7 +1,9 @@
 import shading { Vec2, vec2 }
 import test_tabs { open_tab }
 import ./picture/trees
-import ./viewer { Viewer, is_blue, is_dark, is_dirt, is_gold, is_green, is_straw, is_white }
+import ./viewer {
+  Viewer, is_blue, is_dark, is_dirt, is_gold, is_green, is_snow, is_straw, is_white,
+}
 import ./world { World }
 
 with test_tabs
@@ -88,6 +90,16 @@ test "in a minute, wisps paint the busiest lane and leave the quietest bare" {
   places = lanes_by_wisps(viewer.world)
   expect is_dirt(viewer.color_at(places[0]))
   expect is_straw(viewer.color_at(places[places.size - 1]))
+}
+
+test "the Cold tool lays snow where it's pressed, and nowhere else" {
+  set_time_limit(5m)
+  var viewer = Viewer()
+  viewer.point_at(vec2(1100, 420))
+  viewer.tab.pointer_down()
+  viewer.tab.pointer_up()
+  viewer.skip(1s)
+  expect is_snow(viewer.color_at(vec2(1100, 420))) and is_green(viewer.color_at(vec2(560, 640)))
 }
 
 test "dragging with the Look tool moves the view" {

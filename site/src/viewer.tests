@@ -80,3 +80,4 @@ pub fn is_mint(color: TestColor) -> Bool { color.g > 150 and Int(color.g) > Int(
 pub fn is_white(color: TestColor) -> Bool { color.r > 170 and color.g > 170 and color.b > 170 }
 
 pub fn is_straw(color: TestColor) -> Bool { color.r > 150 and Int(color.r) > Int(color.b) + 30 }
+pub fn is_snow(color: TestColor) -> Bool { color.b > 150 and color.b >= color.g >= color.r > 110 }

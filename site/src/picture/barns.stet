@@ -57,6 +57,7 @@ fn Circle.color_at(self, offset: Vec2, look: Look) -> Rgba {
   ripple = smoothstep(1.6, 0, abs(outside - pulse * (5 + @alarm * 15))) * (1 - pulse)
   coat(edit layers, ember, (ripple + smoothstep(8, 0, outside) * 0.3) * @alarm)
 
+  coat(edit layers, ink, look.cover(outside - 0.9) * 0.85)
   coat(edit layers, @rim, look.cover(outside))
   coat(edit layers, loft.mix(ember, smoothstep(0.5, 1, @alarm) * 0.35), look.cover(outside + 1.15))
 

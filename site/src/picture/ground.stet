@@ -4,11 +4,13 @@ import shading { Rgb, Vec2, direction, floor, mix, noise, sin, smoothstep, srgb,
 import ../valley/calendar { Season }
 import ../valley/land { river_half_width }
 import ./paint { Foliage, Look, hash, shadow_cast }
+import ./snow
 
 const hedge = srgb(0x14292a)
 const moor = srgb(0x1d3138)
 const reeds = srgb(0x2c4a45)
 const deep_water = srgb(0x1b3e56)
+const ice = srgb(0x7fb0cc)
 const shallows = srgb(0x366a7e)
 
 table foliage_of(season: Season) -> Foliage {
@@ -34,7 +36,7 @@ pub fn foliage_at(tick: Int) -> Foliage {
   blend
 }
 
-pub fn color_at(at: Vec2, look: Look) -> Rgb {
+pub fn color_at(at: Vec2, cold: F32, look: Look) -> Rgb {
   field = field_under(at, look)
   to_water = look.land.river_distance(at) - river_half_width + (noise(at / 21) - 0.5) * 5
   meadow = smoothstep(30, 12, to_water + noise(at / 45) * 14)
@@ -43,8 +45,11 @@ pub fn color_at(at: Vec2, look: Look) -> Rgb {
   // The fields give way to the hills one by one.
   wildness = smoothstep(0.95, 1.08, look.land.rim(at) + (field.luck - 0.5) * 0.08)
   dry = farmland.mix(hill_color(at, look), wildness)
-  bank = dry * mix(0.55, 1, smoothstep(0, 4, to_water))
-  bank.mix(water_color(at, to_water, look), look.cover(to_water))
+  bank = snow.covered(dry, at, cold) * mix(0.55, 1, smoothstep(0, 4, to_water))
+
+  // Ice grows out from the banks.
+  frozen = smoothstep(0, 2, to_water + (cold - 0.2) * 11 + noise(at / 7) * 3 - 1)
+  bank.mix(water_color(at, to_water, look).mix(ice, frozen * 0.8), look.cover(to_water))
 }
 
 // ## Fields

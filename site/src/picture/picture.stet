@@ -12,6 +12,7 @@ import ./camera { Camera }
 import ./ground
 import ./paint { Look }
 import ./roads
+import ./snow
 import ./stacks
 import ./trails { Trails }
 import ./trees { Tree }
@@ -48,14 +49,21 @@ pub fn Picture.draw(edit self, canvas: HTMLCanvasElement, world: World, camera: 
 
   @trails.update(world.wisps)
   glow = @trails.render_glow(edit frame, look)
+  cold = snow.render_cold(edit frame, valley.weather, look)
   frame.render_to_screen(black, (edit pass) => {
     pass.camera = look.view
-    pass.fill(pixel => ground.color_at(pixel.position_2d(), look))
+    pass.fill(pixel => {
+      at = pixel.position_2d()
+      ground.color_at(at, snow.cold_at(cold, at, look), look)
+    })
+
     roads.draw(edit pass, @scenery.stretches, look)
     @trails.draw(edit pass, glow, look)
-    trees.draw(edit pass, @scenery.trees, look)
+    trees.draw(edit pass, @scenery.trees, cold, look)
+    snow.draw_mist(edit pass, cold, look)
     stacks.draw(edit pass, valley, look)
     barns.draw(edit pass, world, look)
     wagons.draw(edit pass, world, look)
+    snow.draw_flakes(edit pass, valley.weather, look)
   })
 }

@@ -1,11 +1,12 @@
 // Woods on the hills, and copses and willows in the valley. They're only scenery.
 import gpu
-import graphics { RenderPass }
+import graphics { RenderPass, Texture }
 import random
 import shading { Quad, Rgba, Vec2, noise, saturate, sin, smoothstep, srgb, transparent, vec2 }
 import ../valley/district { District, yard_radius }
 import ../valley/land { Land, river_half_width }
 import ./paint { Look, coat, ink, shadow_cast }
+import ./snow
 
 const pine = srgb(0x1f4542)
 
@@ -43,16 +44,16 @@ fn Tree.is_clear_of(self, district: District) -> Bool {
     and district.farms.all(farm => (farm.at - @at).length() > farm.radius() + @radius + 8)
 }
 
-pub fn draw(edit pass: RenderPass, trees: gpu.Buffer<Tree>, look: Look) {
+pub fn draw(edit pass: RenderPass, trees: gpu.Buffer<Tree>, cold: Texture, look: Look) {
   pass.draw_quads(
     trees,
     :premultiplied,
     tree => Quad.square(tree.at + shadow_cast * tree.radius * 0.4, tree.radius * 1.5 + look.pixel),
-    (pixel, tree) => tree.color_at(pixel.position_2d(), look),
+    (pixel, tree) => tree.color_at(pixel.position_2d(), snow.cold_at(cold, tree.at, look), look),
   )
 }
 
-fn Tree.color_at(self, at: Vec2, look: Look) -> Rgba {
+fn Tree.color_at(self, at: Vec2, cold: F32, look: Look) -> Rgba {
   offset = (at - @at) / @radius
   lobes = sin(offset.y.atan2(offset.x + 1e-6) * 7 + @luck * 40) * 0.06
   clumps = noise(offset * 2.6 + @luck * 50)
@@ -63,8 +64,11 @@ fn Tree.color_at(self, at: Vec2, look: Look) -> Rgba {
   broadleaf = look.foliage.other_leaves.mix(look.foliage.leaves, smoothstep(0.3, 0.8, @luck))
   leaves = if is_pine { pine * (0.7 + @luck * 0.7) } else { broadleaf }
 
+  snowy =
+    leaves.mix(snow.drifts, smoothstep(0, 0.3, cold * 0.75 + light - 1.25) * min(cold * 3, 0.9))
+
   var layers = transparent
   coat(edit layers, ink, smoothstep(1.1, 0.6, (offset - shadow_cast * 0.6).length()) * 0.5)
-  coat(edit layers, leaves * light, look.cover((offset.length() - 0.92 - lobes) * @radius))
+  coat(edit layers, snowy * light, look.cover((offset.length() - 0.92 - lobes) * @radius))
   layers
 }

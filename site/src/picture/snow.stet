@@ -1,0 +1,75 @@
+// Cold weather: snow that lies on the ground, and the flakes and mist above it.
+import gpu
+import graphics { Frame, RenderPass, Texture }
+import shading { Quad, Rgb, Vec2, fract, gray, noise, sin, smoothstep, srgb, vec2, white }
+import ../valley/weather { Spell, Weather }
+import ./paint { Look, hash }
+
+pub const drifts = srgb(0xa6bedb)
+const rime = srgb(0x6f8fae)
+const mist = srgb(0xdce8f8)
+const flakes_per_spell = 220
+
+// A small picture of how cold it is all over the view, which the other shaders read by `cold_at`.
+pub fn render_cold(edit frame: Frame, weather: Weather, look: Look) -> Texture {
+  frame.render_to_texture(256, 160, gray(weather.background).opaque(), (edit pass) => {
+    pass.camera = look.view
+    pass.draw_quads(
+      gpu.Buffer.of(weather.spells),
+      :add,
+      spell => Quad.square(spell.at, spell.radius),
+      (pixel, spell) => white.with_alpha(spell.cold_at(pixel.position_2d())),
+    )
+  })
+}
+
+pub fn cold_at(cold: Texture, at: Vec2, look: Look) -> F32 {
+  min(cold.sample((at - look.view.top_left) / look.view.size).r, 1)
+}
+
+// A little cold only frosts a thing, and more covers it in patches that run together. Whatever
+// stands out, by being dark, still shows through.
+pub fn covered(color: Rgb, at: Vec2, cold: F32) -> Rgb {
+  patches = noise(at / vec2(40, 20)) * 0.5 + noise(at / vec2(11, 6)) * 0.35 + noise(at / 1.6) * 0.15
+  depth = smoothstep(0, 0.4, cold * 1.35 - patches * 1.3 + 0.06)
+  relief = smoothstep(0, 0.1, color.g) * 0.6 + 0.3 + patches * 0.15
+  color.mix(rime * relief, cold * 0.5).mix(drifts * relief, depth * 0.82)
+}
+
+pub fn draw_mist(edit pass: RenderPass, cold: Texture, look: Look) {
+  pass.fill_with_alpha(:alpha, pixel => {
+    at = pixel.position_2d() - vec2(1.3, 0.3) * look.time
+    billows = noise(at / vec2(150, 80)) * 0.65 + noise(at / vec2(48, 26)) * 0.35
+    mist.with_alpha(
+      smoothstep(0.3, 1, pixel.sample(cold, pixel.uv).r) * smoothstep(0.4, 0.9, billows) * 0.2
+    )
+  })
+}
+
+data Flake { spell: Spell, number: F32 }
+
+pub fn draw_flakes(edit pass: RenderPass, weather: Weather, look: Look) {
+  spells = gpu.Buffer.of(weather.spells)
+  flakes = gpu.Buffer.filled_by(weather.spells.size * flakes_per_spell, k => {
+    Flake { spell: spells.items()[k / flakes_per_spell], number: F32(k % flakes_per_spell) }
+  })
+
+  pass.draw_quads(
+    flakes,
+    :alpha,
+    flake => flake.quad(look),
+    (pixel, _) => {
+      white.with_alpha(smoothstep(0.5, 0.2, (pixel.uv - 0.5).length()) * 0.9)
+    },
+  )
+}
+
+// A flake swells, blows a little way and melts, and then starts again from the same place.
+fn Flake.quad(self, look: Look) -> Quad {
+  (x, y) = (hash(vec2(@number, 1)), hash(vec2(@number, 77)))
+  life = fract(look.time / 30 + x * 13 + @spell.at.y * 0.01)
+  start = @spell.at + (vec2(x, y) * 2 - 1) * @spell.radius
+  at = start + vec2(18 + sin(life * 6 + y * 40) * 5, 34) * (life - 0.5)
+  size = smoothstep(0, 0.4, @spell.cold_at(start)) * sin(life * 3.14) * (1.1 + fract(y * 31) * 1.3)
+  Quad.square(at, size)
+}
