@@ -39,3 +39,5 @@ canvas.tool-look { cursor: grab; }
 .toolbar > div { display: flex; align-items: center; gap: 2px; }
 .toolbar button { color: var(--cream); }
 .toolbar button[aria-pressed="true"] { background: var(--gold); color: #221a05; }
+
+.toasts { --toasts-inset: auto 1rem 7rem auto; }

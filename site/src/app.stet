@@ -1,4 +1,5 @@
 // The page: the valley fills the window, and the controls lie over it.
+import widgets/toasts
 import ./stage { Stage }
 import ./toolbar { Toolbar }
 
@@ -6,5 +7,6 @@ view Page() {
   <main class="dark">
     <Stage/>
     <Toolbar/>
+    <toasts.ToastList/>
   </main>
 }

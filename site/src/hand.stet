@@ -1,9 +1,10 @@
 // The player's hand: what the pointer does to the valley, with each tool.
 import shading { Vec2 }
 import ./picture/camera { Camera }
-import ./valley/valley { Valley }
+import ./valley/land
+import ./valley/valley { Valley, most_stacks }
 
-pub type Tool = look | cold
+pub type Tool = look | lane | stack | cold
 
 // Each Vec2 is a pixel of the window.
 pub type Gesture =
@@ -13,17 +14,25 @@ pub type Gesture =
   | leave
   | drag_view(from: Vec2, to: Vec2, zoom: F32)
 
+// Why a stack couldn't be built.
+pub type Refusal = no_room | too_many_stacks
+
 // `pointer` is a pixel of the window, and `held` is the tool that's being pressed down there.
-pub type Hand { pub readonly pointer: Vec2? = none, held: Tool? = none }
+// `sketch` has the places along a lane that's still being drawn.
+pub type Hand {
+  pub readonly pointer: Vec2? = none,
+  pub readonly sketch: List<Vec2> = [],
+  held: Tool? = none,
+}
 
 pub fn Hand.new() -> Hand { Hand {} }
 
 pub fn Hand.make(edit self, gesture: Gesture, edit valley: Valley, edit camera: Camera) {
   match gesture {
     :point(pixel) => @pointer = pixel
-    :press(pixel, tool) => (@pointer, @held) = (pixel, tool)
-    :release => @held = none
-    :leave => (@pointer, @held) = (none, none)
+    :press(pixel, tool) => (@pointer, @held, @sketch) = (pixel, tool, [])
+    :release => @release(edit valley, camera)
+    :leave => self = Hand()
     :drag_view(from, to, zoom) => camera.drag(from, to, zoom)
   }
 
@@ -32,6 +41,26 @@ pub fn Hand.make(edit self, gesture: Gesture, edit valley: Valley, edit camera: 
 
 // A tool goes on working for as long as it's held down, even if the pointer is still.
 pub fn Hand.keep_working(edit self, edit valley: Valley, camera: Camera) {
-  pixel = @pointer else return
-  if @held == :cold { valley.bring_cold(camera.place_under(pixel)) }
+  place = camera.place_under(@pointer else return)
+  if @held == :cold { valley.bring_cold(place) }
+  if @held == :lane { @sketch_to(place.max(Vec2.zero()).min(land.size)) }
+}
+
+// Places that are very close together would only record the hand's shaking.
+fn Hand.sketch_to(edit self, place: Vec2) {
+  if @sketch.last() is some(last) and (place - last).length() < 6 { return }
+  @sketch.push(place)
+}
+
+fn Hand.release(edit self, edit valley: Valley, camera: Camera) {
+  tool = @held.take()
+  place = camera.place_under(@pointer else return)
+  if tool == :lane { valley.lay_lane(replace(edit @sketch, [])) }
+  if tool == :stack and not valley.place_stack(place) {
+    fail if valley.district.stacks.size < most_stacks {
+      Refusal.no_room
+    } else {
+      Refusal.too_many_stacks
+    }
+  }
 }

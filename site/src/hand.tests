@@ -20,3 +20,18 @@ test "the cold tool leaves spells only where it's held down" {
   ]).weather.spells
   expect spells.map(spell => spell.at.x.round()) == [400, 600]
 }
+
+test "a lane is laid when it's let go, and not if the gesture is broken off" {
+  (start, end) = (Gesture.press(pixel(500, 600), :lane), Gesture.point(pixel(700, 700)))
+  expect after([start, end, :release]).district.lanes.junction_near(vec2(600, 650), 12) is not none
+  expect after([start, end]).district.lanes.junction_near(vec2(600, 650), 12) is none
+  expect after([start, end, :leave, :release]).district.lanes.junction_near(vec2(600, 650), 12)
+    is none
+}
+
+test "a stack is built where it's let go, if there's room" {
+  valley = after([:press(pixel(100, 100), :stack), :point(pixel(560, 640)), :release, :release])
+  expect valley.district.stacks.size == 7
+    and (valley.district.stacks[6] - vec2(560, 640)).length() < 30
+  expect after([:press(pixel(0, 0), :stack), :release]) fails Refusal.no_room
+}

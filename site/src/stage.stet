@@ -3,10 +3,13 @@ import browser
 import gpu
 import graphics
 import shading { vec2 }
+import widgets/toasts
 import ./controls
-import ./hand { Hand }
+import ./hand { Hand, Refusal }
 import ./picture/camera { Camera }
+import ./picture/marks
 import ./picture/picture { Picture }
+import ./valley/valley { most_stacks }
 import ./world { World }
 
 // Each time that the browser grants a GPU, it gets a new number.
@@ -44,7 +47,12 @@ task play {
     last_frame = now
 
     camera.window = vec2(F32(canvas.client_width), F32(canvas.client_height)).max(vec2(1, 1))
-    for gesture in controls.take_gestures() { hand.make(gesture, edit world.valley, edit camera) }
+    for gesture in controls.take_gestures() {
+      hand.make(gesture, edit world.valley, edit camera) catch refusal {
+        toasts.show(explain(refusal))
+      }
+    }
+
     hand.keep_working(edit world.valley, camera)
     world.advance(seconds)
 
@@ -54,7 +62,16 @@ task play {
     }
 
     graphics.resize_to_display(canvas)
-    if edit picture is some(painter) { painter.draw(canvas, world, camera) }
+    if edit picture is some(painter) {
+      painter.draw(canvas, world, camera, marks.of_hand(hand, controls.tool, world.valley, camera))
+    }
+  }
+}
+
+fn explain(refusal: Refusal) -> Text {
+  match refusal {
+    :no_room => "There's no room for a stack there. Try an open field."
+    :too_many_stacks => "The merchant can keep only {most_stacks} stacks."
   }
 }
 

@@ -4,18 +4,24 @@ import ./controls
 import ./hand { Tool }
 
 table label_of(tool: Tool) -> Str {
-  :look => "Look"
-  :cold => "Cold"
+  :look  => "Look"
+  :lane  => "Lane"
+  :stack => "Stack"
+  :cold  => "Cold"
 }
 
 table hint_for(tool: Tool) -> Str {
-  :look => "Drag to move, and scroll or pinch to zoom."
-  :cold => "Brush cold weather over some barns, and their animals use up to three times the straw."
+  :look  => "Drag to move, and scroll or pinch to zoom."
+  :lane  => "Draw a lane from one lane to another. Wagons will take it if it's shorter."
+  :stack => "Choose a field for a new stack, which comes with three wagons."
+  :cold  => "Brush cold weather over some barns, and their animals use up to three times the straw."
 }
 
 view ToolIcon(tool: Tool) {
   match tool {
     :look => <Icon name={icons.hand}/>
+    :lane => <Icon name={icons.route}/>
+    :stack => <Icon name={icons.wheat}/>
     :cold => <Icon name={icons.snowflake}/>
   }
 }

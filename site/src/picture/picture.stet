@@ -10,6 +10,7 @@ import ../world { World }
 import ./barns
 import ./camera { Camera }
 import ./ground
+import ./marks { Mark }
 import ./paint { Look }
 import ./roads
 import ./snow
@@ -34,7 +35,13 @@ fn Scenery.new(district: District) -> Scenery {
 
 pub fn Picture.new(valley: Valley) -> Picture { Picture { scenery: Scenery(valley.district) } }
 
-pub fn Picture.draw(edit self, canvas: HTMLCanvasElement, world: World, camera: Camera) {
+pub fn Picture.draw(
+  edit self,
+  canvas: HTMLCanvasElement,
+  world: World,
+  camera: Camera,
+  guides: [Mark],
+) {
   valley = world.valley
   if @scenery.edition != valley.district.edition { @scenery = Scenery(valley.district) }
 
@@ -63,6 +70,7 @@ pub fn Picture.draw(edit self, canvas: HTMLCanvasElement, world: World, camera: 
     snow.draw_mist(edit pass, cold, look)
     stacks.draw(edit pass, valley, look)
     barns.draw(edit pass, world, look)
+    marks.draw(edit pass, guides, look)
     wagons.draw(edit pass, world, look)
     snow.draw_flakes(edit pass, valley.weather, look)
   })

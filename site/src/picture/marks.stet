@@ -1,0 +1,68 @@
+// Lines and rings that are drawn over the valley to guide the player.
+import gpu
+import graphics { RenderPass }
+import shading { Quad, Rgb, Vec2, abs, srgb }
+import ../hand { Hand, Tool }
+import ../valley/district { yard_radius }
+import ../valley/valley { Valley }
+import ../valley/weather { spell_radius }
+import ./camera { Camera }
+import ./paint { Look, ember, gold, ink, to_line }
+
+const chalk = srgb(0xfffaf0)
+const frost = srgb(0xbfe0ff)
+
+// A mark follows the places that are `radius` from the line between `from` and `to`. That's a ring
+// if the two are the same, and just the line if `radius` is 0.
+pub data Mark { from: Vec2, to: Vec2, radius: F32, color: Rgb }
+
+fn ring(at: Vec2, radius: F32, color: Rgb) -> Mark { Mark { from: at, to: at, radius, color } }
+
+fn line_through(places: [Vec2], color: Rgb) -> List<Mark> {
+  List.filled_by(max(places.size - 1, 0), k => Mark {
+    from: places[k],
+    to: places[k + 1],
+    radius: 0,
+    color,
+  })
+}
+
+// Shows what the tool would do where the pointer is.
+pub fn of_hand(hand: Hand, tool: Tool, valley: Valley, camera: Camera) -> List<Mark> {
+  place = camera.place_under(hand.pointer else return [])
+  match tool {
+    :look => []
+    :lane => line_through(hand.sketch, chalk)
+    :cold => [ring(place, spell_radius * 0.6, frost)]
+    :stack => match valley.site_for_stack(place) {
+      some(site) => [ring(site, yard_radius, gold)]
+      none => [ring(place, 8, ember)]
+    }
+  }
+}
+
+// Every dark outline goes down before any color, so that a line's pieces join up.
+pub fn draw(edit pass: RenderPass, marks: [Mark], look: Look) {
+  buffer = gpu.Buffer.of(marks)
+  half_width = look.view.size.length() / 1150
+  for is_outline in [true, false] {
+    reach = if is_outline { half_width * 1.9 } else { half_width }
+    pass.draw_quads(
+      buffer,
+      :alpha,
+      mark => mark.quad(reach + look.pixel),
+      (pixel, mark) => {
+        distance = abs(to_line(pixel.position_2d(), mark.from, mark.to) - mark.radius)
+        (if is_outline { ink } else { mark.color }).with_alpha(look.cover(distance - reach))
+      },
+    )
+  }
+}
+
+fn Mark.quad(self, margin: F32) -> Quad {
+  if @from == @to {
+    Quad.square(@from, @radius + margin)
+  } else {
+    Quad.stroke(@from, @to, @radius + margin)
+  }
+}
