@@ -6,6 +6,9 @@
   --font-size: 14px;
   --gold: #ffc53d;
   --cream: #f4ecd6;
+  --faded: #a9b8b8;
+  --ember: #ff6a4d;
+  --mint: #6ff0d0;
 }
 
 html, body { margin: 0; height: 100%; overflow: hidden; background: #14252b; }
@@ -22,6 +25,53 @@ canvas.tool-look { cursor: grab; }
 }
 
 .no-gpu { position: fixed; top: 45%; left: 50%; translate: -50%; padding: 1rem 1.5rem; }
+
+/* These panels are only to read, so the pointer goes through them. */
+.masthead, .accounts, .outlook {
+  position: fixed;
+  padding: 9px 13px;
+  font-size: 13px;
+  line-height: 1.4;
+  font-variant-numeric: tabular-nums;
+  pointer-events: none;
+}
+
+.panel :is(h1, h2, p, dl, dd) { margin: 0; }
+.panel h2 { font-size: 14px; font-weight: 600; }
+.urgent { --mark: var(--ember); }
+.top_up { --mark: var(--mint); }
+
+.masthead { top: 10px; left: 10px; }
+.masthead h1 { font-size: 21px; font-weight: 600; color: var(--gold); }
+.date { color: var(--faded); }
+.promise.broken { color: var(--ember); font-weight: 700; }
+
+.accounts { top: 10px; right: 10px; width: 190px; }
+.accounts dl { display: block; }
+.accounts dl div { display: flex; justify-content: space-between; }
+.accounts dt { color: var(--faded); font: inherit; }
+.accounts dl div:last-child { border-top: 1px solid #ffffff30; }
+.accounts .thrift { margin-top: 4px; color: var(--faded); font-size: 12px; }
+.thrift strong { color: var(--gold); font-size: 14px; }
+
+.outlook { bottom: 10px; left: 10px; width: 240px; }
+.days { display: flex; gap: 2px; height: 44px; margin-top: 4px; }
+.days div { flex: 1; display: flex; flex-direction: column; justify-content: end; }
+.days i { background: var(--mark, #b8933c); transition: height 0.2s linear; }
+.axis, .key { display: flex; justify-content: space-between; font-size: 12px; }
+.axis { color: var(--faded); font-size: 11px; }
+
+.key span::before {
+  content: "";
+  display: inline-block;
+  width: 10px;
+  height: 10px;
+  margin-right: 5px;
+  vertical-align: -1px;
+  box-sizing: border-box;
+  border: 2px solid var(--mark);
+  border-radius: 50%;
+}
 
 /* The dock spans the window, so it has to let the pointer through to the valley. */
 .dock {

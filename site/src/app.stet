@@ -1,11 +1,17 @@
 // The page: the valley fills the window, and the controls lie over it.
 import widgets/toasts
+import ./panels { Accounts, Masthead, Outlook }
 import ./stage { Stage }
 import ./toolbar { Toolbar }
 
 view Page() {
   <main class="dark">
     <Stage/>
+    if stage.latest is some(report) {
+      <Masthead report={report}/>
+      <Accounts stock={report.stock} paces_per_bale={report.paces_per_bale}/>
+      <Outlook report={report}/>
+    }
     <Toolbar/>
     <toasts.ToastList/>
   </main>

@@ -9,11 +9,17 @@ import ./hand { Hand, Refusal }
 import ./picture/camera { Camera }
 import ./picture/marks
 import ./picture/picture { Picture }
+import ./report { Report }
 import ./valley/valley { most_stacks }
 import ./world { World }
 
 // Each time that the browser grants a GPU, it gets a new number.
 type Graphics = awaited | missing | ready(number: Int)
+
+// Figures that changed more often than this many milliseconds couldn't be read.
+const report_gap = 200.0
+
+pub var latest: Report? = none
 
 var screen: HTMLCanvasElement? = none
 var support = Graphics.awaited
@@ -39,7 +45,7 @@ task play {
 
   var world = World(1), camera = Camera(), hand = Hand()
   var picture: Picture? = none, drawn_with = Graphics.awaited
-  var last_frame = await Window.next_frame()
+  var last_frame = await Window.next_frame(), last_report = -report_gap
   loop {
     // A hidden tab gets no frames, so the gap is limited.
     now = await Window.next_frame()
@@ -55,6 +61,10 @@ task play {
 
     hand.keep_working(edit world.valley, camera)
     world.advance(seconds)
+    if now - last_report >= report_gap {
+      last_report = now
+      @latest = Report(world.valley)
+    }
 
     if drawn_with != @support {
       drawn_with = @support

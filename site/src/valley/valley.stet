@@ -9,6 +9,7 @@ import ./dispatcher { Wagon }
 import ./district { District }
 import ./journey { Journey }
 import ./settlement { Farm }
+import ./tally { Tally }
 import ./weather { Weather }
 
 pub const most_stacks = 12
@@ -28,6 +29,7 @@ pub type Valley {
   pub readonly weather: Weather = Weather(),
   pub readonly wagons: List<Wagon> = [],
   pub readonly chills: List<Chill>,
+  pub readonly tally: Tally = Tally(),
   pub offers_top_ups: Bool = true,
   rng: Rng,
 }
@@ -108,6 +110,7 @@ pub fn Valley.tick(edit self) -> List<Delivery> {
   @weather.tick(@trade.now, edit @rng)
   for barn, farm in @district.farms { @chills[barn] = @weather.chill_at(farm.at) }
   deliveries = @trade.tick(@chills)
+  @keep_tally(deliveries)
 
   for stack in 0..@district.stacks.size { @trade.harvest(stack, bales_harvested) }
   for number, wagon in @wagons {
@@ -116,4 +119,15 @@ pub fn Valley.tick(edit self) -> List<Delivery> {
 
   dispatcher.dispatch(edit @trade, edit @district, edit @wagons, @chills, @offers_top_ups)
   deliveries
+}
+
+fn Valley.keep_tally(edit self, deliveries: [Delivery]) {
+  now = F64(@trade.now)
+  var paces: F32 = 0
+  for wagon in @wagons {
+    paces += (wagon.journey.place_at(now) - wagon.journey.place_at(now - 1)).length()
+  }
+
+  has_shortage = @trade.ledger.barns.any(barn => barn.bales == 0)
+  @tally.record(@trade.now, F64(paces), deliveries.sum(made => made.bales), has_shortage)
 }

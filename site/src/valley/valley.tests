@@ -37,6 +37,16 @@ test "a long blizzard empties barns, and more stacks save them" {
   expect barns_emptied(edit prepared, year / 2, has_blizzard: true) == 0
 }
 
+test "top-ups save over a third of the driving" {
+  set_time_limit(120s)
+  var sharing = Valley(1), waiting = Valley(1)
+  waiting.offers_top_ups = false
+  _ = (barns_emptied(edit sharing, year), barns_emptied(edit waiting, year))
+  (some(thrifty), some(wasteful)) = (sharing.tally.paces_per_bale(), waiting.tally.paces_per_bale())
+    else panic("nothing was delivered")
+  expect 8 < thrifty < wasteful * 2 / 3
+}
+
 test "there's a limit to the stacks" {
   var valley = Valley(1)
   for k in 0..40 {
