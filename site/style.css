@@ -27,7 +27,7 @@ canvas.tool-look { cursor: grab; }
 .no-gpu { position: fixed; top: 45%; left: 50%; translate: -50%; padding: 1rem 1.5rem; }
 
 /* These panels are only to read, so the pointer goes through them. */
-.masthead, .accounts, .outlook {
+.masthead, .accounts, .outlook, .details {
   position: fixed;
   padding: 9px 13px;
   font-size: 13px;
@@ -60,6 +60,11 @@ canvas.tool-look { cursor: grab; }
 .days i { background: var(--mark, #b8933c); transition: height 0.2s linear; }
 .axis, .key { display: flex; justify-content: space-between; font-size: 12px; }
 .axis { color: var(--faded); font-size: 11px; }
+
+.details { right: 10px; bottom: 10px; width: 270px; }
+.details h2 { color: var(--gold); font-size: 16px; }
+.details ol { flex-wrap: wrap; justify-content: start; gap: 0 10px; margin: 2px 0 0; padding: 0; list-style: none; }
+.details li { margin: 0; }
 
 .key span::before {
   content: "";

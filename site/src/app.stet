@@ -1,6 +1,6 @@
 // The page: the valley fills the window, and the controls lie over it.
 import widgets/toasts
-import ./panels { Accounts, Masthead, Outlook }
+import ./panels { Accounts, Details, Masthead, Outlook }
 import ./stage { Stage }
 import ./toolbar { Toolbar }
 
@@ -12,6 +12,7 @@ view Page() {
       <Accounts stock={report.stock} paces_per_bale={report.paces_per_bale}/>
       <Outlook report={report}/>
     }
+    if stage.card is some(card) { <Details card={card}/> }
     <Toolbar/>
     <toasts.ToastList/>
   </main>

@@ -32,7 +32,8 @@ pub fn move(event: PointerEvent) {
 }
 
 pub fn lift(event: PointerEvent) {
-  @pointers.lift(event)
+  is_tap = @pointers.lift(event)
+  if is_tap and @tool == :look { @waiting.push(:pin(pixel_of(event))) }
   @waiting.push(:release)
 }
 

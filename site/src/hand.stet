@@ -1,6 +1,7 @@
 // The player's hand: what the pointer does to the valley, with each tool.
 import shading { Vec2 }
 import ./picture/camera { Camera }
+import ./subject { Subject }
 import ./valley/land
 import ./valley/valley { Valley, most_stacks }
 
@@ -11,6 +12,7 @@ pub type Gesture =
   | point(Vec2)
   | press(Vec2, Tool)
   | release
+  | pin(Vec2)
   | leave
   | drag_view(from: Vec2, to: Vec2, zoom: F32)
 
@@ -18,11 +20,13 @@ pub type Gesture =
 pub type Refusal = no_room | too_many_stacks
 
 // `pointer` is a pixel of the window, and `held` is the tool that's being pressed down there.
-// `sketch` has the places along a lane that's still being drawn.
+// `sketch` has the places along a lane that's still being drawn, and `pinned` is what was last
+// tapped.
 pub type Hand {
   pub readonly pointer: Vec2? = none,
   pub readonly sketch: List<Vec2> = [],
   held: Tool? = none,
+  pinned: Subject? = none,
 }
 
 pub fn Hand.new() -> Hand { Hand {} }
@@ -32,7 +36,8 @@ pub fn Hand.make(edit self, gesture: Gesture, edit valley: Valley, edit camera: 
     :point(pixel) => @pointer = pixel
     :press(pixel, tool) => (@pointer, @held, @sketch) = (pixel, tool, [])
     :release => @release(edit valley, camera)
-    :leave => self = Hand()
+    :pin(pixel) => @pinned = subject_under(pixel, valley, camera)
+    :leave => self = Hand { pinned: @pinned }
     :drag_view(from, to, zoom) => camera.drag(from, to, zoom)
   }
 
@@ -63,4 +68,19 @@ fn Hand.release(edit self, edit valley: Valley, camera: Camera) {
       Refusal.too_many_stacks
     }
   }
+}
+
+// What the player is asking about: the thing under an idle pointer, or else the one that's pinned.
+pub fn Hand.attention(self, valley: Valley, camera: Camera) -> Subject? {
+  if @held is none
+      and @pointer is some(pixel)
+      and subject_under(pixel, valley, camera) is some(found) {
+    return found
+  }
+
+  @pinned
+}
+
+fn subject_under(pixel: Vec2, valley: Valley, camera: Camera) -> Subject? {
+  subject.near(camera.place_under(pixel), 8 / camera.scale(), valley)
 }

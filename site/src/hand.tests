@@ -35,3 +35,15 @@ test "a stack is built where it's let go, if there's room" {
     and (valley.district.stacks[6] - vec2(560, 640)).length() < 30
   expect after([:press(pixel(0, 0), :stack), :release]) fails Refusal.no_room
 }
+
+test "a tapped barn keeps the attention until something else is tapped" {
+  var valley = Valley(1), camera = Camera(), hand = Hand()
+  for gesture in [Gesture.pin(camera.pixel_of(valley.district.farms[7].at)), :leave] {
+    hand.make(gesture, edit valley, edit camera)
+  }
+
+  expect hand.attention(valley, camera) == Subject.barn(7)
+
+  hand.make(:pin(pixel(0, 0)), edit valley, edit camera)
+  expect hand.attention(valley, camera) is none
+}

@@ -1,5 +1,6 @@
 // The panels in the window's corners.
 import ./report { Due, Report, Stock, outlook_days }
+import ./subject { Card }
 
 pub view Masthead(report: Report) {
   <header class="panel masthead">
@@ -51,4 +52,16 @@ view Column(due: Due, tallest: Int) {
     <i class="top_up" style.height="{due.top_ups * 100 / tallest}%"></i>
     <i class="urgent" style.height="{due.urgent * 100 / tallest}%"></i>
   </div>
+}
+
+pub view Details(card: Card) {
+  <aside class="panel details">
+    <h2>{card.title}</h2>
+    for k, line in card.lines key k { <p>{line}</p> }
+    <ol class="key" aria-label="Stops ahead">
+      for call in card.calls {
+        <li><span class={call.purpose.name}>{call.farm}</span></li>
+      }
+    </ol>
+  </aside>
 }

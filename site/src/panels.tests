@@ -1,5 +1,7 @@
+import shading { vec2 }
 import test_tabs { css }
-import ./viewer { Viewer }
+import ./valley/names
+import ./viewer { Viewer, is_white }
 
 with test_tabs
 
@@ -27,4 +29,28 @@ test "the panels give the date, the promise and the ledger's own figures" {
   urgent = valley.statuses().count(status => status == :urgent)
   top_ups = valley.trade.rounds.sum(round => round.stops.count(stop => stop.purpose == :top_up))
   expect tab.texts(css(".key span")) == ["{urgent} urgent", "{top_ups} to top up early"]
+}
+
+test "pointing at a barn shows its card, and traces the round that's coming to it" {
+  set_time_limit(5m)
+  var viewer = Viewer()
+  valley = copy viewer.world.valley
+  wagon = valley.trade.rounds.find_where(
+    round => round.stops.last() is some(stop) and stop.arrives > 200
+  ) else panic("no round is long")
+  stops = valley.trade.rounds[wagon].stops
+  farm = valley.district.farms[stops[stops.size - 1].barn]
+  expect viewer.tab.count(css(".details")) == 0
+
+  viewer.point_at(farm.at)
+  viewer.watch(300ms)
+  viewer.redraw()
+  expect viewer.tab.texts(css(".details h2")) == ["{farm.name} barn"]
+  expect viewer.tab.has_text(css(".details"), names.horse(wagon))
+  expect is_white(viewer.color_at(valley.district.lanes.place_of(farm.gate)))
+
+  viewer.point_at(vec2(560, 640))
+  viewer.skip(1s)
+  expect viewer.tab.count(css(".details")) == 0
+  expect not is_white(viewer.color_at(valley.district.lanes.place_of(farm.gate)))
 }

@@ -10,6 +10,7 @@ import ./picture/camera { Camera }
 import ./picture/marks
 import ./picture/picture { Picture }
 import ./report { Report }
+import ./subject { Card }
 import ./valley/valley { most_stacks }
 import ./world { World }
 
@@ -20,6 +21,7 @@ type Graphics = awaited | missing | ready(number: Int)
 const report_gap = 200.0
 
 pub var latest: Report? = none
+pub var card: Card? = none
 
 var screen: HTMLCanvasElement? = none
 var support = Graphics.awaited
@@ -61,9 +63,11 @@ task play {
 
     hand.keep_working(edit world.valley, camera)
     world.advance(seconds)
+    attention = hand.attention(world.valley, camera)
     if now - last_report >= report_gap {
       last_report = now
       @latest = Report(world.valley)
+      @card = attention.map(subject => subject.card(world.valley))
     }
 
     if drawn_with != @support {
@@ -73,7 +77,11 @@ task play {
 
     graphics.resize_to_display(canvas)
     if edit picture is some(painter) {
-      painter.draw(canvas, world, camera, marks.of_hand(hand, controls.tool, world.valley, camera))
+      guides = match attention {
+        some(subject) => marks.of_subject(subject, world)
+        none => []
+      }
+      painter.draw(canvas, world, camera, guides + marks.of_hand(hand, controls.tool, world.valley, camera))
     }
   }
 }

@@ -11,7 +11,7 @@ table label_of(tool: Tool) -> Str {
 }
 
 table hint_for(tool: Tool) -> Str {
-  :look  => "Drag to move, and scroll or pinch to zoom."
+  :look  => "Tap a wagon or a barn to follow its round. Drag to move, and scroll or pinch to zoom."
   :lane  => "Draw a lane from one lane to another. Wagons will take it if it's shorter."
   :stack => "Choose a field for a new stack, which comes with three wagons."
   :cold  => "Brush cold weather over some barns, and their animals use up to three times the straw."

@@ -3,11 +3,13 @@ import gpu
 import graphics { RenderPass }
 import shading { Quad, Rgb, Vec2, abs, srgb }
 import ../hand { Hand, Tool }
+import ../subject { Outline, Subject }
 import ../valley/district { yard_radius }
 import ../valley/valley { Valley }
 import ../valley/weather { spell_radius }
+import ../world { World }
 import ./camera { Camera }
-import ./paint { Look, ember, gold, ink, to_line }
+import ./paint { Look, ember, gold, ink, mint, to_line }
 
 const chalk = srgb(0xfffaf0)
 const frost = srgb(0xbfe0ff)
@@ -39,6 +41,23 @@ pub fn of_hand(hand: Hand, tool: Tool, valley: Valley, camera: Camera) -> List<M
       none => [ring(place, 8, ember)]
     }
   }
+}
+
+// Rings the subject, and traces what's left of each round that has to do with it.
+pub fn of_subject(subject: Subject, world: World) -> List<Mark> {
+  (valley, time) = (world.valley, world.time())
+  var marks = List<Mark>()
+  for wagon in subject.wagons(valley) {
+    marks.append(line_through(valley.wagons[wagon].journey.way_after(time), chalk))
+    for stop in valley.trade.rounds[wagon].stops {
+      farm = valley.district.farms[stop.barn]
+      marks.push(ring(farm.at, farm.radius() + 2, if stop.purpose == :urgent { ember } else { mint }))
+    }
+  }
+
+  Outline { at, radius } = subject.outline(valley, time)
+  marks.push(ring(at, radius + 6, chalk))
+  marks
 }
 
 // Every dark outline goes down before any color, so that a line's pieces join up.

@@ -38,3 +38,8 @@ pub fn Journey.place_at(self, time: Time) -> Vec2 {
   next = @waypoints.get(passed) else return last.at
   last.at.mix(next.at, F32((time - last.time) / (next.time - last.time)))
 }
+
+// The places that are still to be passed, beginning with where the wagon is.
+pub fn Journey.way_after(self, time: Time) -> List<Vec2> {
+  [@place_at(time)] + @waypoints.filter(waypoint => waypoint.time > time).map(waypoint => waypoint.at)
+}
