@@ -15,6 +15,7 @@ html, body { margin: 0; height: 100%; overflow: hidden; background: #14252b; }
 main { color: var(--cream); }
 
 canvas { position: fixed; inset: 0; width: 100%; height: 100%; touch-action: none; cursor: crosshair; }
+canvas:focus-visible { outline-offset: -2px; }
 canvas.tool-look { cursor: grab; }
 
 .panel {
@@ -93,6 +94,29 @@ canvas.tool-look { cursor: grab; }
 .toolbar { display: flex; flex-wrap: wrap; justify-content: center; gap: 4px 14px; padding: 5px; pointer-events: auto; }
 .toolbar > div { display: flex; align-items: center; gap: 2px; }
 .toolbar button { color: var(--cream); }
-.toolbar button[aria-pressed="true"] { background: var(--gold); color: #221a05; }
+.tools button[aria-pressed="true"] { background: var(--gold); color: #221a05; }
+.settings button[aria-pressed="true"] { background: #6ff0d026; color: var(--mint); }
 
 .toasts { --toasts-inset: auto 1rem 7rem auto; }
+
+/* In a smaller window, the lower panels rise above the dock and the settings lose their words. */
+@media (max-width: 1320px) {
+  .settings span { display: none; }
+}
+
+@media (max-width: 1120px) {
+  .outlook, .details { bottom: 96px; }
+}
+
+/* On a phone, there's room for little but the valley. */
+@media (max-width: 700px), (max-height: 500px) {
+  .masthead, .accounts, .details { padding: 6px 9px; font-size: 11px; }
+  .masthead h1 { font-size: 16px; }
+  .accounts { width: 135px; }
+  .accounts .thrift, .outlook { display: none; }
+  .details { bottom: 112px; width: 230px; }
+  .hint { font-size: 12px; }
+  .toolbar { gap: 4px; }
+  .toolbar button { padding: 4px 9px; }
+  .tools button { flex-direction: column; gap: 0; font-size: 11px; }
+}

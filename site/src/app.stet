@@ -1,11 +1,13 @@
 // The page: the valley fills the window, and the controls lie over it.
+import widgets/dialog
 import widgets/toasts
+import widgets/tooltips
 import ./panels { Accounts, Details, Masthead, Outlook }
 import ./stage { Stage }
 import ./toolbar { Toolbar }
 
 view Page() {
-  <main class="dark">
+  <main class="dark" on.keydown={toolbar.press_key(event)}>
     <Stage/>
     if stage.latest is some(report) {
       <Masthead report={report}/>
@@ -14,6 +16,8 @@ view Page() {
     }
     if stage.card is some(card) { <Details card={card}/> }
     <Toolbar/>
+    <dialog.ConfirmDialog/>
+    <tooltips.Tooltips/>
     <toasts.ToastList/>
   </main>
 }

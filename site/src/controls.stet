@@ -4,12 +4,22 @@ import extra/gestures { Motion, Pointers }
 import ./hand { Gesture, Tool }
 
 pub var tool = Tool.cold
+pub var is_paused = false
+pub var is_hurried = false
+pub var offers_top_ups = true
+pub var valley_number = 1
+
+pub live speed = if @is_paused { 0.0 } else if @is_hurried { 4.0 } else { 1.0 }
 
 var pointers = Pointers.new()
 var is_using_tool = false
 var waiting: List<Gesture> = []
 
 pub fn choose(choice: Tool) { @tool = choice }
+pub fn toggle_pause() { @is_paused = not @is_paused }
+pub fn toggle_hurry() { (@is_hurried, @is_paused) = (not @is_hurried, false) }
+pub fn toggle_top_ups() { @offers_top_ups = not @offers_top_ups }
+pub fn move_on() { @valley_number += 1 }
 
 pub fn take_gestures() -> List<Gesture> { replace(edit @waiting, []) }
 
@@ -47,6 +57,12 @@ pub fn leave() { @waiting.push(:leave) }
 pub fn turn_wheel(event: PointerEvent) {
   event.prevent_default()
   move_view(gestures.wheel(event, always_zooms: true))
+}
+
+// The arrow keys move the view, and + and - zoom it.
+pub fn press_key(event: KeyEvent) {
+  (width, height) = Window.size()
+  if gestures.key(event, F64(width), F64(height)) is some(motion) { move_view(motion) }
 }
 
 fn move_view(motion: Motion) {

@@ -44,8 +44,9 @@ task find_gpu {
 // The world belongs to this task, so it outlasts any one GPU.
 task play {
   run while @screen is some(canvas)
+  restart on controls.valley_number
 
-  var world = World(1), camera = Camera(), hand = Hand()
+  var world = World(controls.valley_number), camera = Camera(), hand = Hand()
   var picture: Picture? = none, drawn_with = Graphics.awaited
   var last_frame = await Window.next_frame(), last_report = -report_gap
   loop {
@@ -62,7 +63,8 @@ task play {
     }
 
     hand.keep_working(edit world.valley, camera)
-    world.advance(seconds)
+    world.valley.offers_top_ups = controls.offers_top_ups
+    world.advance(seconds * controls.speed)
     attention = hand.attention(world.valley, camera)
     if now - last_report >= report_gap {
       last_report = now
@@ -98,6 +100,8 @@ pub view Stage() {
     class="tool-{controls.tool.name}"
     role="img"
     aria-label="A valley of barns, lanes and straw wagons"
+    tabindex="0"
+    on.keydown={controls.press_key(event)}
     on.mount={@screen = element}
     on.pointerdown={controls.press(event)}
     on.pointermove={controls.move(event)}

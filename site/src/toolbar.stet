@@ -1,14 +1,25 @@
-// The tools along the bottom of the window.
+// The buttons along the bottom of the window, and their keys.
 import icons { Icon }
+import widgets/dialog
+import widgets/shortcuts { Command }
 import ./controls
 import ./hand { Tool }
 
-table label_of(tool: Tool) -> Str {
-  :look  => "Look"
-  :lane  => "Lane"
-  :stack => "Stack"
-  :cold  => "Cold"
-}
+pub type Action = choose(Tool) | pause | hurry | toggle_top_ups | new_valley
+
+const tool_commands: List<Command<Action>> = [
+  Command { id: Action.choose(:look), label: "Look", keys: "1" },
+  Command { id: Action.choose(:lane), label: "Lane", keys: "2" },
+  Command { id: Action.choose(:stack), label: "Stack", keys: "3" },
+  Command { id: Action.choose(:cold), label: "Cold", keys: "4" },
+]
+
+const other_commands: List<Command<Action>> = [
+  Command { id: Action.pause, label: "Pause", keys: "p" },
+  Command { id: Action.hurry, label: "Hurry", keys: "h" },
+  Command { id: Action.toggle_top_ups, label: "Top-ups", keys: "t" },
+  Command { id: Action.new_valley, label: "New valley", keys: "n" },
+]
 
 table hint_for(tool: Tool) -> Str {
   :look  => "Tap a wagon or a barn to follow its round. Drag to move, and scroll or pinch to zoom."
@@ -17,12 +28,50 @@ table hint_for(tool: Tool) -> Str {
   :cold  => "Brush cold weather over some barns, and their animals use up to three times the straw."
 }
 
-view ToolIcon(tool: Tool) {
-  match tool {
-    :look => <Icon name={icons.hand}/>
-    :lane => <Icon name={icons.route}/>
-    :stack => <Icon name={icons.wheat}/>
-    :cold => <Icon name={icons.snowflake}/>
+table tip_for(action: Action) -> Str {
+  :choose(:look)  => "Look around"
+  :choose(:lane)  => "Draw lanes"
+  :choose(:stack) => "Place stacks"
+  :choose(:cold)  => "Bring cold weather"
+  :pause          => "Stop the clock"
+  :hurry          => "Run four times as fast"
+  :toggle_top_ups => "Turn these off, and wagons visit only urgent barns"
+  :new_valley     => "Start again in another valley"
+}
+
+var listener = shortcuts.Listener()
+
+pub fn press_key(event: KeyEvent) {
+  if @listener.press(event, tool_commands + other_commands) is some(action) { run(action) }
+}
+
+fn run(action: Action) {
+  match action {
+    :choose(tool) => controls.choose(tool)
+    :pause => controls.toggle_pause()
+    :hurry => controls.toggle_hurry()
+    :toggle_top_ups => controls.toggle_top_ups()
+    :new_valley => offer_new_valley()
+  }
+}
+
+action offer_new_valley() {
+  skip if running
+
+  detail = "The lanes and stacks that you've added here will be gone."
+  if await dialog.confirm("Move to a new valley?", detail: detail, accept: "Move") {
+    controls.move_on()
+  }
+}
+
+// Whether the action's button is pressed in. It's none for a button that doesn't stay in.
+fn is_on(action: Action) -> Bool? {
+  match action {
+    :choose(tool) => controls.tool == tool
+    :pause => controls.is_paused
+    :hurry => controls.is_hurried
+    :toggle_top_ups => controls.offers_top_ups
+    :new_valley => none
   }
 }
 
@@ -30,18 +79,35 @@ pub view Toolbar() {
   <footer class="dock">
     <p class="hint">{hint_for(controls.tool)}</p>
     <div class="panel toolbar">
-      <div role="group" aria-label="Tools">
-        for tool in Tool.all {
-          <button
-            class="ghost"
-            aria-pressed={controls.tool == tool}
-            on.click={controls.choose(tool)}
-          >
-            <ToolIcon tool={tool}/>
-            {label_of(tool)}
-          </button>
-        }
+      <div class="tools" role="group" aria-label="Tools">
+        for command in tool_commands key command.label { <Button command={command}/> }
+      </div>
+      <div class="settings" role="group" aria-label="Settings">
+        for command in other_commands key command.label { <Button command={command}/> }
       </div>
     </div>
   </footer>
+}
+
+view Button(command: Command<Action>) {
+  <button
+    class="ghost"
+    aria-label={command.label}
+    aria-pressed={is_on(command.id)}
+    data-tip={tip_for(command.id)}
+    data-tip-keys={command.keys.upper_ascii()}
+    on.click={run(command.id)}
+  >
+    match command.id {
+      :choose(:look) => <Icon name={icons.hand}/>
+      :choose(:lane) => <Icon name={icons.route}/>
+      :choose(:stack) => <Icon name={icons.wheat}/>
+      :choose(:cold) => <Icon name={icons.snowflake}/>
+      :pause => <Icon name={icons.pause}/>
+      :hurry => <Icon name={icons.fast_forward}/>
+      :toggle_top_ups => <Icon name={icons.package_plus}/>
+      :new_valley => <Icon name={icons.map}/>
+    }
+    <span>{command.label}</span>
+  </button>
 }

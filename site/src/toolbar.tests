@@ -1,0 +1,49 @@
+import test_tabs { css, open_tab, wait }
+
+with test_tabs
+
+test "a tool can be chosen by its button or its key, and has its own hint" {
+  tab = open_tab("/")
+  tab.click("Stack")
+  expect tab.texts(css(".tools [aria-pressed=true]")) == ["Stack"]
+  tab.press("2")
+  expect tab.texts(css(".tools [aria-pressed=true]")) == ["Lane"]
+  expect tab.has_text(css(".hint"), "Draw a lane")
+}
+
+test "a day takes eight seconds, or two in a hurry, and none passes in a pause" {
+  set_time_limit(2m)
+  tab = open_tab("/")
+  tab.set_frame_rate(5)
+  wait(9s)
+  expect tab.texts(css(".date")) == ["Day 3, Autumn"]
+  tab.click("Pause")
+  wait(9s)
+  expect tab.texts(css(".date")) == ["Day 3, Autumn"]
+  tab.click("Hurry")
+  wait(5s)
+  expect tab.texts(css(".date")) == ["Day 5, Autumn"]
+}
+
+test "turning top-ups off stops new ones being booked" {
+  set_time_limit(2m)
+  tab = open_tab("/")
+  tab.set_frame_rate(5)
+  tab.click("Top-ups")
+  wait(1s)
+  expect not tab.is_visible("0 to top up early")
+  wait(30s)
+  expect tab.is_visible("0 to top up early")
+}
+
+test "a new valley starts afresh, once the player has agreed" {
+  set_time_limit(2m)
+  tab = open_tab("/")
+  tab.set_frame_rate(5)
+  wait(9s)
+  tab.click("New valley")
+  expect tab.texts(css(".date")) == ["Day 3, Autumn"]
+  tab.click("Move")
+  wait(1s)
+  expect tab.texts(css(".date")) == ["Day 2, Autumn"]
+}
