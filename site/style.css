@@ -15,7 +15,7 @@ html, body { margin: 0; height: 100%; overflow: hidden; background: #14252b; }
 main { color: var(--cream); }
 
 canvas { position: fixed; inset: 0; width: 100%; height: 100%; touch-action: none; cursor: crosshair; }
-canvas:focus-visible { outline-offset: -2px; }
+canvas:focus-visible { outline: 2px solid #ffffff30; outline-offset: -2px; }
 canvas.tool-look { cursor: grab; }
 
 .panel {

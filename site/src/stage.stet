@@ -83,7 +83,13 @@ task play {
         some(subject) => marks.of_subject(subject, world)
         none => []
       }
-      painter.draw(canvas, world, camera, guides + marks.of_hand(hand, controls.tool, world.valley, camera))
+
+      painter.draw(
+        canvas,
+        world,
+        camera,
+        guides + marks.of_hand(hand, controls.tool, world.valley, camera),
+      )
     }
   }
 }

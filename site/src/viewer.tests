@@ -55,6 +55,15 @@ pub fn Viewer.drag_view(edit self, from: Vec2, to: Vec2) {
   @camera.drag(from, to, 1)
 }
 
+// Brings a place to the middle of the window, and turns the wheel until it's as large as can be.
+pub fn Viewer.close_in_on(edit self, place: Vec2) {
+  middle = @camera.window / 2
+  @drag_view(@camera.pixel_of(place), middle)
+  for _ in 0..10 { @tab.scroll_by(css("canvas"), 0.0, -500.0) }
+  @camera.drag(middle, middle, 100)
+  @tab.hover("Look")
+}
+
 pub fn Viewer.color_at(self, place: Vec2) -> TestColor {
   pixel = @camera.pixel_of(place)
   @tab.color_at(css("canvas"), F64(pixel.x), F64(pixel.y))

@@ -51,7 +51,9 @@ pub fn of_subject(subject: Subject, world: World) -> List<Mark> {
     marks.append(line_through(valley.wagons[wagon].journey.way_after(time), chalk))
     for stop in valley.trade.rounds[wagon].stops {
       farm = valley.district.farms[stop.barn]
-      marks.push(ring(farm.at, farm.radius() + 2, if stop.purpose == :urgent { ember } else { mint }))
+      marks.push(
+        ring(farm.at, farm.radius() + 2, if stop.purpose == :urgent { ember } else { mint })
+      )
     }
   }
 

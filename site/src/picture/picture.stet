@@ -13,6 +13,7 @@ import ./ground
 import ./marks { Mark }
 import ./paint { Look }
 import ./roads
+import ./sheep { Sheep }
 import ./snow
 import ./stacks
 import ./trails { Trails }
@@ -23,13 +24,19 @@ import ./wagons
 pub type Picture { scenery: Scenery, trails: Trails = Trails() }
 
 // The things that change only when the map does.
-type Scenery { edition: Int, stretches: gpu.Buffer<Stretch>, trees: gpu.Buffer<Tree> }
+type Scenery {
+  edition: Int,
+  stretches: gpu.Buffer<Stretch>,
+  trees: gpu.Buffer<Tree>,
+  flocks: gpu.Buffer<Sheep>,
+}
 
 fn Scenery.new(district: District) -> Scenery {
   Scenery {
     edition: district.edition,
     stretches: gpu.Buffer.of(district.lanes.stretches),
     trees: gpu.Buffer.of(trees.plant(district)),
+    flocks: gpu.Buffer.of(sheep.flocks(district)),
   }
 }
 
@@ -66,6 +73,7 @@ pub fn Picture.draw(
 
     roads.draw(edit pass, @scenery.stretches, look)
     @trails.draw(edit pass, glow, look)
+    sheep.draw(edit pass, @scenery.flocks, cold, look)
     trees.draw(edit pass, @scenery.trees, cold, look)
     snow.draw_mist(edit pass, cold, look)
     stacks.draw(edit pass, valley, look)

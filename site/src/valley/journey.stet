@@ -41,5 +41,6 @@ pub fn Journey.place_at(self, time: Time) -> Vec2 {
 
 // The places that are still to be passed, beginning with where the wagon is.
 pub fn Journey.way_after(self, time: Time) -> List<Vec2> {
-  [@place_at(time)] + @waypoints.filter(waypoint => waypoint.time > time).map(waypoint => waypoint.at)
+  [@place_at(time)]
+    + @waypoints.filter(waypoint => waypoint.time > time).map(waypoint => waypoint.at)
 }

@@ -14,7 +14,8 @@ const endings: List<Text> = [
 const horses: List<Text> = [
   "Bess", "Dobbin", "Clover", "Major", "Bonny", "Captain", "Daisy", "Duke", "Blossom", "Boxer",
   "Jewel", "Punch", "Violet", "Samson", "Maggie", "Drummer", "Poppy", "Hector", "Smiler", "Tinker",
-  "Bramble", "Noble", "Damson", "Gilbert", "Kitty", "Prince", "Sorrel", "Toby", "Willow", "Barley", "Nell", "Jolly", "Admiral", "Meg", "Sultan", "Pippin",
+  "Bramble", "Noble", "Damson", "Gilbert", "Kitty", "Prince", "Sorrel", "Toby", "Willow", "Barley",
+  "Nell", "Jolly", "Admiral", "Meg", "Sultan", "Pippin",
 ]
 
 // The two lists' lengths have no common factor, so every pair comes up before any is repeated.

@@ -16,4 +16,6 @@ pub fn Tally.record(edit self, now: Int, paces: F64, bales: Int, has_shortage: B
 }
 
 // How far the wagons have lately driven for each bale that they delivered.
-pub fn Tally.paces_per_bale(self) -> F64? { if @bales >= 1 { @paces / @bales } else { none } }
+pub fn Tally.paces_per_bale(self) -> F64? {
+  if @bales >= 1 { @paces / @bales } else { none }
+}

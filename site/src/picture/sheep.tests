@@ -1,0 +1,19 @@
+import test_tabs
+import ../viewer { Viewer }
+
+test "in the cold, a sheep stands against its barn's wall" with test_tabs {
+  set_time_limit(5m)
+  var viewer = Viewer()
+  sheep = flocks(viewer.world.valley.district)
+      .first_where(sheep => (sheep.shelter - vec2(800, 500)).length() < 200)
+    else panic("there are no sheep")
+  viewer.point_at(sheep.shelter)
+  viewer.tab.pointer_down()
+  viewer.tab.pointer_up()
+  viewer.close_in_on(sheep.shelter)
+  viewer.skip(1s)
+
+  // Wool is a warm white, and snow is a cold one.
+  color = viewer.color_at(sheep.shelter)
+  expect color.g > 160 and color.r > color.b
+}
