@@ -44,7 +44,7 @@ canvas.tool-look { cursor: grab; }
 
 .masthead { top: 10px; left: 10px; }
 .masthead h1 { font-size: 21px; font-weight: 600; color: var(--gold); }
-.date { color: var(--faded); }
+.masthead .premise { width: 235px; margin-bottom: 3px; color: var(--faded); font-size: 12px; }
 .promise.broken { color: var(--ember); font-weight: 700; }
 
 .accounts { top: 10px; right: 10px; width: 190px; }
@@ -106,6 +106,7 @@ canvas.tool-look { cursor: grab; }
 
 @media (max-width: 1120px) {
   .outlook, .details { bottom: 96px; }
+  .premise { display: none; }
 }
 
 /* On a phone, there's room for little but the valley. */

@@ -5,6 +5,9 @@ import ./subject { Card }
 pub view Masthead(report: Report) {
   <header class="panel masthead">
     <h1>"Straw Before They Ask"</h1>
+    <p class="premise">
+      "The barns never order, and the merchant has promised that none will run out."
+    </p>
     <p class="date">"Day {report.day}, {report.season.title}"</p>
     <p class="promise" class.broken={report.is_promise_broken}>{report.promise}</p>
   </header>

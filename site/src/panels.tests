@@ -10,7 +10,7 @@ test "the panels give the date, the promise and the ledger's own figures" {
   var viewer = Viewer()
   viewer.watch(40ms)
   (tab, valley) = (viewer.tab, viewer.world.valley)
-  expect tab.texts(css(".masthead p")) == ["Day 2, Autumn", "No barn has ever run out."]
+  expect tab.texts(css(".date, .promise")) == ["Day 2, Autumn", "No barn has ever run out."]
 
   ledger = valley.trade.ledger
   bales = [

@@ -2,22 +2,20 @@
 import browser
 import gpu
 import graphics
-import shading { vec2 }
+import shading { Vec2, vec2 }
 import widgets/toasts
 import ./controls
-import ./hand { Hand, Refusal }
-import ./picture/camera { Camera }
-import ./picture/marks
+import ./hand { Refusal, Tool }
 import ./picture/picture { Picture }
 import ./report { Report }
+import ./session { Session }
 import ./subject { Card }
 import ./valley/valley { most_stacks }
-import ./world { World }
 
 // Each time that the browser grants a GPU, it gets a new number.
 type Graphics = awaited | missing | ready(number: Int)
 
-// Figures that changed more often than this many milliseconds couldn't be read.
+// The panels are brought up to date after this many milliseconds. Any faster is hard to read.
 const report_gap = 200.0
 
 pub var latest: Report? = none
@@ -41,13 +39,12 @@ task find_gpu {
   }
 }
 
-// The world belongs to this task, so it outlasts any one GPU.
+// The session belongs to this task, so it outlasts any one GPU.
 task play {
   run while @screen is some(canvas)
   restart on controls.valley_number
 
-  var world = World(controls.valley_number), camera = Camera(), hand = Hand()
-  var picture: Picture? = none, drawn_with = Graphics.awaited
+  var session = Session(controls.valley_number, size_of(canvas)), easel = Easel {}
   var last_frame = await Window.next_frame(), last_report = -report_gap
   loop {
     // A hidden tab gets no frames, so the gap is limited.
@@ -55,42 +52,43 @@ task play {
     seconds = min(now - last_frame, 250.0) / 1000.0
     last_frame = now
 
-    camera.window = vec2(F32(canvas.client_width), F32(canvas.client_height)).max(vec2(1, 1))
+    session.resize(size_of(canvas))
     for gesture in controls.take_gestures() {
-      hand.make(gesture, edit world.valley, edit camera) catch refusal {
-        toasts.show(explain(refusal))
-      }
+      session.make(gesture) catch refusal { toasts.show(explain(refusal)) }
     }
 
-    hand.keep_working(edit world.valley, camera)
-    world.valley.offers_top_ups = controls.offers_top_ups
-    world.advance(seconds * controls.speed)
-    attention = hand.attention(world.valley, camera)
+    session.advance(seconds * controls.speed, controls.offers_top_ups)
+    easel.draw(canvas, session, @support, controls.tool)
     if now - last_report >= report_gap {
       last_report = now
-      @latest = Report(world.valley)
-      @card = attention.map(subject => subject.card(world.valley))
+      @latest = Report(session.world.valley)
+      @card = session.card()
     }
+  }
+}
 
-    if drawn_with != @support {
-      drawn_with = @support
-      picture = if @support is :ready(_) { Picture(world.valley) } else { none }
-    }
+fn size_of(canvas: HTMLCanvasElement) -> Vec2 {
+  vec2(F32(max(canvas.client_width, 1)), F32(max(canvas.client_height, 1)))
+}
 
+// A picture, and the GPU that it was made with.
+data Easel { picture: Picture? = none, support: Graphics = :awaited }
+
+fn Easel.draw(
+  edit self,
+  canvas: HTMLCanvasElement,
+  session: Session,
+  support: Graphics,
+  tool: Tool,
+) {
+  if @support != support {
+    @support = support
+    @picture = if support is :ready(_) { Picture(session.world.valley) } else { none }
+  }
+
+  if edit @picture is some(picture) {
     graphics.resize_to_display(canvas)
-    if edit picture is some(painter) {
-      guides = match attention {
-        some(subject) => marks.of_subject(subject, world)
-        none => []
-      }
-
-      painter.draw(
-        canvas,
-        world,
-        camera,
-        guides + marks.of_hand(hand, controls.tool, world.valley, camera),
-      )
-    }
+    picture.draw(canvas, session.world, session.camera, session.guides(tool))
   }
 }
 

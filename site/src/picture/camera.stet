@@ -16,6 +16,12 @@ const framed = land.size + vec2(60, 130)
 
 pub fn Camera.new() -> Camera { Camera {} }
 
+// The first view. In a tall window the whole valley would be tiny, so this starts closer in.
+pub fn Camera.filling(window: Vec2) -> Camera {
+  tallness = (window.y / framed.y) / (window.x / framed.x)
+  Camera { window, zoom: clamp(tallness * 0.85, 1, most_zoom) }
+}
+
 // How many of the window's pixels there are to a pace.
 pub fn Camera.scale(self) -> F32 { min(@window.x / framed.x, @window.y / framed.y) * @zoom }
 

@@ -10,3 +10,9 @@ test "the valley can't be dragged or zoomed out of sight" {
   camera.drag(vec2(0, 0), vec2(9000, -9000), 0.01)
   expect camera.zoom == 1 and camera.place_under(camera.window / 2) == vec2(0, 1000)
 }
+
+test "a wide window starts with the whole valley, and a phone with all of its height" {
+  wide = Camera.filling(vec2(1440, 900)).view().size
+  expect wide.x >= 1600 and wide.y >= 1000
+  expect 1000 <= Camera.filling(vec2(390, 800)).view().size.y < 1400
+}

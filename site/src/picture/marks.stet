@@ -16,7 +16,7 @@ const frost = srgb(0xbfe0ff)
 
 // A mark follows the places that are `radius` from the line between `from` and `to`. That's a ring
 // if the two are the same, and just the line if `radius` is 0.
-pub data Mark { from: Vec2, to: Vec2, radius: F32, color: Rgb }
+pub data Mark { from: Vec2, to: Vec2, radius: F32, color: Rgb, weight: F32 = 1 }
 
 fn ring(at: Vec2, radius: F32, color: Rgb) -> Mark { Mark { from: at, to: at, radius, color } }
 
@@ -35,7 +35,7 @@ pub fn of_hand(hand: Hand, tool: Tool, valley: Valley, camera: Camera) -> List<M
   match tool {
     :look => []
     :lane => line_through(hand.sketch, chalk)
-    :cold => [ring(place, spell_radius * 0.6, frost)]
+    :cold => [Mark { ..ring(place, spell_radius * 0.6, frost), weight: 0.4 }]
     :stack => match valley.site_for_stack(place) {
       some(site) => [ring(site, yard_radius, gold)]
       none => [ring(place, 8, ember)]
@@ -74,7 +74,9 @@ pub fn draw(edit pass: RenderPass, marks: [Mark], look: Look) {
       mark => mark.quad(reach + look.pixel),
       (pixel, mark) => {
         distance = abs(to_line(pixel.position_2d(), mark.from, mark.to) - mark.radius)
-        (if is_outline { ink } else { mark.color }).with_alpha(look.cover(distance - reach))
+        (if is_outline { ink } else { mark.color }).with_alpha(
+          look.cover(distance - reach * mark.weight)
+        )
       },
     )
   }

@@ -1,7 +1,9 @@
 // Cold weather: snow that lies on the ground, and the flakes and mist above it.
 import gpu
 import graphics { Frame, RenderPass, Texture }
-import shading { Quad, Rgb, Vec2, direction, fract, gray, noise, sin, smoothstep, srgb, vec2, white }
+import shading {
+  Quad, Rgb, Vec2, direction, fract, gray, noise, sin, smoothstep, srgb, vec2, white,
+}
 import ../valley/weather { Spell, Weather }
 import ./paint { Look, hash }
 
@@ -31,7 +33,9 @@ pub fn cold_at(cold: Texture, at: Vec2, look: Look) -> F32 {
 // stands out, by being dark, still shows through.
 pub fn covered(color: Rgb, at: Vec2, cold: F32) -> Rgb {
   slant = at.rotate(direction(0.5))
-  patches = noise(slant / vec2(40, 20)) * 0.52 + noise(at.rotate(direction(0.9)) / vec2(11, 6)) * 0.38 + noise(slant / 2.3) * 0.1
+  patches = noise(slant / vec2(40, 20)) * 0.52
+    + noise(at.rotate(direction(0.9)) / vec2(11, 6)) * 0.38
+    + noise(slant / 2.3) * 0.1
   depth = smoothstep(0, 0.4, cold * 1.35 - patches * 1.3 + 0.06)
   relief = smoothstep(0, 0.1, color.g) * 0.6 + 0.3 + patches * 0.15
   color.mix(rime * relief, cold * 0.5).mix(drifts * relief, depth * 0.82)
