@@ -58,7 +58,7 @@ canvas.tool-look { cursor: grab; }
 .outlook { bottom: 10px; left: 10px; width: 240px; }
 .days { display: flex; gap: 2px; height: 44px; margin-top: 4px; }
 .days div { flex: 1; display: flex; flex-direction: column; justify-content: end; }
-.days i { background: var(--mark, #b8933c); transition: height 0.2s linear; }
+.days i { background: var(--mark, #b8933c); }
 .axis, .key { display: flex; justify-content: space-between; font-size: 12px; }
 .axis { color: var(--faded); font-size: 11px; }
 
