@@ -5,7 +5,7 @@ import ../valley/land
 // `window` is in CSS pixels. At a `zoom` of 1 the whole valley fits in it.
 pub type Camera {
   pub window: Vec2 = vec2(960, 600),
-  center: Vec2 = land.size / 2,
+  center: Vec2 = first_center,
   pub readonly zoom: F32 = 1,
 }
 
@@ -13,6 +13,9 @@ const most_zoom: F32 = 7
 
 // The valley, and a margin of hills for the controls to lie over.
 const framed = land.size + vec2(60, 130)
+
+// The view starts a little to the south, to lift the valley clear of the toolbar.
+const first_center = land.size / 2 + vec2(0, 30)
 
 pub fn Camera.new() -> Camera { Camera {} }
 
