@@ -66,6 +66,7 @@ pub fn Ledger.deliver(edit self, wagon: Int, barn: Int, offered: Int) -> Int {
 pub fn Ledger.bed_down(edit self, chills: [Chill]) {
   require chills.size == @barns.size
   claim @baled == old @baled and @used >= old @used
+  claim every at, barn in old @barns { barn.room() <= @barns[at].room() <= barn.room() + 1 }
 
   for at in 0..@barns.size {
     invariant @barns.sum(barn => barn.bales) + @used == old (@barns.sum(barn => barn.bales) + @used)

@@ -79,6 +79,8 @@ pub fn Round.offer(self, cargo: Int) -> Int {
   (cargo - @reserved()) * next.bales / max(@wished(), 1)
 }
 
+pub fn Round.is_due(self, now: Int) -> Bool { @stops.size > 0 and @stops[0].arrives == now }
+
 pub fn Round.cross_off(edit self) {
   require @stops.size > 0
   claim @stops == old @stops[1..]

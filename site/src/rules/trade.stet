@@ -109,9 +109,32 @@ pub data Delivery { wagon: Int, barn: Int, purpose: Purpose, bales: Int }
 
 // Makes the stops that are due, and then lets one tick pass. `chills` has each barn's weather.
 pub fn Trade.tick(edit self, chills: [Chill]) -> List<Delivery> {
+  claim @now == old @now + 1 and @ledger.baled == old @ledger.baled
+
+  // A stop stays on its round until it's due.
+  claim every wagon, round in old @rounds {
+    @rounds[wagon].stops
+      == (if round.is_due(old @now) { round.stops[1..] } else { round.stops[..] })
+  }
+
+  // An urgent barn is then filled, and its animals can't use more than one bale in the same tick.
+  claim every round in old @rounds {
+    if round.is_due(old @now) and round.stops[0].purpose == :urgent {
+      @ledger.barns[round.stops[0].barn].room() <= 1
+    }
+  }
+
   var deliveries = List<Delivery>()
   for wagon in 0..@rounds.size {
-    if @rounds[wagon].stops.first()?.arrives == @now { deliveries.push(@make_stop(wagon)) }
+    invariant every later in wagon..@rounds.size { @rounds[later] == old @rounds[later] }
+    invariant every earlier in 0..wagon {
+      spec round = old @rounds[earlier]
+      if round.is_due(@now) and round.stops[0].purpose == :urgent {
+        @ledger.barns[round.stops[0].barn].room() == 0
+      }
+    }
+
+    if @rounds[wagon].is_due(@now) { deliveries.push(@make_stop(wagon)) }
   }
 
   @ledger.bed_down(chills)
