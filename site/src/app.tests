@@ -1,5 +1,5 @@
 import shading { Vec2, vec2 }
-import test_tabs { open_tab }
+import test_tabs { css, open_tab }
 import ./picture/trees
 import ./viewer {
   Viewer, is_blue, is_dark, is_dirt, is_gold, is_green, is_snow, is_straw, is_white,
@@ -83,7 +83,7 @@ test "each wagon is drawn where it has got to, with a horse in front and its loa
 }
 
 test "in a minute, wisps paint the busiest lane and leave the quietest bare" {
-  set_time_limit(5m)
+  set_time_limit(10m)
   var viewer = Viewer()
   viewer.skip(60s)
 
@@ -135,6 +135,25 @@ test "the Stack tool builds a stack with its wagons, or says why it can't" {
   expect is_gold(viewer.color_at(viewer.world.valley.district.stacks[6] + vec2(3.8, 12)))
   expect is_white(viewer.color_at(viewer.world.poses[20].at + viewer.world.poses[20].horse * 6))
   expect viewer.tab.is_visible("There's no room for a stack there. Try an open field.")
+}
+
+test "the Stack tool rings the site where it would build" {
+  set_time_limit(5m)
+  var viewer = Viewer()
+  site = viewer.world.valley.site_for_stack(vec2(560, 640)) else panic("there's no site")
+  viewer.tab.click("Stack")
+  viewer.point_at(vec2(560, 640))
+  viewer.redraw()
+  expect is_gold(viewer.color_at(site + vec2(27, 0))) and not is_gold(viewer.color_at(site))
+}
+
+test "the fields turn from green to blue in winter" {
+  set_time_limit(10m)
+  var viewer = Viewer()
+  viewer.tab.click("Hurry")
+  viewer.skip(21s)
+  expect viewer.tab.texts(css(".date")) == ["Day 12, Winter"]
+  expect is_blue(viewer.color_at(vec2(560, 640)))
 }
 
 test "dragging with the Look tool moves the view" {

@@ -1,5 +1,7 @@
 import shading { vec2 }
 import test_tabs { css }
+import ./report { Report }
+import ./subject { Subject }
 import ./valley/names
 import ./viewer { Viewer, is_white }
 
@@ -53,4 +55,44 @@ test "pointing at a barn shows its card, and traces the round that's coming to i
   viewer.skip(1s)
   expect viewer.tab.count(css(".details")) == 0
   expect not is_white(viewer.color_at(valley.district.lanes.place_of(farm.gate)))
+}
+
+test "the forecast's red and mint bars are as tall as the barns that they count" {
+  set_time_limit(5m)
+  var viewer = Viewer()
+  viewer.watch(40ms)
+  outlook = Report(viewer.world.valley).outlook
+  expect outlook.all(due => due.urgent + due.top_ups + due.others <= 40)
+
+  // Forty barns would be 44 pixels tall.
+  for day, bar in viewer.tab.bounding_boxes(css(".days .urgent")) {
+    expect (bar.height - F64(outlook[day].urgent) * 1.1).abs() < 0.5
+  }
+
+  for day, bar in viewer.tab.bounding_boxes(css(".days .top_up")) {
+    expect (bar.height - F64(outlook[day].top_ups) * 1.1).abs() < 0.5
+  }
+
+  expect viewer.tab.count(css(".days > div")) == 24
+}
+
+test "a tapped wagon's card stays up, and lists its stops" {
+  set_time_limit(5m)
+  var viewer = Viewer()
+  viewer.tab.click("Pause")
+  viewer.tab.click("Look")
+  valley = copy viewer.world.valley
+  wagon =
+    valley.trade.rounds.find_where(round => round.stops.size > 4) else panic("no round is long")
+  viewer.point_at(viewer.world.poses[wagon].at)
+  viewer.tab.pointer_down()
+  viewer.tab.pointer_up()
+  viewer.tab.hover("Lane")
+  viewer.watch(300ms)
+
+  card = Subject.wagon(wagon).card(valley)
+  expect viewer.tab.texts(css(".details :is(h2, p)")) == [card.title] + card.lines
+  expect viewer.tab.texts(css(".details li")) == card.calls.map(call => call.farm)
+  expect viewer.tab.count(css(".details .urgent"))
+    == card.calls.count(call => call.purpose == :urgent)
 }
