@@ -42,7 +42,7 @@ The proofs are about a timetable, and would also hold if nothing were ever booke
   isn't a rule: a long blizzard can empty barns, and then the page says so.
 - The map, the weather, the tools, the panels and the picture. Page tests look in the picture for
   fields, water, lanes, trees, barns, stacks, wagons, flying bales, wisps, snow and sheep. Nothing
-  tests how an empty barn is drawn, the glow of the wisps, the mist, the ice or a pinch.
+  tests the glow of the wisps, the mist, the ice or a pinch, and it has only run on a software GPU.
 
 ## Where the brief was silent
 

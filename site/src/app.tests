@@ -71,15 +71,14 @@ test "each wagon is drawn where it has got to, with a horse in front and its loa
   viewer.skip(1s)
 
   // The twin can be a frame ahead of the page, so this looks at the middles of things.
-  var horses = 0, loads = 0, loaded = 0
+  cargoes = viewer.world.valley.trade.ledger.wagons
+  expect cargoes.any(bales => bales >= 120) and cargoes.any(bales => bales <= 56)
   for wagon, pose in viewer.world.poses {
-    if is_white(viewer.color_at(pose.at + pose.horse * 6)) { horses += 1 }
-    if viewer.world.valley.trade.ledger.wagons[wagon] < 120 { continue }
-    loaded += 1
-    if is_gold(viewer.color_at(pose.at + vec2(-7, 2).rotate(pose.cart))) { loads += 1 }
+    expect is_white(viewer.color_at(pose.at + pose.horse * 6))
+    (front, back) = (vec2(-7, 2).rotate(pose.cart), vec2(-13, 2).rotate(pose.cart))
+    if cargoes[wagon] >= 120 { expect is_gold(viewer.color_at(pose.at + front)) }
+    if cargoes[wagon] <= 56 { expect is_blue(viewer.color_at(pose.at + back)) }
   }
-
-  expect (horses, loads) == (18, loaded) and loaded > 3
 }
 
 test "in a minute, wisps paint the busiest lane and leave the quietest bare" {

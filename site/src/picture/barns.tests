@@ -1,4 +1,4 @@
-import test_tabs
+import test_tabs { css }
 import ../viewer { Viewer, is_mint, is_red }
 
 // The barns near a place that no wagon is hiding.
@@ -27,4 +27,36 @@ test "a barn's rim is red only if it's urgent, and mint only if a top-up is comi
     expect is_red(rim) == (statuses[barn] == :urgent)
     expect is_mint(rim) == (statuses[barn] == :top_up_coming)
   }
+}
+
+test "when a blizzard empties barns, the page says how many, and those are red right through"
+    with test_tabs {
+  set_time_limit(10m)
+  var viewer = Viewer()
+  viewer.tab.click("Top-ups")
+  viewer.tab.click("Hurry")
+  viewer.tab.set_frame_rate(5)
+  while not viewer.tab.is_visible(css(".broken")) {
+    for row in 0..4 {
+      viewer.point_at(vec2(250, 230 + F32(row) * 170))
+      viewer.tab.pointer_down()
+      for column in 1..8 {
+        viewer.point_at(vec2(250 + F32(column) * 160, 230 + F32(row) * 170))
+      }
+
+      viewer.tab.pointer_up()
+    }
+
+    viewer.watch(4s)
+  }
+
+  viewer.tab.click("Pause")
+  viewer.skip(1s)
+  farms = viewer.world.valley.district.farms
+  red = farms.count(farm => {
+    color = viewer.color_at(farm.at)
+    color.r > 140 and color.g < 85 and color.b < 85
+  })
+
+  expect viewer.tab.texts(css(".promise")) == ["{red.with_noun("barn has", "barns have")} run out!"]
 }
