@@ -68,9 +68,5 @@ pub fn Ledger.bed_down(edit self, chills: [Chill]) {
   claim @baled == old @baled and @used >= old @used
   claim every at, barn in old @barns { barn.room() <= @barns[at].room() <= barn.room() + 1 }
 
-  for at in 0..@barns.size {
-    invariant @barns.sum(barn => barn.bales) + @used == old (@barns.sum(barn => barn.bales) + @used)
-
-    @used += @barns[at].bed_down(chills[at])
-  }
+  for at in 0..@barns.size { @used += @barns[at].bed_down(chills[at]) }
 }

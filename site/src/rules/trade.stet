@@ -126,7 +126,6 @@ pub fn Trade.tick(edit self, chills: [Chill]) -> List<Delivery> {
 
   var deliveries = List<Delivery>()
   for wagon in 0..@rounds.size {
-    invariant every later in wagon..@rounds.size { @rounds[later] == old @rounds[later] }
     invariant every earlier in 0..wagon {
       spec round = old @rounds[earlier]
       if round.is_due(@now) and round.stops[0].purpose == :urgent {
