@@ -14,8 +14,8 @@ coming. Dropped wisps slowly paint the rounds that have become habits.
   thaws in five days. Winter brings a little of its own.
 - **Lane:** draw a shortcut or a bridge. Rounds that are planned from then on can use it.
 - **Stack:** place a stack, which comes with three wagons. There can be twelve.
-- **Look:** point at a barn, a wagon or a stack to read its card and see its round, or tap to keep it
-  in view. Drag to move, and scroll or pinch to zoom.
+- **Look:** point at a barn, a wagon or a stack to read its card and see its round, or tap to keep its
+  card up. Drag to move, and scroll or pinch to zoom.
 - Turn **Top-ups** off, and watch the paces driven per bale climb. You can also pause, hurry, or move
   to a new valley. Each button's tooltip gives its key.
 
@@ -49,7 +49,7 @@ The proofs are about a timetable, and would also hold if nothing were ever booke
 - A day takes eight seconds, and a year has forty days. A barn is urgent if it would be empty within
   five days in its present weather. Whether a stop is urgent is settled when its round is planned.
 - The time that a barn *needs* is reckoned for the hardest frost, since the player can bring one at
-  any moment. An urgent barn that may already be too late is still served, before any top-up.
+  any moment. An urgent barn that may already be too late is still served, ahead of its round's top-ups.
 - The fields send each stack a bale every quarter of an hour, until it's full. Those are the only new
   bales, apart from the ones that a new stack starts with. Wisps don't count as any part of a bale.
 - Lanes and stacks can't be removed, and nothing is saved when the page is closed.
