@@ -9,6 +9,8 @@ pub const hardest_wear = 120
 
 pub fn wear_per_tick(chill: Chill) -> Int {
   claim mild_wear <= result <= hardest_wear
+  claim if chill == 0 { result == mild_wear }
+  claim if chill == 100 { result == 3 * mild_wear }
 
   mild_wear + (hardest_wear - mild_wear) * chill / 100
 }
@@ -38,13 +40,21 @@ pub fn Barn.new(capacity: Bales, bales: Bales, bale_life: BaleLife) -> Barn {
   Barn { capacity, bales, bale_life }
 }
 
-pub fn Barn.room(self) -> Int { @capacity - @bales }
+pub fn Barn.room(self) -> Int {
+  claim @bales + result == @capacity
+
+  @capacity - @bales
+}
 
 // How much more wear it will take to empty the barn.
 pub fn Barn.wear_left(self) -> Int { @bales * @bale_life - @wear }
 
 // The forecast: how many ticks until the barn is empty, if the weather stays as it is.
-pub fn Barn.ticks_left(self, chill: Chill) -> Int { @wear_left().ceil_div(wear_per_tick(chill)) }
+pub fn Barn.ticks_left(self, chill: Chill) -> Int {
+  claim result >= 0 and (result == 0) == (@bales == 0)
+
+  @wear_left().ceil_div(wear_per_tick(chill))
+}
 
 // How many ticks the barn is sure to have straw for, whatever the weather does. It's -1 if the barn
 // is empty already.
@@ -71,6 +81,10 @@ pub fn Barn.bed_down(edit self, chill: Chill) -> Int {
   claim 0 <= result <= 1
   claim @bales == old @bales - result and @capacity == old @capacity
   claim @safe_ticks() >= old @safe_ticks() - 1
+  claim @wear_left() == max(old @wear_left() - wear_per_tick(chill), 0)
+
+  // The forecast counts down a tick at a time, and is 0 just when the barn is empty. So it's exact.
+  claim @ticks_left(chill) == max(old @ticks_left(chill) - 1, 0)
 
   if @bales == 0 { return 0 }
   @wear += wear_per_tick(chill)
