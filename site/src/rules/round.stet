@@ -79,7 +79,13 @@ pub fn Round.offer(self, cargo: Int) -> Int {
   (cargo - @reserved()) * next.bales / max(@wished(), 1)
 }
 
-pub fn Round.is_due(self, now: Int) -> Bool { @stops.size > 0 and @stops[0].arrives == now }
+pub fn Round.is_due(self, now: Int) -> Bool {
+  claim if (every stop in @stops { stop.arrives >= now }) {
+    result == any stop in @stops { stop.arrives == now }
+  }
+
+  @stops.size > 0 and @stops[0].arrives == now
+}
 
 pub fn Round.cross_off(edit self) {
   require @stops.size > 0

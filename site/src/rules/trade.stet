@@ -20,6 +20,12 @@ pub type Trade {
   claim every round in @rounds {
     every stop in round.stops { is_true_to_barn(stop, @ledger.barns, @now) }
   }
+  // A round changes only when a stop is booked or made.
+  claim every method except [book, tick, make_stop] {
+    @now == old @now
+      and @rounds.size >= old @rounds.size
+      and every wagon, round in old @rounds { @rounds[wagon].stops == round.stops }
+  }
 
 // The barn will really last until the stop's deadline, and if it's urgent, enough is set aside to
 // fill it from empty.
@@ -35,6 +41,14 @@ pub proof fn nobody_runs_out_behind_a_top_up(trade: Trade, wagon: Int, top_up: I
   require 0 <= top_up <= waiting < trade.rounds[wagon].stops.size
   require trade.rounds[wagon].stops[top_up].purpose == :top_up
   claim trade.ledger.barns[trade.rounds[wagon].stops[waiting].barn].bales > 0
+}
+
+// Nor does it run out once that top-up has been made. Its stop was on time, `book` never makes such
+// a stop late, and a barn has straw for as long as it waits for a stop that's on time.
+pub proof fn nobody_runs_out_before_a_timely_stop(trade: Trade, wagon: Int, stop: Stop) {
+  require 0 <= wagon < trade.rounds.size and trade.rounds[wagon].stops.has(stop)
+  require stop.arrives <= stop.deadline
+  claim trade.ledger.barns[stop.barn].bales > 0
 }
 
 pub fn Trade.new(take barns: List<Barn>) -> Trade { Trade { ledger: Ledger(barns) } }
@@ -83,13 +97,52 @@ pub fn Trade.allows(self, proposal: Proposal) -> Bool {
     and @rounds[proposal.wagon].has_time_for(proposal.position, stop, proposal.delay)
 }
 
+// All that a proposal can be refused for. It's written apart from `allows`, which it checks.
+spec fn is_fair(proposal: Proposal, trade: Trade) -> Bool {
+  (stops, barn) = (trade.rounds[proposal.wagon].stops, trade.ledger.barns[proposal.barn])
+  is_urgent = proposal.purpose == :urgent
+  is_late = proposal.arrives > trade.now + barn.safe_ticks()
+  has_bales = stops.sum(Stop.reserved) + barn.capacity <= trade.ledger.wagons[proposal.wagon]
+  0 <= proposal.position <= stops.size
+    and proposal.arrives >= trade.now
+    and (if is_urgent { has_bales } else { not is_late })
+    and every at, other in stops {
+      if at < proposal.position {
+        other.arrives < proposal.arrives and not (is_late and other.purpose == :top_up)
+      } else {
+        proposal.arrives < other.arrives + proposal.delay <= other.deadline
+      }
+    }
+}
+
 // Adds the stop if that's allowed, and returns whether it was.
 pub fn Trade.book(edit self, proposal: Proposal) -> Bool {
   require 0 <= proposal.wagon < @rounds.size
-  claim identical(@ledger, old @ledger)
+  claim result == is_fair(proposal, old self)
+  claim identical(@ledger, old @ledger) and @now == old @now
   claim if not result { identical(self, old self) }
   claim if result {
-    @rounds[proposal.wagon].stops[proposal.position].barn == proposal.barn
+    spec booked = @rounds[proposal.wagon].stops[proposal.position]
+    @rounds[proposal.wagon].stops.size == old @rounds[proposal.wagon].stops.size + 1
+      and (booked.barn, booked.purpose) == (proposal.barn, proposal.purpose)
+      and booked.arrives == proposal.arrives
+  }
+
+  // Every other stop stays booked. Those that come later are put back, but never past a deadline.
+  claim every wagon, round in old @rounds {
+    wagon == proposal.wagon or @rounds[wagon].stops == round.stops
+  }
+
+  claim if result {
+    spec stops = @rounds[proposal.wagon].stops
+    every at, stop in old @rounds[proposal.wagon].stops {
+      if at < proposal.position {
+        stops[at] == stop
+      } else {
+        stops[at + 1] == Stop { ..stop, arrives: stops[at + 1].arrives }
+          and stop.arrives + proposal.delay == stops[at + 1].arrives <= stop.deadline
+      }
+    }
   }
 
   // A top-up leaves just as much set aside for the urgent barns as there was.
