@@ -86,6 +86,7 @@ pub fn Ledger.bed_down(edit self, chills: [Chill]) {
   claim @used >= old @used
   claim identical(self, Ledger { ..old self, barns: @barns, used: @used })
   claim every at, barn in old @barns { barn.room() <= @barns[at].room() <= barn.room() + 1 }
+  claim every at, barn in old @barns { @barns[at].capacity == barn.capacity }
 
   // Each barn is worn by its own weather.
   claim every at, barn in old @barns {

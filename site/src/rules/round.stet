@@ -69,7 +69,7 @@ pub fn Round.insert(edit self, position: Int, stop: Stop, delay: Size) {
 // aside, in proportion to their wishes, so what an urgent barn leaves goes to its neighbors.
 pub fn Round.offer(self, cargo: Int) -> Int {
   require @stops.size > 0 and cargo >= @reserved()
-  claim if @stops[0].purpose == :urgent { result == @stops[0].bales }
+  claim result == share_of(cargo, @stops)
 
   // What's left is enough for all the urgent barns that come later.
   claim result >= 0 and cargo - result >= @stops[1..].sum(Stop.reserved)
@@ -77,6 +77,16 @@ pub fn Round.offer(self, cargo: Int) -> Int {
   next = @stops[0]
   if next.purpose == :urgent { return next.bales }
   (cargo - @reserved()) * next.bales / max(@wished(), 1)
+}
+
+// The first stop's share of a cargo. It's written apart from `offer`, which it checks.
+pub spec fn share_of(cargo: Int, stops: [Stop]) -> Int {
+  leftovers = cargo - stops.sum(stop => if stop.purpose == :urgent { Int(stop.bales) } else { 0 })
+  wishes = stops.sum(stop => if stop.purpose == :top_up { Int(stop.bales) } else { 0 })
+  match stops[0].purpose {
+    :urgent => stops[0].bales
+    :top_up => if wishes == 0 { 0 } else { leftovers * stops[0].bales / wishes }
+  }
 }
 
 pub fn Round.is_due(self, now: Int) -> Bool {

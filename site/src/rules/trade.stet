@@ -2,7 +2,7 @@
 // proposes stops, so however it chooses them, it can't break the promises that are claimed here.
 import ./barn { Barn, Chill }
 import ./ledger { Ledger }
-import ./round { Purpose, Round, Stop }
+import ./round { Purpose, Round, Stop, share_of }
 
 // There's a round for each of the ledger's wagons.
 pub type Trade {
@@ -126,6 +126,7 @@ pub fn Trade.book(edit self, proposal: Proposal) -> Bool {
     @rounds[proposal.wagon].stops.size == old @rounds[proposal.wagon].stops.size + 1
       and (booked.barn, booked.purpose) == (proposal.barn, proposal.purpose)
       and booked.arrives == proposal.arrives
+      and (booked.purpose == :urgent or booked.bales == @ledger.barns[proposal.barn].room())
   }
 
   // Every other stop stays booked. Those that come later are put back, but never past a deadline.
@@ -160,6 +161,15 @@ pub fn Trade.book(edit self, proposal: Proposal) -> Bool {
 
 pub data Delivery { wagon: Int, barn: Int, purpose: Purpose, bales: Int }
 
+// The bales that came off one wagon in these deliveries.
+pub spec fn unloaded_from(wagon: Int, deliveries: [Delivery]) -> Int {
+  deliveries.sum(made => if made.wagon == wagon { made.bales } else { 0 })
+}
+
+spec fn delivered_to(barn: Int, deliveries: [Delivery]) -> Int {
+  deliveries.sum(made => if made.barn == barn { made.bales } else { 0 })
+}
+
 // Makes the stops that are due, and then lets one tick pass. `chills` has each barn's weather.
 pub fn Trade.tick(edit self, chills: [Chill]) -> List<Delivery> {
   claim @now == old @now + 1 and @ledger.baled == old @ledger.baled
@@ -177,6 +187,26 @@ pub fn Trade.tick(edit self, chills: [Chill]) -> List<Delivery> {
     }
   }
 
+  // Each delivery is a stop that was due. It's all of that stop's share, unless the barn is filled.
+  claim every made in result {
+    spec round = old @rounds[made.wagon]
+    spec share = share_of(old @ledger.wagons[made.wagon], round.stops)
+    round.is_due(old @now)
+      and (made.barn, made.purpose) == (round.stops[0].barn, round.stops[0].purpose)
+      and 0 <= made.bales <= share
+      and (made.bales == share or @ledger.barns[made.barn].room() <= 1)
+  }
+
+  // Nothing else moves a bale, but for the one that each barn may use.
+  claim @ledger.stacks == old @ledger.stacks
+  claim every wagon, cargo in old @ledger.wagons {
+    @ledger.wagons[wagon] == cargo - unloaded_from(wagon, result)
+  }
+
+  claim every number, barn in old @ledger.barns {
+    0 <= barn.bales + delivered_to(number, result) - @ledger.barns[number].bales <= 1
+  }
+
   var deliveries = List<Delivery>()
   for wagon in 0..@rounds.size {
     invariant every earlier in 0..wagon {
@@ -184,6 +214,15 @@ pub fn Trade.tick(edit self, chills: [Chill]) -> List<Delivery> {
       if round.is_due(@now) and round.stops[0].purpose == :urgent {
         @ledger.barns[round.stops[0].barn].room() == 0
       }
+    }
+
+    invariant every made in deliveries {
+      made.bales == share_of(old @ledger.wagons[made.wagon], old @rounds[made.wagon].stops)
+        or @ledger.barns[made.barn].room() == 0
+    }
+
+    invariant every number, barn in old @ledger.barns {
+      @ledger.barns[number].bales == barn.bales + delivered_to(number, deliveries)
     }
 
     if @rounds[wagon].is_due(@now) { deliveries.push(@make_stop(wagon)) }
@@ -200,6 +239,11 @@ fn Trade.make_stop(edit self, wagon: Int) -> Delivery {
   // Whatever top-ups came first, an urgent barn is filled to the brim.
   spec next = old @rounds[wagon].stops[0]
   claim if next.purpose == :urgent { @ledger.barns[next.barn].room() == 0 }
+  claim (result.wagon, result.barn, result.purpose) == (wagon, next.barn, next.purpose)
+  claim result.bales == min(
+    share_of(old @ledger.wagons[wagon], old @rounds[wagon].stops),
+    old @ledger.barns[next.barn].room(),
+  )
 
   Stop { barn, purpose, .. } = copy @rounds[wagon].stops[0]
   bales = @ledger.deliver(wagon, barn, @rounds[wagon].offer(@ledger.wagons[wagon]))
