@@ -30,6 +30,13 @@ pub fn dispatch(
   chills: [Chill],
   offers_top_ups: Bool,
 ) {
+  // The dispatcher moves no bale, and no stack or wagon's home.
+  claim identical(trade.ledger, old trade.ledger) and trade.now == old trade.now
+  claim identical(district.stacks, old district.stacks)
+  claim every number, wagon in old wagons {
+    (wagons[number].stack, wagons[number].home) == (wagon.stack, wagon.home)
+  }
+
   if wagons.all(wagon => wagon.returns > trade.now) { return }
 
   forecasts = forecast(trade, district, chills)

@@ -2,8 +2,8 @@
 import random { Rng }
 import shading { Vec2, vec2 }
 import ../rules/barn { BaleLife, Bales, Barn, Chill, wear_per_tick }
-import ../rules/ledger { stack_capacity }
-import ../rules/trade { Delivery, Trade }
+import ../rules/ledger { Ledger, stack_capacity, wagon_capacity }
+import ../rules/trade { Delivery, Trade, unloaded_from }
 import ./calendar { ticks_per_day }
 import ./dispatcher { Wagon }
 import ./district { District }
@@ -33,6 +33,12 @@ pub type Valley {
   pub offers_top_ups: Bool = true,
   rng: Rng,
 }
+  // There can be twelve stacks. Each has three wagons, which are numbered in the stacks' order.
+  claim @district.stacks.size == @trade.ledger.stacks.size <= 12
+  claim @wagons.size == @trade.ledger.wagons.size == 3 * @district.stacks.size
+  claim every number, wagon in @wagons { wagon.stack == number / 3 }
+  // Of all that the player does, only placing a stack touches the trade.
+  claim every method except [tick, place_stack] { identical(@trade, old @trade) }
 
 pub fn Valley.new(seed: Int) -> Valley {
   var rng = random.new(seed)
@@ -64,6 +70,14 @@ pub fn Valley.site_for_stack(self, wanted: Vec2) -> Vec2? {
 // Builds a stack with its own wagons, and returns whether there was a site for it. It starts with
 // enough to load them once.
 pub fn Valley.place_stack(edit self, wanted: Vec2, bales: Size = 450) -> Bool {
+  claim if not result { identical(self, old self) }
+  claim if result {
+    @trade.ledger.stacks == old @trade.ledger.stacks + [min(bales, stack_capacity)]
+  }
+
+  claim if result { @trade.ledger.wagons == old @trade.ledger.wagons + [0, 0, 0] }
+  claim identical(@trade.ledger.barns, old @trade.ledger.barns)
+
   site = @site_for_stack(wanted) else return false
   stack = @trade.add_stack()
   @trade.harvest(stack, bales)
@@ -107,18 +121,81 @@ pub fn Valley.statuses(self) -> List<Status> {
 // ## The passing of time
 
 pub fn Valley.tick(edit self) -> List<Delivery> {
+  spec before = old @trade.ledger
+  claim @trade.now == old @trade.now + 1
+
+  // The fields send one bale to each stack that isn't full.
+  claim @trade.ledger.baled == before.baled + before.stacks.sum(sent_to)
+
+  // A stack's bales go only to its own wagons, and theirs come only from it.
+  claim every stack, bales in before.stacks {
+    held_by(stack, @trade.ledger) + delivered_by(stack, result)
+      == held_by(stack, before) + sent_to(bales)
+  }
+
+  // A wagon that's out takes on nothing, and one that's home is filled as far as its stack allows.
+  claim every number, wagon in old @wagons {
+    if wagon.returns > @trade.now {
+      @trade.ledger.wagons[number] == before.wagons[number] - unloaded_from(number, result)
+    } else {
+      @trade.ledger.wagons[number] == wagon_capacity or @trade.ledger.stacks[wagon.stack] == 0
+    }
+  }
+
   @weather.tick(@trade.now, edit @rng)
   for barn, farm in @district.farms { @chills[barn] = @weather.chill_at(farm.at) }
   deliveries = @trade.tick(@chills)
   @keep_tally(deliveries)
 
-  for stack in 0..@district.stacks.size { @trade.harvest(stack, bales_harvested) }
-  for number, wagon in @wagons {
-    if wagon.returns <= @trade.now { @trade.load(number, wagon.stack) }
-  }
-
+  bring_in_harvest(edit @trade)
+  load_waiting_wagons(edit @trade, @wagons)
   dispatcher.dispatch(edit @trade, edit @district, edit @wagons, @chills, @offers_top_ups)
   deliveries
+}
+
+// What the fields owe a stack that has this many bales.
+spec fn sent_to(bales: Int) -> Int {
+  if bales < stack_capacity { 1 } else { 0 }
+}
+
+// The bales in a stack and on its three wagons.
+spec fn held_by(stack: Int, ledger: Ledger) -> Int {
+  (first, cargoes) = (3 * stack, ledger.wagons)
+  ledger.stacks[stack] + cargoes[first] + cargoes[first + 1] + cargoes[first + 2]
+}
+
+spec fn delivered_by(stack: Int, deliveries: [Delivery]) -> Int {
+  unloaded_from(3 * stack, deliveries)
+    + unloaded_from(3 * stack + 1, deliveries)
+    + unloaded_from(3 * stack + 2, deliveries)
+}
+
+fn bring_in_harvest(edit trade: Trade) {
+  spec before = old trade.ledger
+  claim trade.ledger.stacks == before.stacks.map(bales => bales + sent_to(bales))
+  claim trade.ledger.baled == before.baled + before.stacks.sum(sent_to)
+
+  for stack in 0..trade.ledger.stacks.size { trade.harvest(stack, bales_harvested) }
+}
+
+fn load_waiting_wagons(edit trade: Trade, wagons: [Wagon]) {
+  proved require wagons.size == trade.ledger.wagons.size == 3 * trade.ledger.stacks.size
+  proved require every number, wagon in wagons { wagon.stack == number / 3 }
+  claim every stack in 0..old trade.ledger.stacks.size {
+    held_by(stack, trade.ledger) == held_by(stack, old trade.ledger)
+  }
+
+  claim every number, wagon in wagons {
+    if wagon.returns > trade.now {
+      trade.ledger.wagons[number] == old trade.ledger.wagons[number]
+    } else {
+      trade.ledger.wagons[number] == wagon_capacity or trade.ledger.stacks[wagon.stack] == 0
+    }
+  }
+
+  for number, wagon in wagons {
+    if wagon.returns <= trade.now { trade.load(number, wagon.stack) }
+  }
 }
 
 fn Valley.keep_tally(edit self, deliveries: [Delivery]) {

@@ -1,3 +1,4 @@
+import ./district { yard_radius }
 import ./journey
 
 const year = 40 * ticks_per_day
@@ -56,6 +57,23 @@ test "there's a limit to the stacks" {
   expect valley.district.stacks.size == 12 and valley.wagons.size == 36
 }
 
+test "the fields send each stack 96 bales a day, unless it's full" {
+  var valley = Valley(1)
+  expect valley.place_stack(vec2(560, 640), bales: 0)
+  before = valley.trade.ledger.baled
+  for _ in 0..96 { _ = valley.tick() }
+
+  // The first six stacks are full for one tick, until their wagons have loaded.
+  expect valley.trade.ledger.baled - before == 6 * 95 + 96
+}
+
+test "a new stack starts with just enough to load its three wagons" {
+  var valley = Valley(1)
+  expect valley.place_stack(vec2(560, 640))
+  _ = valley.tick()
+  expect valley.trade.ledger.wagons[18..] == [150, 150, 150] and valley.trade.ledger.stacks[6] == 1
+}
+
 data Move { kind: MoveKind, x: u8, y: u8, then_ticks: u8 }
 type MoveKind = lane | stack | cold | toggle_top_ups
 
@@ -73,7 +91,10 @@ fn Move.play(self, edit valley: Valley) {
 fn tick_and_check(edit valley: Valley) {
   now = F64(valley.trade.now)
   before = valley.wagons.map(wagon => wagon.journey.place_at(now))
-  for made in valley.tick() {
+  ledger = copy valley.trade.ledger
+  deliveries = valley.tick()
+  check_loading(valley, ledger, deliveries)
+  for made in deliveries {
     gate = valley.district.lanes.place_of(valley.district.farms[made.barn].gate)
     expect (before[made.wagon] - gate).length() < 0.01
   }
@@ -91,11 +112,40 @@ fn tick_and_check(edit valley: Valley) {
   expect Set.of(booked).size == booked.size
 }
 
-test "whatever the player does, wagons keep their pace and deliver only at the gate" (
+// The proofs know a wagon's stack only by its number, so this goes by where things are on the map.
+// Whatever has left a stack in the last tick is now on the wagons that stand in its yard.
+fn check_loading(valley: Valley, before: Ledger, deliveries: [Delivery]) {
+  after = valley.trade.ledger
+  var taken = List.filled(before.stacks.size, 0)
+  for number, wagon in valley.wagons {
+    unloaded = deliveries.filter(made => made.wagon == number).sum(made => made.bales)
+    loaded = after.wagons[number] + unloaded - before.wagons[number]
+    if loaded == 0 { continue }
+
+    at = wagon.journey.place_at(F64(valley.trade.now))
+    yard = valley.district.stacks.find_where(stack => (stack - at).length() < yard_radius + 0.01)
+      else panic("wagon {number} has loaded out on the lanes")
+    taken[yard] += loaded
+  }
+
+  for stack, bales in before.stacks {
+    expect after.stacks[stack] == min(bales + 1, 900) - taken[stack]
+  }
+}
+
+test "wagons that come home load from the stack where they stand, even when it runs low" {
+  set_time_limit(120s)
+  var valley = Valley(each(1, 2))
+  expect valley.place_stack(vec2(560, 640), bales: 100)
+  for _ in 0..10 * ticks_per_day { tick_and_check(edit valley) }
+}
+
+test "whatever the player does, wagons keep their pace, load at their stack and deliver at the gate" (
+  seed: u8,
   moves: [Move; 5],
 ) {
   set_time_limit(120s)
-  var valley = Valley(1)
+  var valley = Valley(Int(seed) + 1)
   for move in moves {
     move.play(edit valley)
     for _ in 0..move.then_ticks { tick_and_check(edit valley) }
