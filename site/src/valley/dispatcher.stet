@@ -37,6 +37,17 @@ pub fn dispatch(
     (wagons[number].stack, wagons[number].home) == (wagon.stack, wagon.home)
   }
 
+  // A top-up is for a barn that the wagon is passing: it adds its stop and at most 12 ticks' drive.
+  claim before Trade.book(_, proposal) {
+    if proposal.purpose == :top_up { offers_top_ups and proposal.delay <= stop_ticks + 12 }
+  }
+
+  // A stop is urgent just if its barn would be empty within five days, in its present weather.
+  claim before Trade.book(_, proposal) {
+    spec ticks_left = (old trade).ledger.barns[proposal.barn].ticks_left(chills[proposal.barn])
+    (proposal.purpose == :urgent) == (ticks_left <= 5 * 96)
+  }
+
   if wagons.all(wagon => wagon.returns > trade.now) { return }
 
   forecasts = forecast(trade, district, chills)
@@ -58,6 +69,11 @@ pub fn dispatch(
 }
 
 fn forecast(trade: Trade, district: District, chills: [Chill]) -> List<Forecast> {
+  claim every known in result {
+    0 <= known.barn < min(trade.ledger.barns.size, chills.size)
+      and known.ticks_left == trade.ledger.barns[known.barn].ticks_left(chills[known.barn])
+  }
+
   var is_booked = List.filled(chills.size, false), forecasts = List<Forecast>()
   for round in trade.rounds {
     for stop in round.stops { is_booked[stop.barn] = true }
@@ -81,6 +97,8 @@ fn choose_wagon(
   trade: Trade,
   edit district: District,
 ) -> (Int, Forecast)? {
+  claim if result is some((wagon, barn)) { wagons[wagon].returns <= trade.now and urgent.has(barn) }
+
   homes = wagons.map(wagon => district.routes(wagon.home))
   for barn in urgent {
     var best: Int? = none, soonest = Int.max_value()
@@ -107,6 +125,10 @@ fn add_urgent(
   edit trade: Trade,
   edit district: District,
 ) {
+  claim before Trade.book(_, proposal) {
+    proposal.purpose == :urgent and any barn in barns { barn.barn == proposal.barn }
+  }
+
   for barn in barns {
     proposal = planner.propose(trade, barn.barn, barn.gate, :urgent, most_delay) else continue
     planner.book(proposal, edit trade, edit district)
@@ -121,6 +143,12 @@ fn add_top_ups(
   edit trade: Trade,
   edit district: District,
 ) {
+  claim before Trade.book(_, proposal) {
+    proposal.purpose == :top_up
+      and proposal.delay <= top_up_detour
+      and any barn in old neighbors { barn.barn == proposal.barn }
+  }
+
   neighbors.retain(other => {
     barn = trade.ledger.barns[other.barn]
     barn.room() * 3 >= barn.capacity

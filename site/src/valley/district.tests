@@ -1,8 +1,31 @@
 import shading { vec2 }
+import ./journey { pace }
 
 fn new_district() -> District {
   var rng = random.new(1)
   District(edit rng)
+}
+
+// A place beside a straight road. Both distances are in ticks of driving, to the nearest half.
+pub data Plot { along: F32, aside: F32 = 0 }
+
+pub fn junction_along(ticks: F32) -> Int { (ticks * 2).to_int_clamped() }
+
+// A map whose distances can be worked out by hand: one road, with a track to the farm on each plot.
+pub fn straight_road(plots: [Plot]) -> District {
+  var lanes = Lanes(), farms = List<Farm>()
+  for k in 0..=junction_along(200) {
+    lanes.join(max(k - 1, 0), lanes.add(vec2(F32(k) / 2 * pace, 0)))
+  }
+
+  for plot in plots {
+    (turning, at) = (junction_along(plot.along), vec2(plot.along, plot.aside) * pace)
+    gate = if plot.aside == 0 { turning } else { lanes.add(at) }
+    lanes.join(turning, gate)
+    farms.push(Farm { name: "", at, gate, capacity: 30 })
+  }
+
+  District { land: Land { phase: 0 }, lanes, farms }
 }
 
 test "a stack stands clear of the river and the barns, and its wagons can reach the farms" {

@@ -32,6 +32,11 @@ pub fn Planner.propose(
   purpose: Purpose,
   most_delay: Int,
 ) -> Proposal? {
+  claim if result is some(proposal) {
+    (proposal.wagon, proposal.barn, proposal.purpose) == (@wagon, barn, purpose)
+      and proposal.delay <= most_delay
+  }
+
   straight_there = ticks_to_drive(@places[0].paces_to(gate))
   latest = trade.now + max(trade.ledger.barns[barn].safe_ticks(), straight_there + most_lateness)
   var best: Proposal? = none
