@@ -77,3 +77,65 @@ test "a barn beyond the end of the round is being passed only if it's as near" {
   expect plan([urgent, customer(106)]) == ["top_up 1 at 106, urgent 0 at 118, home at 224"]
   expect plan([urgent, customer(107)]) == ["urgent 0 at 100, home at 206"]
 }
+
+test "no wagon sets out for top-ups alone, and cold can make a barn urgent" {
+  expect plan([customer(20, bales: 5), customer(10)]) == ["home at 0"]
+  expect plan([customer(20, bales: 14, chill: 100)]) == ["urgent 0 at 20, home at 46"]
+  expect plan([customer(20, bales: 15, chill: 100)]) == ["home at 0"]
+}
+
+test "a barn on the way is topped up once a third of it is empty" {
+  urgent = customer(100, bales: 4)
+  expect plan([urgent, customer(50, bales: 20)]) == ["top_up 1 at 50, urgent 0 at 106, home at 212"]
+  expect plan([urgent, customer(50, bales: 21)]) == ["urgent 0 at 100, home at 206"]
+}
+
+test "the leftovers go to the barns that take most for the least time, until all are wished for" {
+  // Thirty bales are left over. Barn 1 is the emptiest neighbor, but is off the road.
+  neighbors = [
+    customer(20, aside: 6, bales: 6),
+    customer(30, bales: 18),
+    customer(40),
+    customer(50),
+  ]
+  expect plan([customer(100, bales: 4)] + neighbors, [Carter { cargo: 60 }])
+    == ["top_up 3 at 40, top_up 4 at 56, urgent 0 at 112, home at 218"]
+}
+
+test "a top-up waits for the way home if the urgent barn can't spare the time, or is late already" {
+  expect plan([customer(127, bales: 4), customer(50)])
+    == ["top_up 1 at 50, urgent 0 at 133, home at 266"]
+  expect plan([customer(128, bales: 4), customer(50)])
+    == ["urgent 0 at 128, top_up 1 at 212, home at 268"]
+  expect plan([customer(100, bales: 0), customer(50)])
+    == ["urgent 0 at 100, top_up 1 at 156, home at 212"]
+}
+
+test "another urgent barn may add fifty ticks of driving, and not fifty-one" {
+  first = customer(30, bales: 4)
+  expect plan([first, customer(15, aside: 25, bales: 4)])
+    == ["urgent 1 at 40, urgent 0 at 86, home at 122"]
+  expect plan([first, customer(14.5, aside: 25.5, bales: 4)]) == ["urgent 0 at 30, home at 66"]
+}
+
+test "an empty barn is left for another wagon if this one would be over sixty ticks slower" {
+  first = customer(40, bales: 0)
+  expect plan([first, customer(13, bales: 0)]) == ["urgent 0 at 40, urgent 1 at 73, home at 92"]
+  expect plan([first, customer(12.5, bales: 0)]) == ["urgent 0 at 40, home at 86"]
+}
+
+test "a wagon needs sixty bales to set out, and they go to the two barns that will be empty first" {
+  urgent = [customer(10, bales: 4), customer(20, bales: 3), customer(30, bales: 2)]
+  expect plan(urgent, [Carter { cargo: 59 }]) == ["home at 0"]
+  expect plan(urgent, [Carter { cargo: 60 }]) == ["urgent 1 at 20, urgent 2 at 36, home at 72"]
+}
+
+test "a barn gets the wagon that can be there soonest, even if that one is still out" {
+  urgent = [customer(100, bales: 4)]
+  expect plan(urgent, [Carter {}, Carter { along: 120 }])
+    == ["home at 0", "urgent 0 at 20, home at 46"]
+  expect plan(urgent, [Carter {}, Carter { along: 120, returns: 79 }])
+    == ["home at 0", "home at 79"]
+  expect plan(urgent, [Carter {}, Carter { along: 120, returns: 81 }])
+    == ["urgent 0 at 100, home at 206", "home at 81"]
+}
