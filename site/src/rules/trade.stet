@@ -1,6 +1,6 @@
 // The merchant's whole trade: the ledger, each wagon's round, and the clock. The dispatcher only
 // proposes stops, so however it chooses them, it can't break the promises that are claimed here.
-import ./barn { Barn, Chill }
+import ./barn { Barn, Chill, wear_per_tick }
 import ./ledger { Ledger }
 import ./round { Purpose, Round, Stop, share_of }
 
@@ -205,6 +205,13 @@ pub fn Trade.tick(edit self, chills: [Chill]) -> List<Delivery> {
 
   claim every number, barn in old @ledger.barns {
     0 <= barn.bales + delivered_to(number, result) - @ledger.barns[number].bales <= 1
+  }
+
+  // A barn that has no delivery is worn by its own weather.
+  claim every number, barn in old @ledger.barns {
+    if result.all(made => made.barn != number) {
+      @ledger.barns[number].wear_left() == max(barn.wear_left() - wear_per_tick(chills[number]), 0)
+    }
   }
 
   var deliveries = List<Delivery>()

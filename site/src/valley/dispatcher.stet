@@ -30,9 +30,9 @@ pub fn dispatch(
   chills: [Chill],
   offers_top_ups: Bool,
 ) {
-  // The dispatcher moves no bale, and no stack or wagon's home.
+  // The dispatcher moves no bale, farm or stack, and gives no wagon another home.
   claim identical(trade.ledger, old trade.ledger) and trade.now == old trade.now
-  claim identical(district.stacks, old district.stacks)
+  claim identical((district.farms, district.stacks), (old district.farms, old district.stacks))
   claim every number, wagon in old wagons {
     (wagons[number].stack, wagons[number].home) == (wagon.stack, wagon.home)
   }

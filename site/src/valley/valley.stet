@@ -33,6 +33,7 @@ pub type Valley {
   pub offers_top_ups: Bool = true,
   rng: Rng,
 }
+  claim @chills.size == @district.farms.size == @trade.ledger.barns.size
   // There can be twelve stacks. Each has three wagons, which are numbered in the stacks' order.
   claim @district.stacks.size == @trade.ledger.stacks.size <= 12
   claim @wagons.size == @trade.ledger.wagons.size == 3 * @district.stacks.size
@@ -70,6 +71,7 @@ pub fn Valley.site_for_stack(self, wanted: Vec2) -> Vec2? {
 // Builds a stack with its own wagons, and returns whether there was a site for it. It starts with
 // enough to load them once.
 pub fn Valley.place_stack(edit self, wanted: Vec2, bales: Size = 450) -> Bool {
+  claim result == (old @district.stacks.size < 12 and old @district.site_near(wanted) is not none)
   claim if not result { identical(self, old self) }
   claim if result {
     @trade.ledger.stacks == old @trade.ledger.stacks + [min(bales, stack_capacity)]
@@ -139,6 +141,15 @@ pub fn Valley.tick(edit self) -> List<Delivery> {
       @trade.ledger.wagons[number] == before.wagons[number] - unloaded_from(number, result)
     } else {
       @trade.ledger.wagons[number] == wagon_capacity or @trade.ledger.stacks[wagon.stack] == 0
+    }
+  }
+
+  // Each barn has the weather of the place where it stands.
+  claim every barn, farm in old @district.farms { @chills[barn] == @weather.chill_at(farm.at) }
+  claim every number, barn in before.barns {
+    if result.all(made => made.barn != number) {
+      @trade.ledger.barns[number].wear_left()
+        == max(barn.wear_left() - wear_per_tick(@chills[number]), 0)
     }
   }
 
