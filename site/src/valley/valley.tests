@@ -1,5 +1,6 @@
 import ./district { yard_radius }
 import ./journey
+import ./lanes { Lanes, Stretch }
 
 const year = 40 * ticks_per_day
 
@@ -46,6 +47,44 @@ test "top-ups save over a third of the driving" {
   (some(thrifty), some(wasteful)) = (sharing.tally.paces_per_bale(), waiting.tally.paces_per_bale())
     else panic("nothing was delivered")
   expect 8 < thrifty < wasteful * 2 / 3
+}
+
+test "wagons take a bridge once it's drawn, and never crossed there before" {
+  var bridged = Valley(1), unbridged = Valley(1)
+
+  // Rounds serve both banks here, and have had to go the long way round.
+  crossing = bridged.district.land.river_at(1200)
+  banks = [crossing - vec2(0, 80), crossing + vec2(0, 80)].map(side => {
+    lanes = bridged.district.lanes
+    lanes.place_of(lanes.junction_near(side, 200) else panic("no lane is near"))
+  })
+
+  bridged.lay_lane([banks[0], crossing, banks[1]])
+  expect is_passed(crossing, edit bridged) and not is_passed(crossing, edit unbridged)
+}
+
+// Whether any wagon comes by a place in the next ten days.
+fn is_passed(place: Vec2, edit valley: Valley) -> Bool {
+  for _ in 0..10 * ticks_per_day {
+    _ = valley.tick()
+    now = F64(valley.trade.now)
+    if valley.wagons.any(wagon => (wagon.journey.place_at(now) - place).length() < 12) {
+      return true
+    }
+  }
+
+  false
+}
+
+test "stacks that are all asked for in one place stand apart, with no lane through a yard" {
+  var valley = Valley(1)
+  for _ in 0..6 { _ = valley.place_stack(vec2(560, 640)) }
+  District { stacks, lanes, .. } = valley.district
+  expect stacks.size > 7
+  for number, at in stacks {
+    expect stacks[..number].all(other => (other - at).length() > 2 * yard_radius + 14)
+    expect lanes.junction_near(at, yard_radius - 1) is none
+  }
 }
 
 test "there's a limit to the stacks" {
@@ -102,6 +141,8 @@ fn tick_and_check(edit valley: Valley) {
   for number, wagon in valley.wagons {
     at = wagon.journey.place_at(now + 1)
     expect (at - before[number]).length() < journey.pace + 0.01
+    has_just_set_out = wagon.journey.waypoints[0].time == now + 1
+    if has_just_set_out { expect keeps_to_lanes(wagon.journey, valley.district.lanes) }
     if wagon.returns <= valley.trade.now {
       expect (at - valley.district.lanes.place_of(wagon.home)).length() < 0.01
       expect valley.trade.rounds[number].stops.is_empty()
@@ -110,6 +151,15 @@ fn tick_and_check(edit valley: Valley) {
 
   booked = valley.trade.rounds.flat_map(round => round.stops.map(stop => stop.barn))
   expect Set.of(booked).size == booked.size
+}
+
+fn keeps_to_lanes(journey: Journey, lanes: Lanes) -> Bool {
+  every k in 1..journey.waypoints.size {
+    (from, to) = (journey.waypoints[k - 1].at, journey.waypoints[k].at)
+    from == to
+      or lanes.stretches.has(Stretch { from, to })
+      or lanes.stretches.has(Stretch { from: to, to: from })
+  }
 }
 
 // The proofs know a wagon's stack only by its number, so this goes by where things are on the map.
@@ -140,7 +190,7 @@ test "wagons that come home load from the stack where they stand, even when it r
   for _ in 0..10 * ticks_per_day { tick_and_check(edit valley) }
 }
 
-test "whatever the player does, wagons keep their pace, load at their stack and deliver at the gate" (
+test "whatever the player does, wagons drive the lanes at their pace from their stack to each gate" (
   seed: u8,
   moves: [Move; 5],
 ) {
