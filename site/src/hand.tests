@@ -36,6 +36,19 @@ test "a stack is built where it's let go, if there's room" {
   expect after([:press(pixel(0, 0), :stack), :release]) fails Refusal.no_room
 }
 
+test "a thirteenth stack is refused as one too many" {
+  var gestures = List<Gesture>()
+  for k in 0..7 {
+    gestures.extend([
+      :press(pixel(200 + F32(k % 6) * 240, 290 + F32(k / 6) * 350), :stack),
+      :release,
+    ])
+  }
+
+  expect after(gestures[..12]).district.stacks.size == 12
+  expect after(gestures) fails Refusal.too_many_stacks
+}
+
 test "a tapped barn keeps the attention until something else is tapped" {
   var valley = Valley(1), camera = Camera(), hand = Hand()
   for gesture in [Gesture.pin(camera.pixel_of(valley.district.farms[7].at)), :leave] {

@@ -49,6 +49,8 @@ fn describe_promise(empty: Int, last_shortage: Int?) -> Text {
 
 fn take_stock(ledger: Ledger) -> Stock {
   claim result.in_stacks + result.on_wagons + result.in_barns + result.used == result.baled
+  claim result.in_stacks == ledger.stacks.sum() and result.on_wagons == ledger.wagons.sum()
+  claim result.used == ledger.used and result.baled == ledger.baled
 
   Stock {
     in_stacks: ledger.stacks.sum(),

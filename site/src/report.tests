@@ -14,6 +14,23 @@ test "every barn is in the outlook, and those due within five days all have atte
   expect report.outlook[..5].all(due => due.others == 0) and report.outlook[6].others > 0
 }
 
+test "each column of the outlook has the barns that would be empty that many days from now" {
+  var valley = Valley(1)
+  for _ in 0..300 { _ = valley.tick() }
+  var expected = List.filled(24, 0)
+  for barn in valley.trade.ledger.barns {
+    var unvisited = copy barn, ticks = 0
+    while unvisited.bales > 0 {
+      _ = unvisited.bed_down(0)
+      ticks += 1
+    }
+
+    expected[min(ticks / 96, 23)] += 1
+  }
+
+  expect Report(valley).outlook.map(due => due.urgent + due.top_ups + due.others) == expected
+}
+
 test "a shortage is reported as soon as a barn is empty, and remembered afterward" {
   set_time_limit(120s)
   var valley = Valley(1)

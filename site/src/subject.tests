@@ -46,3 +46,45 @@ test "a barn's card says how much more bedding the cold takes" {
   for _ in 0..12 { _ = valley.tick() }
   expect Subject.barn(7).card(valley).lines[2] == "The cold takes 200% more bedding."
 }
+
+test "a barn's card gives the day on which its wagon really comes" {
+  var valley = after_a_day()
+  cards = List.filled_by(320, barn => Subject.barn(barn).card(valley))
+  var awaited = Set.of(valley.trade.rounds.flat_map(round => round.stops.map(stop => stop.barn)))
+  expect awaited.size > 50
+  while awaited.size > 0 {
+    day = valley.trade.now / 96 + 1
+    for made in valley.tick() {
+      if not awaited.has(made.barn) { continue }
+      _ = awaited.swap_remove(made.barn)
+      horse = names.horse(made.wagon)
+      expect cards[made.barn].lines[2] == match made.purpose {
+        :urgent => "It's urgent, so {horse} is due on day {day}."
+        :top_up => "{horse} is passing on day {day}, and will top it up."
+      }
+    }
+  }
+}
+
+test "a wagon's card gives its load, and enough is set aside to fill each urgent barn ahead" {
+  valley = after_a_day()
+  for wagon, round in valley.trade.rounds {
+    if round.stops.is_empty() { continue }
+    urgent = round.stops.filter(stop => stop.purpose == :urgent)
+    set_aside = urgent.sum(stop => Int(valley.district.farms[stop.barn].capacity))
+    expect Subject.wagon(wagon).card(valley).lines == [
+      "It carries {valley.trade.ledger.wagons[wagon]} bales.",
+      "{set_aside} are set aside for urgent barns.",
+    ]
+  }
+}
+
+test "a stack's card gives its own bales, and how many of its wagons are out" {
+  var valley = after_a_day()
+  expect valley.place_stack(vec2(560, 640), bales: 77)
+  expect Subject.stack(6).card(valley)
+    == Card { title: "Stack 7", lines: ["It has 77 bales.", "Wagons out: 0 of 3."] }
+  expect Subject.wagon(18).card(valley).lines
+    == ["It carries 0 bales.", "It's waiting at the stack."]
+  expect Subject.stack(0).card(valley).lines[1] == "Wagons out: 3 of 3."
+}

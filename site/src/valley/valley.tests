@@ -87,6 +87,39 @@ test "stacks that are all asked for in one place stand apart, with no lane throu
   }
 }
 
+test "the paces per bale are those that were driven, with each day counting a little less" {
+  var valley = Valley(1), paces = 0.0, bales = 0.0
+  for tick in 0..10 * ticks_per_day {
+    before = valley.wagons.map(wagon => wagon.journey.place_at(F64(tick)))
+    delivered = valley.tick().sum(made => made.bales)
+
+    // A week's age leaves a tick's work with 1/e of its weight.
+    weight = (F64(tick) / (7 * 96)).exp()
+    bales += F64(delivered) * weight
+    for number, wagon in valley.wagons {
+      paces += F64((wagon.journey.place_at(F64(tick + 1)) - before[number]).length()) * weight
+    }
+  }
+
+  expect valley.tally.paces_per_bale() is some(shown) and (shown - paces / bales).abs() < 0.01
+}
+
+test "a barn that no wagon is coming to is shown as urgent just if it has five days or less" {
+  var valley = Valley(1), waiting = 0
+  for _ in 0..4 * ticks_per_day {
+    _ = valley.tick()
+    booked = Set.of(valley.trade.rounds.flat_map(round => round.stops.map(stop => stop.barn)))
+    for number, status in valley.statuses() {
+      if booked.has(number) { continue }
+      is_urgent = valley.trade.ledger.barns[number].ticks_left(0) <= 5 * 96
+      expect status == if is_urgent { Status.urgent } else { :stocked }
+      if is_urgent { waiting += 1 }
+    }
+  }
+
+  expect waiting > 0
+}
+
 test "there's a limit to the stacks" {
   var valley = Valley(1)
   for k in 0..40 {
