@@ -60,6 +60,7 @@ pub fn Barn.ticks_left(self, chill: Chill) -> Int {
 // is empty already.
 pub fn Barn.safe_ticks(self) -> Int {
   claim (result >= 0) == (@bales > 0)
+  claim result == @ticks_left(100) - 1
 
   (@wear_left() + hardest_wear - 1) / hardest_wear - 1
 }

@@ -102,6 +102,12 @@ test "the leftovers go to the barns that take most for the least time, until all
     == ["top_up 3 at 40, top_up 4 at 56, urgent 0 at 112, home at 218"]
 }
 
+test "a stop goes in where it adds least to the round" {
+  // Barn 1 is booked first. Barn 2 could follow it, but the wagon would have to double back.
+  expect plan([customer(100, bales: 4), customer(50, bales: 10), customer(47)])
+    == ["top_up 2 at 47, top_up 1 at 56, urgent 0 at 112, home at 218"]
+}
+
 test "a top-up waits for the way home if the urgent barn can't spare the time, or is late already" {
   expect plan([customer(127, bales: 4), customer(50)])
     == ["top_up 1 at 50, urgent 0 at 133, home at 266"]
