@@ -165,6 +165,24 @@ test "dragging with the Look tool moves the view" {
   }
 }
 
+test "a pinch zooms in on the place between the fingers" {
+  set_time_limit(5m)
+  var viewer = Viewer()
+  (tab, canvas) = (viewer.tab, css("canvas"))
+  tab.click("Look")
+  tab.finger_down(canvas, 400.0, 300.0)
+  tab.finger_down(canvas, 500.0, 300.0, finger: 2)
+  tab.finger_move(canvas, 350.0, 300.0)
+  tab.finger_move(canvas, 550.0, 300.0, finger: 2)
+  tab.finger_up()
+  tab.finger_up(finger: 2)
+  viewer.camera.drag(vec2(450, 300), vec2(450, 300), 2)
+  viewer.redraw()
+  for x in [500, 600, 1000] {
+    expect is_blue(viewer.color_at(viewer.world.valley.district.land.river_at(F32(x))))
+  }
+}
+
 test "the picture comes back after the GPU is lost" {
   set_time_limit(5m)
   var viewer = Viewer()
