@@ -187,6 +187,11 @@ pub fn Trade.tick(edit self, chills: [Chill]) -> List<Delivery> {
     }
   }
 
+  // Each stop that's due is made, once.
+  claim every wagon, round in old @rounds {
+    result.count(made => made.wagon == wagon) == (if round.is_due(old @now) { 1 } else { 0 })
+  }
+
   // Each delivery is a stop that was due. It's all of that stop's share, unless the barn is filled.
   claim every made in result {
     spec round = old @rounds[made.wagon]
@@ -221,6 +226,11 @@ pub fn Trade.tick(edit self, chills: [Chill]) -> List<Delivery> {
       if round.is_due(@now) and round.stops[0].purpose == :urgent {
         @ledger.barns[round.stops[0].barn].room() == 0
       }
+    }
+
+    invariant every number, round in old @rounds {
+      deliveries.count(made => made.wagon == number)
+        == (if number < wagon and round.is_due(@now) { 1 } else { 0 })
     }
 
     invariant every made in deliveries {
