@@ -21,28 +21,43 @@ coming. Dropped wisps slowly paint the rounds that have become habits.
 
 ## The rules
 
-These are **proved** of the code in site/src/rules, whatever the dispatcher and the player do:
+A tick is a quarter of an hour. These are **proved**, whatever the player does:
 
 - **Every bale is in a stack, on a wagon, in a barn or used.** The four always add up to all the
-  bales that there have been, and the figures that are worked out for the panel add up too.
+  bales that there have been, and the figures that are worked out for the panel are the ledger's own.
+- **Bales move only where they should.** Each tick, the fields send one to each stack that isn't
+  full. A wagon loads only from its own stack, once it's due home, and then takes all that it can.
+  It unloads only at a stop that's due, and into that stop's barn.
 - **No delivery overfills a barn.** A barn takes as much of what it's offered as it has room for.
 - **A top-up never takes bales that an urgent barn on its round needs.** The wagon always carries
   enough to fill each urgent barn ahead of it from empty, and each is filled when its stop is due.
-- **A top-up never takes time that an urgent barn on its round needs.** No barn is ever empty while
-  it waits behind a top-up, even if the hardest frost comes after the wagon has set out. A stop
-  stays booked until it's due.
+  The top-ups share the rest, in proportion to the room that each barn had when it was booked.
+- **A top-up never takes time that an urgent barn on its round needs.** A barn that comes after a
+  top-up has straw until its own stop, even if the hardest frost comes after the wagon has set out.
+- **A stop stays booked until it's due, and is then made.** A proposed stop is refused only if it's
+  out of order, it or a later stop would be too late, or the wagon hasn't the bales for it.
+- **A top-up is for a barn that the wagon is passing.** The dispatcher books one only if it puts the
+  timetable back by no more than its own stop and twelve ticks, and never while top-ups are off.
+- **A stop is urgent just if its barn would be empty within five days.** That forecast is exact if
+  the weather holds and no wagon comes, and a barn wears by the weather where it stands.
+- **There are at most twelve stacks, with three wagons each.**
 
-The proofs are about a timetable, and would also hold if nothing were ever booked. The rest is
-**only tested**:
+The proofs stop at the timetable and the ledger, and know nothing of distances. They would also hold
+if the dispatcher never proposed a stop. They say nothing of a call that panics: indexes, sums and
+`require` lines that the compiler can't prove are **checked at run time**. The rest is **only tested**:
 
-- That wagons can keep the timetable: they never exceed their pace, and deliver only at the gate.
-- The forecast, the choice of urgent barns and top-ups, the sharing of leftovers in proportion to
-  each barn's room, and that top-ups save over a third of the driving in the first valley.
+- That the timetable is true to the map. Wagons keep to the lanes, never exceed their pace, deliver
+  only at the gate, and stand in the yard of the stack that they load from. That's tried in many
+  valleys, with random moves by the player. Routes are compared with a plain search.
+- That the twelve ticks are real driving, that barns which need a stop get one, and the dispatcher's
+  other choices, below. Each is compared with rounds on a straight road, worked out by hand.
+- That top-ups save over a third of the driving in the first valley.
 - The promise itself, which holds for a year in the first eight valleys if they're left alone. It
-  isn't a rule: a long blizzard can empty barns, and then the page says so.
-- The map, the weather, the tools, the panels and the picture. Page tests look in the picture for
-  fields, water, lanes, trees, barns, stacks, wagons, flying bales, wisps, snow and sheep. Nothing
-  tests the glow of the wisps, the mist, the ice or a pinch, and it has only run on a software GPU.
+  isn't a rule: a long blizzard can empty barns, and then the page says so. So, rarely, can winter's
+  own snow. Of the first 200 valleys, it empties one barn in the first year, in valley 118.
+- The map, the weather, the tools, the cards, the panels and the picture. Page tests look in the
+  picture for fields, water, lanes, trees, barns, stacks, wagons, flying bales, wisps, snow and sheep.
+  Nothing tests the glow of the wisps, the mist or the ice, and it has only run on a software GPU.
 
 ## Where the brief was silent
 
@@ -50,8 +65,13 @@ The proofs are about a timetable, and would also hold if nothing were ever booke
   five days in its present weather. Whether a stop is urgent is settled when its round is planned.
 - The time that a barn *needs* is reckoned for the hardest frost, since the player can bring one at
   any moment. An urgent barn that may already be too late is still served, ahead of its round's top-ups.
+- The most urgent barn gets the wagon that can be there soonest, even if that's still out. A wagon
+  needs 60 bales to set out. Each other urgent barn may add 50 ticks of driving to its round, and one
+  that may run out first has to be reached within 60 ticks of a straight drive.
+- A top-up may add 12 ticks of driving, for a barn that's at least a third empty. Those that fill most
+  for the least time are chosen first, until all the leftovers are wished for.
 - The fields send each stack a bale every quarter of an hour, until it's full. Those are the only new
-  bales, apart from the ones that a new stack starts with. Wisps don't count as any part of a bale.
+  bales, apart from the 450 that a new stack starts with. Wisps don't count as any part of a bale.
 - Lanes and stacks can't be removed, and nothing is saved when the page is closed.
 
 ## The code
@@ -59,7 +79,7 @@ The proofs are about a timetable, and would also hold if nothing were ever booke
 | In site/src | |
 |-|-|
 | rules/ | Barns, the ledger and the rounds, in whole numbers. Start with trade.stet. |
-| valley/ | The map, the weather and the dispatcher, which can only propose stops to the rules. |
+| valley/ | The map, the weather and the dispatcher, which can only propose stops to the rules. `Valley.tick` and `dispatch` have claims too. |
 | picture/ | The shaders, a file for each kind of thing. picture.stet draws them in order. |
 | world, motion, wisps | The valley in real time, and the movement that's only for show. |
 | session, hand, subject, report | What the player does, and what they're told. |
