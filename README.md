@@ -39,7 +39,7 @@ A tick is a quarter of an hour. These are **proved**, whatever the player does:
 - **A top-up is for a barn that the wagon is passing.** The dispatcher books one only if it puts the
   timetable back by no more than its own stop and twelve ticks, and never while top-ups are off.
 - **A stop is urgent just if its barn would be empty within five days.** That forecast is exact if
-  the weather holds and no wagon comes, and a barn wears by the weather where it stands.
+  the weather holds and no wagon comes. Between deliveries, a barn wears by the weather where it stands.
 - **There are at most twelve stacks, with three wagons each.**
 
 The proofs stop at the timetable and the ledger, and know nothing of distances. They would also hold
