@@ -61,6 +61,9 @@ const yard_junctions = 12
 // Builds a stack's yard, with a track to the nearest lane that leads to the farms. It returns
 // junctions, evenly spaced round the yard, for this many wagons to wait at.
 pub fn District.build_yard(edit self, at: Vec2, wagons: Int) -> List<Int> {
+  claim result.size == wagons and @stacks.size == old @stacks.size + 1
+  claim identical(@farms, old @farms)
+
   entrance = @lanes.place_of(@nearest_linked_junction(at))
   facing = (entrance - at).normalize_or_zero()
   var ring = List<Int>()

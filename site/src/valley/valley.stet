@@ -83,7 +83,9 @@ pub fn Valley.place_stack(edit self, wanted: Vec2, bales: Size = 450) -> Bool {
   site = @site_for_stack(wanted) else return false
   stack = @trade.add_stack()
   @trade.harvest(stack, bales)
-  for home in @district.build_yard(site, wagons_per_stack) {
+  for added, home in @district.build_yard(site, wagons_per_stack) {
+    invariant @trade.ledger.wagons == old @trade.ledger.wagons + [0, 0, 0][..added]
+
     _ = @trade.add_wagon()
     journey = Journey(@district.lanes.place_of(home), @trade.now)
     @wagons.push(Wagon { stack, home, journey, returns: @trade.now })
