@@ -47,3 +47,14 @@ test "a new valley starts afresh, once the player has agreed" {
   wait(1s)
   expect tab.texts(css(".date")) == ["Day 2, Autumn"]
 }
+
+test "a new valley has no top-ups if they're turned off" {
+  set_time_limit(2m)
+  tab = open_tab("/")
+  tab.set_frame_rate(5)
+  tab.click("Top-ups")
+  tab.click("New valley")
+  tab.click("Move")
+  wait(1s)
+  expect tab.texts(css(".key .top_up")) == ["0 to top up early"]
+}
