@@ -3,12 +3,16 @@ import shading { Vec2 }
 import ./hand { Gesture, Hand, Tool }
 import ./picture/camera { Camera }
 import ./picture/marks { Mark }
+import ./rules/trade { Trade }
 import ./subject { Card }
 import ./world { World }
 
 pub type Session { pub readonly world: World, pub readonly camera: Camera, hand: Hand = Hand() }
 
-pub fn Session.new(valley_number: Int, window: Vec2) -> Session {
+// Time passes only here and in `advance`, and neither books a top-up while they're turned off.
+pub fn Session.new(valley_number: Int, window: Vec2, offers_top_ups: Bool) -> Session {
+  claim before Trade.book(_, proposal) { proposal.purpose == :urgent or offers_top_ups }
+
   Session { world: World(valley_number), camera: Camera.filling(window) }
 }
 
@@ -20,6 +24,8 @@ pub fn Session.make(edit self, gesture: Gesture) {
 }
 
 pub fn Session.advance(edit self, seconds: F64, offers_top_ups: Bool) {
+  claim before Trade.book(_, proposal) { proposal.purpose == :urgent or offers_top_ups }
+
   @hand.keep_working(edit @world.valley, @camera)
   @world.valley.offers_top_ups = offers_top_ups
   @world.advance(seconds)

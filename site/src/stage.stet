@@ -44,7 +44,8 @@ task play {
   run while @screen is some(canvas)
   restart on controls.valley_number
 
-  var session = Session(controls.valley_number, size_of(canvas)), easel = Easel {}
+  var session = Session(controls.valley_number, size_of(canvas), controls.offers_top_ups)
+  var easel = Easel {}
   var last_frame = await Window.next_frame(), last_report = -report_gap
   loop {
     // A hidden tab gets no frames, so the gap is limited.
