@@ -13,7 +13,10 @@ pub type Session { pub readonly world: World, pub readonly camera: Camera, hand:
 pub fn Session.new(valley_number: Int, window: Vec2, offers_top_ups: Bool) -> Session {
   claim before Trade.book(_, proposal) { proposal.purpose == :urgent or offers_top_ups }
 
-  Session { world: World(valley_number), camera: Camera.filling(window) }
+  Session {
+    world: World(valley_number, offers_top_ups: offers_top_ups),
+    camera: Camera.filling(window),
+  }
 }
 
 pub fn Session.resize(edit self, window: Vec2) { @camera.window = window }

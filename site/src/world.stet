@@ -22,8 +22,9 @@ pub type World {
 }
 
 // The first day has already passed, so that there are wagons on the lanes from the start.
-pub fn World.new(seed: Int) -> World {
+pub fn World.new(seed: Int, offers_top_ups: Bool = true) -> World {
   var world = World { valley: Valley(seed), levels: List.filled(farm_count, 0) }
+  world.valley.offers_top_ups = offers_top_ups
   world.advance(ticks_per_day / ticks_per_second)
   world
 }
