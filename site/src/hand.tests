@@ -60,3 +60,16 @@ test "a tapped barn keeps the attention until something else is tapped" {
   hand.make(:pin(pixel(0, 0)), edit valley, edit camera)
   expect hand.attention(valley, camera) is none
 }
+
+test "snow that's brushed over the whole valley lies on every barn" {
+  var gestures: List<Gesture> = [:press(pixel(0, 50), :cold)]
+  for row in 0..10 {
+    for k in 0..=80 {
+      gestures.push(:point(pixel(F32(k) * 20, 50 + F32(row) * 100)))
+    }
+  }
+
+  var valley = after(gestures)
+  for _ in 0..12 { _ = valley.tick() }
+  expect valley.chills.count(chill => chill == 100) == 320
+}
