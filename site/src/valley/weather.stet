@@ -24,6 +24,10 @@ pub fn Weather.new() -> Weather { Weather {} }
 
 // Starts a spell here, unless one has only just begun nearby.
 pub fn Weather.bring_cold(edit self, at: Vec2, radius: F32 = spell_radius) {
+  // New snow never takes away any that's lying.
+  claim @spells.size >= old @spells.size
+  claim every number, spell in old @spells { identical(@spells[number], spell) }
+
   if @spells.any(spell => spell.age < ticks_per_day and (spell.at - at).length() < radius * 0.4) {
     return
   }
@@ -33,6 +37,13 @@ pub fn Weather.bring_cold(edit self, at: Vec2, radius: F32 = spell_radius) {
 }
 
 pub fn Weather.tick(edit self, now: Int, edit rng: Rng) {
+  // Each spell lasts its five days.
+  claim every spell in old @spells {
+    spell.age + 1 >= 5 * 96 or any kept in @spells {
+      kept.age == spell.age + 1 and identical(kept.at, spell.at + wind)
+    }
+  }
+
   for edit spell in @spells {
     spell.at += wind
     spell.age += 1
