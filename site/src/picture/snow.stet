@@ -10,7 +10,10 @@ import ./paint { Look, hash }
 pub const drifts = srgb(0xa6bedb)
 const rime = srgb(0x6f8fae)
 const mist = srgb(0xdce8f8)
-const flakes_per_spell = 220
+
+// When there are many spells, they share the flakes.
+const most_flakes_per_spell = 220
+const most_flakes = 20_000
 
 // A small picture of how cold it is all over the view, which the other shaders read by `cold_at`.
 pub fn render_cold(edit frame: Frame, weather: Weather, look: Look) -> Texture {
@@ -55,6 +58,7 @@ data Flake { spell: Spell, number: F32 }
 
 pub fn draw_flakes(edit pass: RenderPass, weather: Weather, look: Look) {
   spells = gpu.Buffer.of(weather.spells)
+  flakes_per_spell = (most_flakes / max(weather.spells.size, 1)).clamp(1, most_flakes_per_spell)
   flakes = gpu.Buffer.filled_by(weather.spells.size * flakes_per_spell, k => {
     Flake { spell: spells.items()[k / flakes_per_spell], number: F32(k % flakes_per_spell) }
   })

@@ -22,7 +22,7 @@ test "flakes fall in a spell, and are whiter than the snow that lies there" with
     foliage: ground.foliage_at(0),
   }
 
-  quads = List.filled_by(flakes_per_spell, k => Flake { spell, number: F32(k) }.quad(look))
+  quads = List.filled_by(most_flakes_per_spell, k => Flake { spell, number: F32(k) }.quad(look))
   large = quads.filter(quad => quad.across.x > 1.8 and (quad.center - middle).length() < 45)
   expect large.size > 0 and large.all(quad => viewer.color_at(quad.center).r > 215)
   expect viewer.color_at(middle).r < 200

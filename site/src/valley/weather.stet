@@ -7,7 +7,6 @@ import ./land
 
 const wind = vec2(0.45, 0.06)
 const spell_ticks = 5 * ticks_per_day
-const most_spells = 90
 pub const spell_radius: F32 = 130
 
 pub data Spell { at: Vec2, radius: F32, strength: F32 = 0.3, age: u16 = 0 }
@@ -22,7 +21,7 @@ pub type Weather { pub readonly spells: List<Spell> = [], pub readonly backgroun
 
 pub fn Weather.new() -> Weather { Weather {} }
 
-// Starts a spell here, unless one has only just begun nearby.
+// Starts a spell here, unless one has only just begun nearby. That spacing limits their number.
 pub fn Weather.bring_cold(edit self, at: Vec2, radius: F32 = spell_radius) {
   // New snow never takes away any that's lying.
   claim @spells.size >= old @spells.size
@@ -32,7 +31,6 @@ pub fn Weather.bring_cold(edit self, at: Vec2, radius: F32 = spell_radius) {
     return
   }
 
-  if @spells.size == most_spells { _ = @spells.remove(0) }
   @spells.push(Spell { at, radius })
 }
 

@@ -16,13 +16,23 @@ test "a spell freezes the place where it's brought, drifts east and thaws" {
   expect weather.spells.is_empty()
 }
 
-test "holding still makes one spell, and no amount of scribbling makes too many" {
+test "holding still makes one spell" {
   var weather = Weather()
   for _ in 0..50 { weather.bring_cold(vec2(0, 0)) }
   expect weather.spells.size == 1
+}
 
-  for k in 0..500 { weather.bring_cold(vec2(F32(k) * 100, 0)) }
-  expect weather.spells.size == most_spells
+test "however long the valley is scribbled over, the spells stop growing in number" {
+  var weather = Weather(), rng = random.new(1)
+  for _ in 0..10 * ticks_per_day {
+    for _ in 0..20 {
+      (x, y) = rng.float32_pair()
+      weather.bring_cold(vec2(x, y) * land.size)
+    }
+
+    pass_ticks(edit weather, 1)
+    expect weather.spells.size < 1400
+  }
 }
 
 test "winter is chilly everywhere and brings its own snow, and summer does neither" {
