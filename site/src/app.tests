@@ -183,6 +183,14 @@ test "a pinch zooms in on the place between the fingers" {
   }
 }
 
+test "a pinch brings no snow, though the Cold tool is chosen" {
+  set_time_limit(5m)
+  var viewer = Viewer()
+  viewer.pinch_and_return(vec2(1100, 420))
+  viewer.skip(1s)
+  expect is_green(viewer.color_at(vec2(1100, 420)))
+}
+
 test "the picture comes back after the GPU is lost" {
   set_time_limit(5m)
   var viewer = Viewer()

@@ -64,6 +64,24 @@ pub fn Viewer.close_in_on(edit self, place: Vec2) {
   @tab.hover("Look")
 }
 
+// Puts a finger on a place, and a moment later another beside it. They spread, close up again and
+// lift in turn, which leaves the view as it was.
+pub fn Viewer.pinch_and_return(edit self, place: Vec2, lifted_first: Int = 1) {
+  (canvas, pixel) = (css("canvas"), @camera.pixel_of(place))
+  (x, y) = (F64(pixel.x), F64(pixel.y))
+  @tab.finger_down(canvas, x, y)
+  @tab.finger_move(canvas, x + 1, y)
+  @watch(50ms)
+  @tab.finger_down(canvas, x + 100, y, finger: 2)
+  for spread in [40.0, 0.0] {
+    @tab.finger_move(canvas, x + 1 - spread, y)
+    @tab.finger_move(canvas, x + 100 + spread, y, finger: 2)
+  }
+
+  @tab.finger_up(finger: lifted_first)
+  @tab.finger_up(finger: 3 - lifted_first)
+}
+
 pub fn Viewer.color_at(self, place: Vec2) -> TestColor {
   pixel = @camera.pixel_of(place)
   @tab.color_at(css("canvas"), F64(pixel.x), F64(pixel.y))
