@@ -71,7 +71,7 @@ pub fn Viewer.pinch_and_return(edit self, place: Vec2, lifted_first: Int = 1) {
   (x, y) = (F64(pixel.x), F64(pixel.y))
   @tab.finger_down(canvas, x, y)
   @tab.finger_move(canvas, x + 1, y)
-  @watch(50ms)
+  @watch(200ms)
   @tab.finger_down(canvas, x + 100, y, finger: 2)
   for spread in [40.0, 0.0] {
     @tab.finger_move(canvas, x + 1 - spread, y)
