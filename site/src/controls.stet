@@ -15,6 +15,9 @@ var pointers = Pointers.new()
 var is_using_tool = false
 var waiting: List<Gesture> = []
 
+// A finger's press is held back until it slides or lifts, since it may be the start of a pinch.
+var held_back: Gesture? = none
+
 pub fn choose(choice: Tool) { @tool = choice }
 pub fn toggle_pause() { @is_paused = not @is_paused }
 pub fn toggle_hurry() { (@is_hurried, @is_paused) = (not @is_hurried, false) }
@@ -29,20 +32,32 @@ fn pixel_of(event: PointerEvent) -> Vec2 { vec2(F32(event.x), F32(event.y)) }
 pub fn press(event: PointerEvent) {
   @pointers.press(event)
   @is_using_tool = @pointers.count() == 1 and event.button == 0
-  @waiting.push(if @is_using_tool { :press(pixel_of(event), @tool) } else { :leave })
+  if not @is_using_tool { return leave() }
+
+  @held_back = :press(pixel_of(event), @tool)
+  if event.touch { @waiting.push(:point(pixel_of(event))) } else { confirm_press() }
+}
+
+fn confirm_press() {
+  if @held_back.take() is some(gesture) { @waiting.push(gesture) }
 }
 
 pub fn move(event: PointerEvent) {
-  if @pointers.move(event) is some(motion) and (@tool == :look or not @is_using_tool) {
-    move_view(motion)
-    @waiting.push(:leave)
-  } else {
-    @waiting.push(:point(pixel_of(event)))
+  if @pointers.move(event) is some(motion) {
+    if @tool == :look or not @is_using_tool {
+      move_view(motion)
+      return leave()
+    }
+
+    confirm_press()
   }
+
+  @waiting.push(:point(pixel_of(event)))
 }
 
 pub fn lift(event: PointerEvent) {
   is_tap = @pointers.lift(event)
+  confirm_press()
   if is_tap and @tool == :look { @waiting.push(:pin(pixel_of(event))) }
   @waiting.push(:release)
 }
@@ -52,7 +67,10 @@ pub fn cancel(event: PointerEvent) {
   leave()
 }
 
-pub fn leave() { @waiting.push(:leave) }
+pub fn leave() {
+  @held_back = none
+  @waiting.push(:leave)
+}
 
 pub fn turn_wheel(event: PointerEvent) {
   event.prevent_default()
