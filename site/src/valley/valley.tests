@@ -1,3 +1,4 @@
+import ../picture/paint { to_line }
 import ./district { yard_radius }
 import ./journey
 import ./lanes { Lanes, Stretch }
@@ -85,6 +86,21 @@ test "stacks that are all asked for in one place stand apart, with no lane throu
     expect stacks[..number].all(other => (other - at).length() > 2 * yard_radius + 14)
     expect lanes.junction_near(at, yard_radius - 1) is none
   }
+}
+
+// The barns that a lane runs into. It's drawn over two paces wide on each side.
+fn barns_run_over(district: District) -> List<Text> {
+  district.farms
+    .filter(
+      farm => district.lanes.stretches.any(
+        stretch => to_line(farm.at, stretch.from, stretch.to) < farm.radius() + 2
+      )
+    )
+    .map(farm => farm.name)
+}
+
+test "in the first valley, no stack's track runs through a barn" {
+  expect barns_run_over(Valley(1).district) == []
 }
 
 test "the paces per bale are those that were driven, with each day counting a little less" {
