@@ -103,6 +103,18 @@ test "in the first valley, no stack's track runs through a barn" {
   expect barns_run_over(Valley(1).district) == []
 }
 
+test "in any valley and wherever stacks are placed, no lane runs through a barn or a yard" (
+  seed: u8,
+  places: [(u8, u8); 6],
+) {
+  set_time_limit(120s)
+  var valley = Valley(Int(seed) + 1)
+  for (x, y) in places { _ = valley.place_stack(vec2(F32(x) * 6.25, F32(y) * 3.9)) }
+  District { stacks, lanes, .. } = valley.district
+  expect barns_run_over(valley.district) == []
+  expect stacks.all(at => lanes.junction_near(at, yard_radius - 1) is none)
+}
+
 test "the paces per bale are those that were driven, with each day counting a little less" {
   var valley = Valley(1), paces = 0.0, bales = 0.0
   for tick in 0..10 * ticks_per_day {
