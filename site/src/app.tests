@@ -68,7 +68,7 @@ test "a stack that's half full has bales in its southern rows alone" {
 test "each wagon is drawn where it has got to, with a horse in front and its load behind" {
   set_time_limit(5m)
   var viewer = Viewer()
-  viewer.skip(1s)
+  viewer.skip(2s)
 
   // The twin can be a frame ahead of the page, so this looks at the middles of things.
   cargoes = viewer.world.valley.trade.ledger.wagons

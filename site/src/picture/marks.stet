@@ -5,11 +5,12 @@ import shading { Quad, Rgb, Vec2, abs, srgb }
 import ../hand { Hand, Tool }
 import ../subject { Outline, Subject }
 import ../valley/district { yard_radius }
+import ../valley/land { to_line }
 import ../valley/valley { Valley }
 import ../valley/weather { spell_radius }
 import ../world { World }
 import ./camera { Camera }
-import ./paint { Look, ember, gold, ink, mint, to_line }
+import ./paint { Look, ember, gold, ink, mint }
 
 const chalk = srgb(0xfffaf0)
 const frost = srgb(0xbfe0ff)

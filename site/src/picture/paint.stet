@@ -35,11 +35,6 @@ pub fn hash(point: Vec2) -> F32 {
 
 // ## Distances to shapes
 
-pub fn to_line(at: Vec2, from: Vec2, to: Vec2) -> F32 {
-  along = saturate((at - from).dot(to - from) / max((to - from).length_squared(), 1e-6))
-  (at - from.mix(to, along)).length()
-}
-
 // The box is centered on the origin, and reaches `half_size` each way.
 pub fn to_box(at: Vec2, half_size: Vec2, rounding: F32) -> F32 {
   outside = at.abs() - half_size + rounding

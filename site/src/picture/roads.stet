@@ -2,9 +2,9 @@
 import gpu
 import graphics { RenderPass }
 import shading { Quad, Rgba, Vec2, noise, sin, smoothstep, srgb }
-import ../valley/land { river_half_width }
+import ../valley/land { river_half_width, to_line }
 import ../valley/lanes { Stretch }
-import ./paint { Look, ink, to_line }
+import ./paint { Look, ink }
 
 const half_width: F32 = 2.7
 const dirt = srgb(0x6c6a62)

@@ -4,7 +4,8 @@ import gpu
 import graphics { RenderPass, Texture }
 import shading { Quad, Rgba, Vec2, direction, mix, noise, smoothstep, srgb, transparent, vec2 }
 import ../valley/district { District }
-import ./paint { Look, coat, ink, to_line }
+import ../valley/land { to_line }
+import ./paint { Look, coat, ink }
 import ./snow
 
 const wool = srgb(0xc9c6b4)

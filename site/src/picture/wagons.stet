@@ -5,8 +5,9 @@ import math { pi }
 import shading { Quad, Rgba, Vec2, floor, saturate, sin, smoothstep, srgb, transparent, vec2 }
 import ../motion { Pose, Toss, toss_ticks }
 import ../rules/ledger { wagon_capacity }
+import ../valley/land { to_line }
 import ../world { World }
-import ./paint { Look, coat, gold, ink, pale_gold, shadow_cast, to_box, to_line, turned }
+import ./paint { Look, coat, gold, ink, pale_gold, shadow_cast, to_box, turned }
 
 const paintwork = srgb(0x2f8cf5)
 const boards = srgb(0x1d3550)

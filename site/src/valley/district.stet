@@ -2,7 +2,7 @@
 import math { tau }
 import random { Rng }
 import shading { Vec2, direction }
-import ./land { Land }
+import ./land { Land, to_line }
 import ./lanes { Lanes }
 import ./routes { Atlas, Routes }
 import ./settlement { Farm, Settlement }
@@ -38,8 +38,8 @@ fn District.revise(edit self) {
   @edition += 1
 }
 
-// The nearest place with room for a stack and its yard, if there's one close by. The search spirals
-// outward as the seeds of a sunflower do.
+// The nearest place with room for a stack, its yard and its track, if there's one close by. The
+// search spirals outward as the seeds of a sunflower do.
 pub fn District.site_near(self, wanted: Vec2) -> Vec2? {
   for k in 0..300 {
     at = wanted + direction(F32(k) * 2.4) * F32(k).sqrt() * 5
@@ -54,17 +54,23 @@ fn District.has_room_at(self, at: Vec2) -> Bool {
     and @stacks.all(stack => (stack - at).length() > yard_radius * 2 + 14)
     and @farms.all(farm => (farm.at - at).length() > yard_radius + farm.radius() + 7)
     and @lanes.junction_near(at, yard_radius + 8) is none
+    and @farms.any(farm => @has_room_for_track(at, @lanes.place_of(farm.gate)))
+}
+
+// The margin allows for the track's width, and for its bending toward the junctions that it passes.
+fn District.has_room_for_track(self, from: Vec2, to: Vec2) -> Bool {
+  @farms.all(farm => to_line(farm.at, from, to) > farm.radius() + 6)
 }
 
 const yard_junctions = 12
 
-// Builds a stack's yard, with a track to the nearest lane that leads to the farms. It returns
-// junctions, evenly spaced round the yard, for this many wagons to wait at.
+// Builds a stack's yard, with a track to a lane that leads to the farms. It returns junctions,
+// evenly spaced round the yard, for this many wagons to wait at.
 pub fn District.build_yard(edit self, at: Vec2, wagons: Int) -> List<Int> {
   claim result.size == wagons and @stacks.size == old @stacks.size + 1
   claim identical(@farms, old @farms)
 
-  entrance = @lanes.place_of(@nearest_linked_junction(at))
+  entrance = @entrance_for(at)
   facing = (entrance - at).normalize_or_zero()
   var ring = List<Int>()
   for k in 0..yard_junctions {
@@ -79,13 +85,15 @@ pub fn District.build_yard(edit self, at: Vec2, wagons: Int) -> List<Int> {
   List.filled_by(wagons, k => ring[(2 + k * yard_junctions / wagons) % yard_junctions])
 }
 
-fn District.nearest_linked_junction(self, at: Vec2) -> Int {
+// The nearest junction that leads to the farms, and that has no barn between it and this site.
+fn District.entrance_for(self, at: Vec2) -> Vec2 {
   routes = Routes(@lanes, @farms[0].gate)
-  var nearest = @farms[0].gate
+  var linked = List<Vec2>()
   for id, junction in @lanes.junctions {
-    is_nearer = (junction.at - at).length() < (@lanes.place_of(nearest) - at).length()
-    if is_nearer and routes.reaches(id) { nearest = id }
+    if routes.reaches(id) { linked.push(junction.at) }
   }
 
-  nearest
+  linked.sort_with((a, b) => (a - at).length() < (b - at).length())
+  linked.first_where(end => @has_room_for_track(at, end))
+    else panic("a site has room for a track to some farm's gate")
 }

@@ -1,5 +1,5 @@
 // The lie of the land. Distances are in paces, and the shaders use these same formulas.
-import shading { Vec2, abs, cos, sin, sqrt, vec2 }
+import shading { Vec2, abs, cos, saturate, sin, sqrt, vec2 }
 
 pub const size = vec2(1600, 1000)
 pub const river_half_width: F32 = 11
@@ -28,4 +28,10 @@ pub fn Land.river_distance(self, at: Vec2) -> F32 {
 // Whether something of this radius would stand on the valley's floor, and clear of the water.
 pub fn Land.has_ground_for(self, at: Vec2, radius: F32) -> Bool {
   @rim(at) < 1 and @river_distance(at) > river_half_width + radius
+}
+
+// How far a place is from the straight line between two others.
+pub fn to_line(at: Vec2, from: Vec2, to: Vec2) -> F32 {
+  along = saturate((at - from).dot(to - from) / max((to - from).length_squared(), 1e-6))
+  (at - from.mix(to, along)).length()
 }

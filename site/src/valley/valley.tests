@@ -1,6 +1,6 @@
-import ../picture/paint { to_line }
 import ./district { yard_radius }
 import ./journey
+import ./land { to_line }
 import ./lanes { Lanes, Stretch }
 
 const year = 40 * ticks_per_day
@@ -54,7 +54,7 @@ test "wagons take a bridge once it's drawn, and never crossed there before" {
   var bridged = Valley(1), unbridged = Valley(1)
 
   // Rounds serve both banks here, and have had to go the long way round.
-  crossing = bridged.district.land.river_at(1200)
+  crossing = bridged.district.land.river_at(900)
   banks = [crossing - vec2(0, 80), crossing + vec2(0, 80)].map(side => {
     lanes = bridged.district.lanes
     lanes.place_of(lanes.junction_near(side, 200) else panic("no lane is near"))
