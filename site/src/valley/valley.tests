@@ -148,6 +148,10 @@ test "a barn that no wagon is coming to is shown as urgent just if it has five d
   expect waiting > 0
 }
 
+test "a valley has its six stacks, even if there's no room where one usually stands" {
+  expect Valley(each(552, 1648, 1868, 1999)).district.stacks.size == 6
+}
+
 test "there's a limit to the stacks" {
   var valley = Valley(1)
   for k in 0..40 {
