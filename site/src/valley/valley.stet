@@ -42,6 +42,8 @@ pub type Valley {
   claim every method except [tick, place_stack] { identical(@trade, old @trade) }
 
 pub fn Valley.new(seed: Int) -> Valley {
+  claim result.district.stacks.size == 6
+
   var rng = random.new(seed)
   district = District(edit rng)
   trade = Trade(district.farms.map(farm => stock_barn(farm, edit rng)))
