@@ -8,6 +8,7 @@ import ./calendar { ticks_per_day }
 import ./dispatcher { Wagon }
 import ./district { District }
 import ./journey { Journey }
+import ./land
 import ./settlement { Farm }
 import ./tally { Tally }
 import ./weather { Weather }
@@ -48,9 +49,25 @@ pub fn Valley.new(seed: Int) -> Valley {
   district = District(edit rng)
   trade = Trade(district.farms.map(farm => stock_barn(farm, edit rng)))
   var valley = Valley { chills: List.filled(district.farms.size, 0), district, trade, rng }
-  for wanted in first_stacks { _ = valley.place_stack(wanted, bales: stack_capacity) }
+  for placed, usual in first_stacks {
+    invariant valley.district.stacks.size == placed
+
+    place_first_stack(edit valley, usual)
+  }
 
   valley
+}
+
+// If there's no room near its usual place, the stack stands closer to the middle of the valley.
+fn place_first_stack(edit valley: Valley, usual: Vec2) {
+  claim valley.district.stacks.size == old valley.district.stacks.size + 1
+
+  for step in 0..10 {
+    wanted = usual.mix(land.size / 2, F32(step) / 10)
+    if valley.place_stack(wanted, bales: stack_capacity) { return }
+  }
+
+  panic("the valley has room for six stacks")
 }
 
 // A full barn lasts about three weeks in mild weather.
