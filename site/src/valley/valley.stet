@@ -174,6 +174,9 @@ pub fn Valley.tick(edit self) -> List<Delivery> {
     }
   }
 
+  // The dispatcher goes by that same weather.
+  claim dispatcher.dispatch(chills: @chills) called and dispatcher.dispatch.calls.size == 1
+
   @weather.tick(@trade.now, edit @rng)
   for barn, farm in @district.farms { @chills[barn] = @weather.chill_at(farm.at) }
   deliveries = @trade.tick(@chills)
