@@ -145,3 +145,10 @@ test "a barn gets the wagon that can be there soonest, even if that one is still
   expect plan(urgent, [Carter {}, Carter { along: 120, returns: 81 }])
     == ["urgent 0 at 100, home at 206", "home at 81"]
 }
+
+test "a wagon doesn't drive past an urgent barn to top up its neighbor" {
+  // Barn 1 is too far from barn 0, but is next door to barn 2.
+  urgent = [customer(30, bales: 4), customer(56, bales: 4), customer(55, bales: 4)]
+  expect plan(urgent + [customer(58)])
+    == ["top_up 3 at 58, urgent 1 at 66, urgent 2 at 73, urgent 0 at 104, home at 140"]
+}
