@@ -152,3 +152,22 @@ test "a wagon doesn't drive past an urgent barn to top up its neighbor" {
   expect plan(urgent + [customer(58)])
     == ["top_up 3 at 58, urgent 1 at 66, urgent 2 at 73, urgent 0 at 104, home at 140"]
 }
+
+type Nearby = Int where 0 <= it <= 54
+
+// There are bales and time for all five, and going 25 ticks farther adds 50 to the round.
+test "an urgent barn is left off a round only if it's too far from the finished round" (
+  places: [Nearby; 5],
+) {
+  round = plan(places.map(along => customer(F32(along), bales: 4)))[0]
+  var farthest = 0, left_off = List<Int>()
+  for barn, along in places {
+    if round.contains("urgent {barn} at") {
+      farthest = max(farthest, along)
+    } else {
+      left_off.push(along)
+    }
+  }
+
+  expect left_off.all(along => along > farthest + 25)
+}
