@@ -117,21 +117,25 @@ fn choose_wagon(
 // A wagon doesn't set out with less than this, which is enough to fill any two barns.
 const least_load = 60
 
-// Adds those that fit, beginning with the one that will be empty soonest.
+// Keeps adding the first of these barns that fits. Each stop can bring others within reach, so one
+// that was too far is tried again.
 fn add_urgent(
-  barns: [Forecast],
+  take barns: List<Forecast>,
   most_delay: Int,
   edit planner: Planner,
   edit trade: Trade,
   edit district: District,
 ) {
   claim before Trade.book(_, proposal) {
-    proposal.purpose == :urgent and any barn in barns { barn.barn == proposal.barn }
+    proposal.purpose == :urgent and any barn in old barns { barn.barn == proposal.barn }
   }
 
-  for barn in barns {
-    proposal = planner.propose(trade, barn.barn, barn.gate, :urgent, most_delay) else continue
-    planner.book(proposal, edit trade, edit district)
+  loop {
+    proposals =
+      barns.filter_map(other => planner.propose(trade, other.barn, other.gate, :urgent, most_delay))
+    next = proposals.first() else return
+    planner.book(next, edit trade, edit district)
+    barns.retain(other => other.barn != next.barn)
   }
 }
 
