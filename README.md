@@ -8,6 +8,20 @@ coming. Dropped wisps slowly paint the rounds that have become habits.
 
     stet run    # serves it at http://127.0.0.1:8080, for a browser that has WebGPU
 
+## Questions for the owner
+
+- **Should a valley that's left alone always keep the promise?** Winter's own snow empties a barn in
+  the first year in 5 of the first 1,200 valleys, beginning with number 383. The barn waits while the
+  nearest wagons serve others. More wagons, or milder winters, would make the player's stacks matter less.
+- **Should a wagon stop at every urgent barn that it passes?** It passes one by if it can't fill it
+  from empty, can't get there soon enough, or would make another stop late, and it may still make
+  top-ups. In heavy snow, some of those barns run out. They could be given a part load instead.
+- **Should a barn that turns urgent while it waits for a top-up be filled?** It's reached in time, but
+  gets only a top-up's share, and keeps its mint rim. That's about one top-up in eight.
+- **Should the tools work without a pointer?** Keys choose a tool and move the view, but can't lay a
+  lane, a stack or snow, or bring up a card. Enter could use the tool at the middle of the view.
+- **Should barns and stacks block the player's lanes?** A lane goes wherever it's drawn.
+
 ## What you can do
 
 - **Cold:** brush on snow, in which animals use up to three times the bedding. It drifts east, and
@@ -17,11 +31,13 @@ coming. Dropped wisps slowly paint the rounds that have become habits.
 - **Look:** point at a barn, a wagon or a stack to read its card and see its round, or tap to keep its
   card up. Drag to move, and scroll or pinch to zoom.
 - Turn **Top-ups** off, and watch the paces driven per bale climb. You can also pause, hurry, or move
-  to a new valley. Each button's tooltip gives its key.
+  to a new valley. Each button's tooltip gives its key. Top-ups that are booked already are still
+  made, and without new ones, expect some barns to run out in winter.
 
 ## The rules
 
-A tick is a quarter of an hour. These are **proved**, whatever the player does:
+A tick is a quarter of an hour. An urgent barn *on a round* is one that was urgent when its stop was
+booked. These are **proved**, whatever the player does:
 
 - **Every bale is in a stack, on a wagon, in a barn or used.** The four always add up to all the
   bales that there have been, and the figures that are worked out for the panel are the ledger's own.
@@ -40,21 +56,25 @@ A tick is a quarter of an hour. These are **proved**, whatever the player does:
   timetable back by no more than its own stop and twelve ticks, and never while top-ups are off.
 - **A stop is urgent just if its barn would be empty within five days.** That forecast is exact if
   the weather holds and no wagon comes. Between deliveries, a barn wears by the weather where it stands.
-- **There are at most twelve stacks, with three wagons each.**
+- **Snow that has fallen stays for its five days,** however much more is brushed on.
+- **There are at most twelve stacks, with three wagons each.** A valley starts with six, which is
+  checked as it's made.
 
-The proofs stop at the timetable and the ledger, and know nothing of distances. They would also hold
-if the dispatcher never proposed a stop. They say nothing of a call that panics: indexes, sums and
-`require` lines that the compiler can't prove are **checked at run time**. The rest is **only tested**:
+The proofs know nothing of distances or of the page's buttons. They would also hold if the
+dispatcher never proposed a stop, or the brush laid no snow. They say nothing of a call that panics:
+indexes, sums and `require` lines that the compiler can't prove are **checked at run time**. The rest
+is **only tested**:
 
 - That the timetable is true to the map. Wagons keep to the lanes, never exceed their pace, deliver
   only at the gate, and stand in the yard of the stack that they load from. That's tried in many
-  valleys, with random moves by the player. Routes are compared with a plain search.
+  valleys, with random moves by the player. Routes are compared with a plain search, and no stack's
+  track runs through a barn.
 - That the twelve ticks are real driving, that barns which need a stop get one, and the dispatcher's
   other choices, below. Each is compared with rounds on a straight road, worked out by hand.
 - That top-ups save over a third of the driving in the first valley.
 - The promise itself, which holds for a year in the first eight valleys if they're left alone. It
   isn't a rule: a long blizzard can empty barns, and then the page says so. So, rarely, can winter's
-  own snow. Of the first 200 valleys, it empties one barn in the first year, in valley 118.
+  own snow.
 - The map, the weather, the tools, the cards, the panels and the picture. Page tests look in the
   picture for fields, water, lanes, trees, barns, stacks, wagons, flying bales, wisps, snow and sheep.
   Nothing tests the glow of the wisps, the mist or the ice, and it has only run on a software GPU.
@@ -67,11 +87,13 @@ if the dispatcher never proposed a stop. They say nothing of a call that panics:
   any moment. An urgent barn that may already be too late is still served, ahead of its round's top-ups.
 - The most urgent barn gets the wagon that can be there soonest, even if that's still out. A wagon
   needs 60 bales to set out. Each other urgent barn may add 50 ticks of driving to its round, and one
-  that may run out first has to be reached within 60 ticks of a straight drive.
+  that may run out first has to be reached within 60 ticks of a straight drive. Top-ups are chosen
+  only once no more urgent barns fit.
 - A top-up may add 12 ticks of driving, for a barn that's at least a third empty. Those that fill most
   for the least time are chosen first, until all the leftovers are wished for.
 - The fields send each stack a bale every quarter of an hour, until it's full. Those are the only new
   bales, apart from the 450 that a new stack starts with. Wisps don't count as any part of a bale.
+- A finger uses the tool once it slides or lifts, so a pinch only moves the view.
 - Lanes and stacks can't be removed, and nothing is saved when the page is closed.
 
 ## The code
@@ -82,7 +104,7 @@ if the dispatcher never proposed a stop. They say nothing of a call that panics:
 | valley/ | The map, the weather and the dispatcher, which can only propose stops to the rules. `Valley.tick` and `dispatch` have claims too. |
 | picture/ | The shaders, a file for each kind of thing. picture.stet draws them in order. |
 | world, motion, wisps | The valley in real time, and the movement that's only for show. |
-| session, hand, subject, report | What the player does, and what they're told. |
+| session, hand, subject, report | What the player does, and what they're told. A `Session` claims that it obeys the Top-ups setting. |
 | app, stage, controls, toolbar, panels | The page. |
 
 The page uses Stet's look, icons, dialog, toasts, tooltips, shortcuts and extra/gestures. It leaves
