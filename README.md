@@ -56,7 +56,8 @@ booked. These are **proved**, whatever the player does:
   timetable back by no more than its own stop and twelve ticks, and never while top-ups are off.
 - **A stop is urgent just if its barn would be empty within five days.** That forecast is exact if
   the weather holds and no wagon comes. Between deliveries, a barn wears by the weather where it stands.
-- **Snow that has fallen stays for its five days,** however much more is brushed on.
+- **Each fall of snow is kept for its five days,** however much more is brushed on. How cold it makes
+  the barns is only tested.
 - **There are at most twelve stacks, with three wagons each.** A valley starts with six, which is
   checked as it's made.
 
