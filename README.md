@@ -8,20 +8,6 @@ coming. Dropped wisps slowly paint the rounds that have become habits.
 
     stet run    # serves it at http://127.0.0.1:8080, for a browser that has WebGPU
 
-## Questions for the owner
-
-- **Should a valley that's left alone always keep the promise?** Winter's own snow empties a barn in
-  the first year in 5 of the first 1,200 valleys, beginning with number 383. The barn waits while the
-  nearest wagons serve others. More wagons, or milder winters, would make the player's stacks matter less.
-- **Should a wagon stop at every urgent barn that it passes?** It passes one by if it can't fill it
-  from empty, can't get there soon enough, or would make another stop late, and it may still make
-  top-ups. In heavy snow, some of those barns run out. They could be given a part load instead.
-- **Should a barn that turns urgent while it waits for a top-up be filled?** It's reached in time, but
-  gets only a top-up's share, and keeps its mint rim. That's about one top-up in eight.
-- **Should the tools work without a pointer?** Keys choose a tool and move the view, but can't lay a
-  lane, a stack or snow, or bring up a card. Enter could use the tool at the middle of the view.
-- **Should barns and stacks block the player's lanes?** A lane goes wherever it's drawn.
-
 ## What you can do
 
 - **Cold:** brush on snow, in which animals use up to three times the bedding. It drifts east, and
@@ -33,6 +19,20 @@ coming. Dropped wisps slowly paint the rounds that have become habits.
 - Turn **Top-ups** off, and watch the paces driven per bale climb. You can also pause, hurry, or move
   to a new valley. Each button's tooltip gives its key. Top-ups that are booked already are still
   made, and without new ones, expect some barns to run out in winter.
+
+### Without a pointer
+
+- A small **sight** marks the middle of the window when you tab to the valley, or press an arrow or
+  Enter there. It goes when the valley loses the focus, or a pointer moves or presses on it. While it
+  shows, it stands in for an idle pointer, with its cards and rings, and the hint gives the tool's keys.
+- The **arrows** move the view by a tenth of the window, or by 6 pixels with Shift. + and - zoom.
+- **Enter** uses the tool at the sight, as a click would, even in a pause or if that same press brings
+  the sight up. Holding it down counts once.
+- With **Lane**, the first Enter fixes the start on the map, and the second lays a straight lane from
+  there to the sight. As with the mouse, ends that are under 6 paces apart lay nothing. Escape drops
+  the sketch, and so does another tool, a new valley, or anything that makes the sight go.
+- While a pointer is pressed on the valley, the tool is the pointer's. Enter does nothing, and the
+  arrows move the view without bringing up the sight.
 
 ## The rules
 
@@ -74,8 +74,9 @@ is **only tested**:
   other choices, below. Each is compared with rounds on a straight road, worked out by hand.
 - That top-ups save over a third of the driving in the first valley.
 - The promise itself, which holds for a year in the first eight valleys if they're left alone. It
-  isn't a rule: a long blizzard can empty barns, and then the page says so. So, rarely, can winter's
-  own snow.
+  is the merchant's aim, and isn't a rule: a long blizzard can empty barns, and then the page says so.
+  So, rarely, can winter's own snow in a valley that's left alone. That happens in the first year in 5
+  of the first 1,200 valleys, beginning with number 383.
 - The map, the weather, the tools, the cards, the panels and the picture. Page tests look in the
   picture for fields, water, lanes, trees, barns, stacks, wagons, flying bales, wisps, snow and sheep.
   Nothing tests the glow of the wisps, the mist or the ice, and it has only run on a software GPU.
@@ -90,11 +91,16 @@ is **only tested**:
   needs 60 bales to set out. Each other urgent barn may add 50 ticks of driving to its round, and one
   that may run out first has to be reached within 60 ticks of a straight drive. Top-ups are chosen
   only once no more urgent barns fit.
+- There are no part loads. An urgent stop always fills its barn, and an urgent barn that doesn't fit a
+  round waits for another wagon.
+- A stop that's booked as a top-up stays one, with its share and its mint rim, even if the barn turns
+  urgent. Mint means that straw is coming in time.
 - A top-up may add 12 ticks of driving, for a barn that's at least a third empty. Those that fill most
   for the least time are chosen first, until all the leftovers are wished for.
 - The fields send each stack a bale every quarter of an hour, until it's full. Those are the only new
   bales, apart from the 450 that a new stack starts with. Wisps don't count as any part of a bale.
 - A finger uses the tool once it slides or lifts, so a pinch only moves the view.
+- The player's lanes go wherever they're drawn, also through barns and stacks.
 - Lanes and stacks can't be removed, and nothing is saved when the page is closed.
 
 ## The code
