@@ -115,6 +115,16 @@ test "in any valley and wherever stacks are placed, no lane runs through a barn 
   expect stacks.all(at => lanes.junction_near(at, yard_radius - 1) is none)
 }
 
+test "the player's lane goes where it's drawn, even through a barn and a stack" {
+  var valley = Valley(1)
+  (farm, stack) = (copy valley.district.farms[7], valley.district.stacks[0])
+  for at in [farm.at, stack] { valley.lay_lane([at - vec2(60, 0), at, at + vec2(60, 0)]) }
+  expect barns_run_over(valley.district).has(farm.name)
+  expect valley.district.lanes.stretches.any(
+    stretch => to_line(stack, stretch.from, stretch.to) < 2
+  )
+}
+
 test "the paces per bale are those that were driven, with each day counting a little less" {
   var valley = Valley(1), paces = 0.0, bales = 0.0
   for tick in 0..10 * ticks_per_day {
@@ -146,6 +156,21 @@ test "a barn that no wagon is coming to is shown as urgent just if it has five d
   }
 
   expect waiting > 0
+}
+
+test "a barn that turns urgent while it waits for a top-up is still shown as awaiting one" {
+  var valley = Valley(1), turned_urgent = 0
+  for _ in 0..4 * ticks_per_day {
+    _ = valley.tick()
+    statuses = valley.statuses()
+    for stop in valley.trade.rounds.flat_map(round => round.stops) {
+      if stop.purpose != :top_up { continue }
+      expect statuses[stop.barn] == :top_up_coming
+      if valley.ticks_left(stop.barn) <= 5 * 96 { turned_urgent += 1 }
+    }
+  }
+
+  expect turned_urgent > 0
 }
 
 test "a valley has its six stacks, even if there's no room where one usually stands" {
