@@ -78,8 +78,8 @@ is **only tested**:
   So, rarely, can winter's own snow in a valley that's left alone. That happens in the first year in 5
   of the first 1,200 valleys, beginning with number 383.
 - The map, the weather, the tools, the cards, the panels and the picture. Page tests look in the
-  picture for fields, water, lanes, trees, barns, stacks, wagons, flying bales, wisps, snow and sheep.
-  Nothing tests the glow of the wisps, the mist or the ice, and it has only run on a software GPU.
+  picture for fields, water, lanes, trees, barns, stacks, wagons, flying bales, wisps, their glow, snow
+  and sheep. Nothing tests the mist or the ice, and it has only run on a software GPU.
 
 ## Where the brief was silent
 

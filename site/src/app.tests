@@ -1,6 +1,7 @@
-import shading { Vec2, vec2 }
-import test_tabs { css, open_tab }
+import shading { Vec2, direction, vec2 }
+import test_tabs { TestColor, css, open_tab }
 import ./picture/trees
+import ./valley/land { to_line }
 import ./viewer {
   Viewer, is_blue, is_dark, is_dirt, is_gold, is_green, is_snow, is_straw, is_white,
 }
@@ -89,6 +90,33 @@ test "in a minute, wisps paint the busiest lane and leave the quietest bare" {
   places = lanes_by_wisps(viewer.world)
   expect is_dirt(viewer.color_at(places[0]))
   expect is_straw(viewer.color_at(places[places.size - 1]))
+}
+
+// Ground just beside a place on a lane, with no stalk on it, so that only the glow can color it.
+fn ground_beside(place: Vec2, world: World) -> Vec2 {
+  wisps = world.wisps.batches.flat_map(batch => batch.wisps)
+  stretches = world.valley.district.lanes.stretches
+  List
+      .filled_by(8, k => place + direction(F32(k) * 0.785) * 8)
+      .filter(at => stretches.all(stretch => to_line(at, stretch.from, stretch.to) > 5))
+      .first_where(at => wisps.all(wisp => (wisp.at - at).length() > 3))
+    else panic("there's no bare ground there")
+}
+
+fn warmth(color: TestColor) -> Int { color.r - color.b }
+
+test "in a minute, the ground glows beside the busiest lane, and not beside the quietest" {
+  set_time_limit(10m)
+  var viewer = Viewer(), later = World(1)
+  later.advance(60.0)
+  places = lanes_by_wisps(later)
+  (quiet, busy) = (ground_beside(places[0], later), ground_beside(places[places.size - 1], later))
+  viewer.redraw()
+  (quiet_at_first, busy_at_first) = (viewer.color_at(quiet), viewer.color_at(busy))
+
+  viewer.skip(60s)
+  expect warmth(viewer.color_at(busy)) > warmth(busy_at_first) + 15
+  expect viewer.color_at(quiet) == quiet_at_first and warmth(quiet_at_first) <= 0
 }
 
 test "the Cold tool lays snow where it's pressed, and nowhere else" {
