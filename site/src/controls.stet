@@ -3,6 +3,9 @@ import shading { Vec2, vec2 }
 import extra/gestures { Motion, Pointers }
 import ./hand { Gesture, Tool }
 
+// With Shift, an arrow moves the view by this many pixels.
+const fine_step: F32 = 6
+
 pub var tool = Tool.cold
 pub var is_paused = false
 pub var is_hurried = false
@@ -30,6 +33,7 @@ fn pixel_of(event: PointerEvent) -> Vec2 { vec2(F32(event.x), F32(event.y)) }
 
 // One finger or the main button uses the tool. Any other press moves the view.
 pub fn press(event: PointerEvent) {
+  hide_sight()
   @pointers.press(event)
   @is_using_tool = @pointers.count() == 1 and event.button == 0
   if not @is_using_tool { return leave() }
@@ -77,11 +81,42 @@ pub fn turn_wheel(event: PointerEvent) {
   move_view(gestures.wheel(event, always_zooms: true))
 }
 
+table way_of_arrow(key: Str) -> Vec2? {
+  "ArrowLeft"  => vec2(-1, 0)
+  "ArrowRight" => vec2(1, 0)
+  "ArrowUp"    => vec2(0, -1)
+  "ArrowDown"  => vec2(0, 1)
+  else         => none
+}
+
+fn is_shortcut(event: KeyEvent) -> Bool { event.ctrl or event.alt or event.meta }
+
 // The arrow keys move the view, and + and - zoom it.
 pub fn press_key(event: KeyEvent) {
+  if way_of_arrow(event.key) is some(way) and not is_shortcut(event) {
+    show_sight()
+    if event.shift {
+      event.prevent_default()
+      return @waiting.push(:drag_view(way * fine_step, Vec2.zero(), 1))
+    }
+  }
+
   (width, height) = Window.size()
   if gestures.key(event, F64(width), F64(height)) is some(motion) { move_view(motion) }
 }
+
+// Tab comes up in the element that it has led to. A focus event wouldn't do, since a click, a touch
+// or a closing dialog sends one too.
+pub fn lift_key(event: KeyEvent) {
+  if event.key == "Tab" and not is_shortcut(event) { show_sight() }
+}
+
+// The sight never takes over from a pointer that's pressed.
+fn show_sight() {
+  if @pointers.count() == 0 { @waiting.push(:show_sight) }
+}
+
+pub fn hide_sight() { @waiting.push(:hide_sight) }
 
 fn move_view(motion: Motion) {
   to = vec2(F32(motion.x), F32(motion.y))

@@ -1,4 +1,4 @@
-// The player's hand: what the pointer does to the valley, with each tool.
+// The player's hand: what the pointer and the keys do to the valley, with each tool.
 import shading { Vec2 }
 import ./picture/camera { Camera }
 import ./subject { Subject }
@@ -15,16 +15,19 @@ pub type Gesture =
   | pin(Vec2)
   | leave
   | drag_view(from: Vec2, to: Vec2, zoom: F32)
+  | show_sight
+  | hide_sight
 
 // Why a stack couldn't be built.
 pub type Refusal = no_room | too_many_stacks
 
 // `pointer` is a pixel of the window, and `held` is the tool that's being pressed down there.
 // `sketch` has the places along a lane that's still being drawn, and `pinned` is what was last
-// tapped.
+// tapped. The sight is in the middle of the window, for a player who's using the keys.
 pub type Hand {
   pub readonly pointer: Vec2? = none,
   pub readonly sketch: List<Vec2> = [],
+  pub readonly has_sight: Bool = false,
   held: Tool? = none,
   pinned: Subject? = none,
 }
@@ -33,12 +36,14 @@ pub fn Hand.new() -> Hand { Hand {} }
 
 pub fn Hand.make(edit self, gesture: Gesture, edit valley: Valley, edit camera: Camera) {
   match gesture {
-    :point(pixel) => @pointer = pixel
-    :press(pixel, tool) => (@pointer, @held, @sketch) = (pixel, tool, [])
+    :point(pixel) => (@pointer, @has_sight) = (pixel, false)
+    :press(pixel, tool) => (@pointer, @held, @sketch, @has_sight) = (pixel, tool, [], false)
     :release => @release(edit valley, camera)
     :pin(pixel) => @pinned = subject_under(pixel, valley, camera)
-    :leave => self = Hand { pinned: @pinned }
+    :leave => self = Hand { pinned: @pinned, has_sight: @has_sight }
     :drag_view(from, to, zoom) => camera.drag(from, to, zoom)
+    :show_sight => @has_sight = true
+    :hide_sight => @has_sight = false
   }
 
   @keep_working(edit valley, camera)
@@ -70,10 +75,15 @@ fn Hand.release(edit self, edit valley: Valley, camera: Camera) {
   }
 }
 
-// What the player is asking about: the thing under an idle pointer, or else the one that's pinned.
+// The pixel that the player is pointing at. While the sight shows, it stands in for the pointer.
+pub fn Hand.aim(self, camera: Camera) -> Vec2? {
+  if @has_sight { camera.middle() } else { @pointer }
+}
+
+// What the player is asking about: the thing that an idle hand aims at, or else the pinned one.
 pub fn Hand.attention(self, valley: Valley, camera: Camera) -> Subject? {
   if @held is none
-      and @pointer is some(pixel)
+      and @aim(camera) is some(pixel)
       and subject_under(pixel, valley, camera) is some(found) {
     return found
   }

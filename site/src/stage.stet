@@ -89,7 +89,7 @@ fn Easel.draw(
 
   if edit @picture is some(picture) {
     graphics.resize_to_display(canvas)
-    picture.draw(canvas, session.world, session.camera, session.guides(tool))
+    picture.draw(canvas, session.world, session.camera, session.guides(tool), session.has_sight())
   }
 }
 
@@ -107,6 +107,8 @@ pub view Stage() {
     aria-label="A valley of barns, lanes and straw wagons"
     tabindex="0"
     on.keydown={controls.press_key(event)}
+    on.keyup={controls.lift_key(event)}
+    on.blur={controls.hide_sight()}
     on.mount={@screen = element}
     on.pointerdown={controls.press(event)}
     on.pointermove={controls.move(event)}

@@ -45,6 +45,30 @@ pub fn Viewer.point_at(self, place: Vec2) {
   @tab.point_at(css("canvas"), F64(pixel.x), F64(pixel.y))
 }
 
+// Opens the page, tabs to the valley and pauses it. The sight is then at (800, 530).
+pub fn Viewer.with_keys() -> Viewer {
+  var viewer = Viewer()
+  viewer.press("tab p")
+  viewer
+}
+
+// Presses each of these keys in turn, and moves the twin's view as the arrows should.
+pub fn Viewer.press(edit self, keys: Str) {
+  for key in keys.split(' ') {
+    @tab.press(key)
+    step = if key.starts_with("shift+") { vec2(6, 6) } else { @camera.window / 10 }
+    @camera.drag(way_of(key.strip_prefix("shift+") else key) * step, Vec2.zero(), 1)
+  }
+}
+
+table way_of(key: Str) -> Vec2 {
+  "left"  => vec2(-1, 0)
+  "right" => vec2(1, 0)
+  "up"    => vec2(0, -1)
+  "down"  => vec2(0, 1)
+  else    => vec2(0, 0)
+}
+
 // Drags the view with the Look tool.
 pub fn Viewer.drag_view(edit self, from: Vec2, to: Vec2) {
   @tab.click("Look")

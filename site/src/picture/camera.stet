@@ -33,6 +33,7 @@ pub fn Camera.view(self) -> Camera2d {
   Camera2d { top_left: @center - size / 2, size }
 }
 
+pub fn Camera.middle(self) -> Vec2 { @window / 2 }
 pub fn Camera.place_under(self, pixel: Vec2) -> Vec2 { @center + (pixel - @window / 2) / @scale() }
 pub fn Camera.pixel_of(self, place: Vec2) -> Vec2 { (place - @center) * @scale() + @window / 2 }
 

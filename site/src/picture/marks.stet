@@ -1,7 +1,7 @@
 // Lines and rings that are drawn over the valley to guide the player.
 import gpu
 import graphics { RenderPass }
-import shading { Quad, Rgb, Vec2, abs, srgb }
+import shading { Quad, Rgb, Vec2, abs, srgb, vec2 }
 import ../hand { Hand, Tool }
 import ../subject { Outline, Subject }
 import ../valley/district { yard_radius }
@@ -30,9 +30,21 @@ fn line_through(places: [Vec2], color: Rgb) -> List<Mark> {
   })
 }
 
-// Shows what the tool would do where the pointer is.
+// Four strokes round the middle of the window, which are the same size on the screen at any zoom.
+pub fn of_sight(camera: Camera) -> List<Mark> {
+  (place, pixel) = (camera.place_under(camera.middle()), 1 / camera.scale())
+  [vec2(1, 0), vec2(0, 1), vec2(-1, 0), vec2(0, -1)].map(way => Mark {
+    from: place + way * 9 * pixel,
+    to: place + way * 17 * pixel,
+    radius: 0,
+    color: chalk,
+    weight: 1.6,
+  })
+}
+
+// Shows what the tool would do where the hand is aiming.
 pub fn of_hand(hand: Hand, tool: Tool, valley: Valley, camera: Camera) -> List<Mark> {
-  place = camera.place_under(hand.pointer else return [])
+  place = camera.place_under(hand.aim(camera) else return [])
   match tool {
     :look => []
     :lane => line_through(hand.sketch, chalk)
@@ -72,7 +84,7 @@ pub fn draw(edit pass: RenderPass, marks: [Mark], look: Look) {
     pass.draw_quads(
       buffer,
       :alpha,
-      mark => mark.quad(reach + look.pixel),
+      mark => mark.quad(reach * mark.weight + look.pixel),
       (pixel, mark) => {
         distance = abs(to_line(pixel.position_2d(), mark.from, mark.to) - mark.radius)
         (if is_outline { ink } else { mark.color }).with_alpha(

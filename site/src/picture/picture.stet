@@ -48,6 +48,7 @@ pub fn Picture.draw(
   world: World,
   camera: Camera,
   guides: [Mark],
+  has_sight: Bool,
 ) {
   valley = world.valley
   if @scenery.edition != valley.district.edition { @scenery = Scenery(valley.district) }
@@ -81,5 +82,6 @@ pub fn Picture.draw(
     marks.draw(edit pass, guides, look)
     wagons.draw(edit pass, world, look)
     snow.draw_flakes(edit pass, valley.weather, look)
+    if has_sight { marks.draw(edit pass, marks.of_sight(camera), look) }
   })
 }
