@@ -91,10 +91,12 @@ table way_of_arrow(key: Str) -> Vec2? {
 
 fn is_shortcut(event: KeyEvent) -> Bool { event.ctrl or event.alt or event.meta }
 
-// The arrow keys move the view, and + and - zoom it.
+// Enter uses the tool, the arrow keys move the view, and + and - zoom it.
 pub fn press_key(event: KeyEvent) {
-  if way_of_arrow(event.key) is some(way) and not is_shortcut(event) {
-    show_sight()
+  if is_shortcut(event) { return }
+  if event.key == "Enter" and not event.repeat { unless_pressed(:use_at_sight(@tool)) }
+  if way_of_arrow(event.key) is some(way) {
+    unless_pressed(:show_sight)
     if event.shift {
       event.prevent_default()
       return @waiting.push(:drag_view(way * fine_step, Vec2.zero(), 1))
@@ -108,12 +110,12 @@ pub fn press_key(event: KeyEvent) {
 // Tab comes up in the element that it has led to. A focus event wouldn't do, since a click, a touch
 // or a closing dialog sends one too.
 pub fn lift_key(event: KeyEvent) {
-  if event.key == "Tab" and not is_shortcut(event) { show_sight() }
+  if event.key == "Tab" and not is_shortcut(event) { unless_pressed(:show_sight) }
 }
 
 // The sight never takes over from a pointer that's pressed.
-fn show_sight() {
-  if @pointers.count() == 0 { @waiting.push(:show_sight) }
+fn unless_pressed(gesture: Gesture) {
+  if @pointers.count() == 0 { @waiting.push(gesture) }
 }
 
 pub fn hide_sight() { @waiting.push(:hide_sight) }

@@ -9,7 +9,7 @@ const from = vec2(1130, 330)
 const to = vec2(1160, 700)
 
 // Opens the page, and stops its clock while the player uses a tool.
-fn holding(label: Str) -> Viewer {
+pub fn holding(label: Str) -> Viewer {
   viewer = Viewer()
   viewer.tab.set_frame_rate(5)
   viewer.tab.click("Pause")
@@ -18,7 +18,7 @@ fn holding(label: Str) -> Viewer {
 }
 
 // Lets four days pass, and reads the panels. Any snow, stack or useful lane changes their figures.
-fn outcome(viewer: Viewer) -> List<Text> {
+pub fn outcome(viewer: Viewer) -> List<Text> {
   wait(1s)
   viewer.tab.click("Hurry")
   wait(8s)

@@ -17,6 +17,7 @@ pub type Gesture =
   | drag_view(from: Vec2, to: Vec2, zoom: F32)
   | show_sight
   | hide_sight
+  | use_at_sight(Tool)
 
 // Why a stack couldn't be built.
 pub type Refusal = no_room | too_many_stacks
@@ -44,6 +45,7 @@ pub fn Hand.make(edit self, gesture: Gesture, edit valley: Valley, edit camera: 
     :drag_view(from, to, zoom) => camera.drag(from, to, zoom)
     :show_sight => @has_sight = true
     :hide_sight => @has_sight = false
+    :use_at_sight(tool) => @use_at_sight(tool, edit valley, camera)
   }
 
   @keep_working(edit valley, camera)
@@ -66,7 +68,22 @@ fn Hand.release(edit self, edit valley: Valley, camera: Camera) {
   tool = @held.take()
   place = camera.place_under(@pointer else return)
   if tool == :lane { valley.lay_lane(replace(edit @sketch, [])) }
-  if tool == :stack and not valley.place_stack(place) {
+  if tool == :stack { build_stack(edit valley, place) }
+}
+
+fn Hand.use_at_sight(edit self, tool: Tool, edit valley: Valley, camera: Camera) {
+  @has_sight = true
+  place = camera.place_under(camera.middle())
+  match tool {
+    :look => @pinned = subject_under(camera.middle(), valley, camera)
+    :lane => {}
+    :stack => build_stack(edit valley, place)
+    :cold => valley.bring_cold(place)
+  }
+}
+
+fn build_stack(edit valley: Valley, place: Vec2) {
+  if not valley.place_stack(place) {
     fail if valley.district.stacks.size < most_stacks {
       Refusal.no_room
     } else {

@@ -1,7 +1,7 @@
 // Playing without a pointer.
 import shading { Vec2, vec2 }
 import test_tabs { css, wait }
-import ./picture/camera { Camera }
+import ./controls { holding, outcome }
 import ./viewer { Viewer, is_blue, is_gold, is_green, is_snow, is_white }
 
 with test_tabs
@@ -93,4 +93,122 @@ test "only Tab or a key in the valley brings up the sight, and it goes with the 
   expect card(viewer) == ["Bramfield barn"]
   tab.right_click(css("canvas"))
   expect card(viewer) == []
+}
+
+test "Enter with Look keeps a card up, until it's pressed over nothing" {
+  set_time_limit(5m)
+  var viewer = Viewer.with_keys()
+  viewer.press("1 enter left")
+  expect card(viewer) == ["Bramfield barn"]
+  viewer.press("enter")
+  expect card(viewer) == []
+}
+
+fn figures(viewer: Viewer) -> List<Text> {
+  wait(250ms)
+  viewer.tab.texts(css(".accounts dd, .thrift, .outlook .key span"))
+}
+
+fn bales_in_all(viewer: Viewer) -> Int {
+  figures(viewer)[4].replace(",", "").to_int() else panic("that isn't a number")
+}
+
+test "Enter with Stack builds one stack, however long it's held" {
+  set_time_limit(5m)
+  var viewer = Viewer.with_keys()
+  before = bales_in_all(viewer)
+  viewer.press("3 right right up up")
+  viewer.tab.key_down("enter")
+  viewer.tab.key_repeat("enter")
+
+  // There'd be no room for a second stack in the same place, so it also repeats over an open field.
+  expect viewer.world.valley.site_for_stack(vec2(634, 643)) is not none
+  viewer.press("left left left down down down")
+  viewer.tab.key_repeat("enter")
+  viewer.tab.key_up("enter")
+  expect bales_in_all(viewer) == before + 450 and viewer.tab.count(css(".toast")) == 0
+
+  viewer.point_at(vec2(1163, 333))
+  expect card(viewer) == ["Stack 7"] and viewer.tab.is_visible("Wagons out: 0 of 3.")
+}
+
+test "Enter with Stack is refused where a click would be" {
+  set_time_limit(5m)
+  var viewer = Viewer.with_keys()
+  before = figures(viewer)
+  viewer.press("3 left left left left left up up up up up enter")
+  expect figures(viewer) == before
+  expect viewer.tab.is_visible("There's no room for a stack there. Try an open field.")
+}
+
+test "Enter with Cold lays snow at the sight, and nowhere else" {
+  set_time_limit(5m)
+  var viewer = Viewer.with_keys()
+  viewer.press("4 right right up enter p")
+  wait(1s)
+
+  // The sight brings up a barn's ring, which would hide the ground.
+  viewer.press("tab")
+  draw(viewer)
+  expect is_snow(viewer.color_at(vec2(1132, 417))) and is_green(viewer.color_at(vec2(560, 640)))
+}
+
+test "four days after Enter with Cold, the figures are those that a click gives" {
+  set_time_limit(10m)
+  var by_keys = Viewer.with_keys()
+  by_keys.tab.set_frame_rate(5)
+  by_keys.press("4 right right up enter")
+  after_enter = outcome(by_keys)
+
+  by_mouse = Viewer.with_keys()
+  by_mouse.tab.set_frame_rate(5)
+  by_mouse.point_at(vec2(1132, 417))
+  by_mouse.tab.pointer_down()
+  by_mouse.tab.pointer_up()
+  expect outcome(by_mouse) == after_enter
+  expect outcome(holding("Look")) != after_enter
+}
+
+test "Enter on a button or in the dialog only presses the button" {
+  set_time_limit(5m)
+  var viewer = Viewer.with_keys()
+  before = figures(viewer)
+  viewer.press("4 tab tab tab")
+  expect viewer.tab.is_focused("Stack") and not is_sight_drawn(viewer)
+  viewer.press("enter")
+  expect viewer.tab.texts(css(".tools [aria-pressed=true]")) == ["Stack"]
+  expect figures(viewer) == before
+
+  viewer.press("shift+tab shift+tab shift+tab n")
+  viewer.tab.press_in("Cancel", "enter")
+  expect figures(viewer) == before and viewer.tab.count(css(".toast")) == 0
+
+  // Snow would show on the card of the barn that's under the sight.
+  viewer.press("left right p")
+  wait(1s)
+  expect card(viewer) == ["Bramfield barn"] and not viewer.tab.has_text(css(".details"), "The cold")
+  viewer.press("4 enter")
+  wait(1s)
+  expect viewer.tab.has_text(css(".details"), "The cold")
+}
+
+test "Enter does nothing while the mouse or a finger is down, and works once it has lifted" {
+  set_time_limit(5m)
+  var viewer = Viewer.with_keys()
+  (tab, before) = (viewer.tab, bales_in_all(viewer))
+  viewer.press("1 right right up up")
+  viewer.point_at(vec2(1100, 420))
+  tab.pointer_down()
+  viewer.press("3 enter")
+
+  // It's let go over a button, where the valley still has to hear of it.
+  tab.point_at("Lane", 5.0, 5.0)
+  tab.pointer_up()
+  tab.finger_down(css("canvas"), 300.0, 200.0)
+  viewer.press("3 enter")
+  tab.cancel_touch()
+  expect bales_in_all(viewer) == before
+
+  viewer.press("enter")
+  expect bales_in_all(viewer) == before + 450
 }
