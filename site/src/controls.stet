@@ -21,7 +21,11 @@ var waiting: List<Gesture> = []
 // A finger's press is held back until it slides or lifts, since it may be the start of a pinch.
 var held_back: Gesture? = none
 
-pub fn choose(choice: Tool) { @tool = choice }
+pub fn choose(choice: Tool) {
+  if choice != @tool { @waiting.push(:drop_lane_start) }
+  @tool = choice
+}
+
 pub fn toggle_pause() { @is_paused = not @is_paused }
 pub fn toggle_hurry() { (@is_hurried, @is_paused) = (not @is_hurried, false) }
 pub fn toggle_top_ups() { @offers_top_ups = not @offers_top_ups }
@@ -91,10 +95,13 @@ table way_of_arrow(key: Str) -> Vec2? {
 
 fn is_shortcut(event: KeyEvent) -> Bool { event.ctrl or event.alt or event.meta }
 
-// Enter uses the tool, the arrow keys move the view, and + and - zoom it.
+// Enter uses the tool, and Escape drops a lane that it began. The arrow keys move the view, and +
+// and
+// - zoom it.
 pub fn press_key(event: KeyEvent) {
   if is_shortcut(event) { return }
   if event.key == "Enter" and not event.repeat { unless_pressed(:use_at_sight(@tool)) }
+  if event.key == "Escape" { @waiting.push(:drop_lane_start) }
   if way_of_arrow(event.key) is some(way) {
     unless_pressed(:show_sight)
     if event.shift {

@@ -18,34 +18,40 @@ pub type Gesture =
   | show_sight
   | hide_sight
   | use_at_sight(Tool)
+  | drop_lane_start
 
 // Why a stack couldn't be built.
 pub type Refusal = no_room | too_many_stacks
 
+// The mark in the middle of the window, for a player who's using the keys. `lane_start` is the
+// place where they've begun a lane, so that goes whenever the sight does.
+data Sight { lane_start: Vec2? = none }
+
 // `pointer` is a pixel of the window, and `held` is the tool that's being pressed down there.
-// `sketch` has the places along a lane that's still being drawn, and `pinned` is what was last
-// tapped. The sight is in the middle of the window, for a player who's using the keys.
+// `sketch` has the places along a lane that the pointer is still drawing, and `pinned` is what was
+// last tapped.
 pub type Hand {
-  pub readonly pointer: Vec2? = none,
-  pub readonly sketch: List<Vec2> = [],
-  pub readonly has_sight: Bool = false,
+  pointer: Vec2? = none,
+  sketch: List<Vec2> = [],
   held: Tool? = none,
   pinned: Subject? = none,
+  sight: Sight? = none,
 }
 
 pub fn Hand.new() -> Hand { Hand {} }
 
 pub fn Hand.make(edit self, gesture: Gesture, edit valley: Valley, edit camera: Camera) {
   match gesture {
-    :point(pixel) => (@pointer, @has_sight) = (pixel, false)
-    :press(pixel, tool) => (@pointer, @held, @sketch, @has_sight) = (pixel, tool, [], false)
+    :point(pixel) => (@pointer, @sight) = (pixel, none)
+    :press(pixel, tool) => (@pointer, @held, @sketch, @sight) = (pixel, tool, [], none)
     :release => @release(edit valley, camera)
     :pin(pixel) => @pinned = subject_under(pixel, valley, camera)
-    :leave => self = Hand { pinned: @pinned, has_sight: @has_sight }
+    :leave => self = Hand { pinned: @pinned, sight: @sight }
     :drag_view(from, to, zoom) => camera.drag(from, to, zoom)
-    :show_sight => @has_sight = true
-    :hide_sight => @has_sight = false
+    :show_sight => @sight = @sight else Sight {}
+    :hide_sight => @sight = none
     :use_at_sight(tool) => @use_at_sight(tool, edit valley, camera)
+    :drop_lane_start => @sight = @sight.map(_ => Sight {})
   }
 
   @keep_working(edit valley, camera)
@@ -55,14 +61,26 @@ pub fn Hand.make(edit self, gesture: Gesture, edit valley: Valley, edit camera: 
 pub fn Hand.keep_working(edit self, edit valley: Valley, camera: Camera) {
   place = camera.place_under(@pointer else return)
   if @held == :cold { valley.bring_cold(place) }
-  if @held == :lane { @sketch_to(place.max(Vec2.zero()).min(land.size)) }
+  if @held == :lane { sketch_to(edit @sketch, place) }
 }
 
 // Places that are very close together would only record the hand's shaking.
-fn Hand.sketch_to(edit self, place: Vec2) {
-  if @sketch.last() is some(last) and (place - last).length() < 6 { return }
-  @sketch.push(place)
+fn sketch_to(edit sketch: List<Vec2>, wanted: Vec2) {
+  place = wanted.max(Vec2.zero()).min(land.size)
+  if sketch.last() is some(last) and (place - last).length() < 6 { return }
+  sketch.push(place)
 }
+
+// The places along the lane that's being drawn. One that the keys began runs straight to the sight.
+pub fn Hand.sketched_lane(self, camera: Camera) -> List<Vec2> {
+  start = @lane_start() else return @sketch
+  var straight = List<Vec2>()
+  sketch_to(edit straight, start)
+  sketch_to(edit straight, camera.place_under(camera.middle()))
+  straight
+}
+
+fn Hand.lane_start(self) -> Vec2? { (try @sight).lane_start }
 
 fn Hand.release(edit self, edit valley: Valley, camera: Camera) {
   tool = @held.take()
@@ -72,11 +90,12 @@ fn Hand.release(edit self, edit valley: Valley, camera: Camera) {
 }
 
 fn Hand.use_at_sight(edit self, tool: Tool, edit valley: Valley, camera: Camera) {
-  @has_sight = true
-  place = camera.place_under(camera.middle())
+  (place, lane) = (camera.place_under(camera.middle()), @sketched_lane(camera))
+  is_starting_lane = tool == :lane and @lane_start() is none
+  @sight = Sight { lane_start: if is_starting_lane { place } else { none } }
   match tool {
     :look => @pinned = subject_under(camera.middle(), valley, camera)
-    :lane => {}
+    :lane => if not is_starting_lane { valley.lay_lane(lane) }
     :stack => build_stack(edit valley, place)
     :cold => valley.bring_cold(place)
   }
@@ -92,9 +111,11 @@ fn build_stack(edit valley: Valley, place: Vec2) {
   }
 }
 
+pub fn Hand.has_sight(self) -> Bool { @sight is not none }
+
 // The pixel that the player is pointing at. While the sight shows, it stands in for the pointer.
 pub fn Hand.aim(self, camera: Camera) -> Vec2? {
-  if @has_sight { camera.middle() } else { @pointer }
+  if @has_sight() { camera.middle() } else { @pointer }
 }
 
 // What the player is asking about: the thing that an idle hand aims at, or else the pinned one.

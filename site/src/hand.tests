@@ -73,3 +73,56 @@ test "snow that's brushed over the whole valley lies on every barn" {
   for _ in 0..12 { _ = valley.tick() }
   expect valley.chills.count(chill => chill == 100) == 320
 }
+
+// ## The sight
+
+fn pan(x: F32, y: F32, zoom: F32 = 1) -> Gesture { :drag_view(vec2(x, y), Vec2.zero(), zoom) }
+
+const enter = Gesture.use_at_sight(:lane)
+
+test "a sketch keeps its start on the map and ends at the sight, however the view moves or zooms" {
+  var valley = Valley(1), camera = Camera(), hand = Hand()
+  for gesture in [enter, pan(90, 0), :show_sight, pan(0, 70, zoom: 3), :leave, pan(-20, 5)] {
+    hand.make(gesture, edit valley, edit camera)
+  }
+
+  camera.window = vec2(500, 900)
+  expect hand.sketched_lane(camera) == [vec2(800, 530), camera.place_under(vec2(250, 450))]
+}
+
+test "nothing is laid if a lane ends where it began, or if its sketch was dropped" {
+  lanes = Valley(1).district.lanes
+  expect after([enter, pan(0, 120), enter]).district.lanes != lanes
+  expect after([enter, enter]).district.lanes == lanes
+  expect after([enter, pan(0, 120), pan(0, -120), enter]).district.lanes == lanes
+  for drop in [
+    Gesture.drop_lane_start,
+    :hide_sight,
+    :point(pixel(0, 0)),
+    :press(pixel(0, 0), :look),
+  ] {
+    expect after([enter, pan(0, 120), drop, :release, enter]).district.lanes == lanes
+  }
+}
+
+test "a mouse that's at rest has the attention again once the sight has gone" {
+  var valley = Valley(1), camera = Camera(), hand = Hand()
+  hand.make(:point(camera.pixel_of(valley.district.farms[7].at)), edit valley, edit camera)
+  hand.make(:show_sight, edit valley, edit camera)
+  expect hand.attention(valley, camera) != Subject.barn(7)
+  hand.make(:hide_sight, edit valley, edit camera)
+  expect hand.attention(valley, camera) == Subject.barn(7)
+}
+
+test "steps of 6 pixels can bring the sight to every barn, without zooming" {
+  var valley = Valley(1)
+  for barn, farm in copy valley.district.farms {
+    var camera = Camera.filling(vec2(996, 678)), hand = Hand()
+    steps = ((camera.pixel_of(farm.at) - camera.middle()) / 6).map(x => x.round())
+    for gesture in [Gesture.show_sight, pan(steps.x * 6, steps.y * 6)] {
+      hand.make(gesture, edit valley, edit camera)
+    }
+
+    expect hand.attention(valley, camera) == Subject.barn(barn)
+  }
+}

@@ -1,8 +1,9 @@
 // Playing without a pointer.
 import shading { Vec2, vec2 }
-import test_tabs { css, wait }
+import test_tabs { TestColor, css, wait }
 import ./controls { holding, outcome }
-import ./viewer { Viewer, is_blue, is_gold, is_green, is_snow, is_white }
+import ./picture/camera { Camera }
+import ./viewer { Viewer, is_blue, is_dirt, is_gold, is_green, is_snow, is_white }
 
 with test_tabs
 
@@ -211,4 +212,78 @@ test "Enter does nothing while the mouse or a finger is down, and works once it 
 
   viewer.press("enter")
   expect bales_in_all(viewer) == before + 450
+}
+
+// ## Lanes
+
+fn is_bridge(color: TestColor) -> Bool { color.r > color.b + 30 }
+
+test "two Enters lay a straight lane, which is sketched in between" {
+  set_time_limit(5m)
+  var viewer = Viewer.with_keys()
+  viewer.press("2 left enter down right down left")
+  draw(viewer)
+  for y in [570, 618, 700] { expect is_white(viewer.color_at(vec2(634, F32(y)))) }
+  expect not is_white(viewer.color_at(vec2(800, 700)))
+
+  viewer.press("enter tab")
+  draw(viewer)
+  expect is_dirt(viewer.color_at(vec2(634, 700))) and is_bridge(viewer.color_at(vec2(634, 618)))
+}
+
+test "Escape or another tool drops the sketch, and the next Enter starts a new one" {
+  set_time_limit(5m)
+  var viewer = Viewer.with_keys()
+  viewer.press("2 left enter down down {each("escape", "4 2")} enter right")
+  draw(viewer)
+  expect is_blue(viewer.color_at(vec2(634, 618))) and is_white(viewer.color_at(vec2(700, 756)))
+}
+
+// The figures four days after these keys, which begin in the valley with the Lane tool.
+fn after_keys(keys: Str) -> List<Text> {
+  var viewer = Viewer.with_keys()
+  viewer.tab.set_frame_rate(5)
+  viewer.press("2 {keys}")
+  outcome(viewer)
+}
+
+test "a lane by the keys gives the figures that the mouse's does, and a dropped one changes none" {
+  set_time_limit(10m)
+  by_mouse = holding("Lane")
+  by_mouse.point_at(vec2(1132, 304))
+  by_mouse.tab.pointer_down()
+  by_mouse.point_at(vec2(1298, 756))
+  by_mouse.tab.pointer_up()
+  (with_lane, without) = (outcome(by_mouse), outcome(holding("Look")))
+  expect with_lane != without
+
+  sketch = "right right up up enter down down down down right"
+  expect after_keys("{sketch} 2 + - enter") == with_lane
+  expect after_keys("{sketch} tab shift+tab enter up up up up left n escape enter") == without
+}
+
+test "a new valley has no sketch" {
+  set_time_limit(5m)
+  var viewer = Viewer.with_keys()
+  viewer.press("2 left enter n")
+  viewer.tab.press_in("Move", "enter")
+  viewer.camera = Camera.filling(vec2(996, 678))
+  wait(100ms)
+  viewer.press("down down enter right")
+  draw(viewer)
+  expect is_white(viewer.color_at(vec2(880, 756))) and not is_white(viewer.color_at(vec2(717, 643)))
+}
+
+test "the keys leave a stroke of the mouse alone, but for moving the view under it" {
+  set_time_limit(5m)
+  var viewer = Viewer.with_keys()
+  viewer.press("2")
+  viewer.point_at(vec2(634, 530))
+  viewer.tab.pointer_down()
+  viewer.press("down enter escape down")
+  expect not is_sight_drawn(viewer)
+  viewer.press("tab")
+  viewer.tab.pointer_up()
+  draw(viewer)
+  expect is_bridge(viewer.color_at(vec2(634, 618)))
 }

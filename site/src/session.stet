@@ -34,7 +34,7 @@ pub fn Session.advance(edit self, seconds: F64, offers_top_ups: Bool) {
   @world.advance(seconds)
 }
 
-pub fn Session.has_sight(self) -> Bool { @hand.has_sight }
+pub fn Session.has_sight(self) -> Bool { @hand.has_sight() }
 
 pub fn Session.card(self) -> Card? {
   @hand.attention(@world.valley, @camera).map(subject => subject.card(@world.valley))

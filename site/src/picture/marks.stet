@@ -47,7 +47,7 @@ pub fn of_hand(hand: Hand, tool: Tool, valley: Valley, camera: Camera) -> List<M
   place = camera.place_under(hand.aim(camera) else return [])
   match tool {
     :look => []
-    :lane => line_through(hand.sketch, chalk)
+    :lane => line_through(hand.sketched_lane(camera), chalk)
     :cold => [Mark { ..ring(place, spell_radius * 0.6, frost), weight: 0.4 }]
     :stack => match valley.site_for_stack(place) {
       some(site) => [ring(site, yard_radius, gold)]
