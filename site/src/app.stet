@@ -15,7 +15,7 @@ view Page() {
       <Outlook report={report}/>
     }
     if stage.card is some(card) { <Details card={card}/> }
-    <Toolbar/>
+    <Toolbar has_sight={stage.has_sight}/>
     <dialog.ConfirmDialog/>
     <tooltips.Tooltips/>
     <toasts.ToastList/>

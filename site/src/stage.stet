@@ -20,6 +20,7 @@ const report_gap = 200.0
 
 pub var latest: Report? = none
 pub var card: Card? = none
+pub var has_sight = false
 
 var screen: HTMLCanvasElement? = none
 var support = Graphics.awaited
@@ -60,6 +61,7 @@ task play {
 
     session.advance(seconds * controls.speed, controls.offers_top_ups)
     easel.draw(canvas, session, @support, controls.tool)
+    @has_sight = session.has_sight()
     if now - last_report >= report_gap {
       last_report = now
       @latest = Report(session.world.valley)

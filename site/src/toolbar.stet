@@ -28,6 +28,13 @@ table hint_for(tool: Tool) -> Str {
   :cold  => "Brush cold weather over some barns, and their animals use up to three times the straw."
 }
 
+table keys_for(tool: Tool) -> Str {
+  :look  => "Arrows move the sight, a little with Shift. Enter keeps a card up, and + and - zoom."
+  :lane  => "Arrows move the sight, a little with Shift. Enter starts and ends a lane. Escape drops it."
+  :stack => "Arrows move the sight, a little with Shift. Enter builds a stack with three wagons."
+  :cold  => "Arrows move the sight, a little with Shift. Enter brings cold weather."
+}
+
 table tip_for(action: Action) -> Str {
   :choose(:look)  => "Look around"
   :choose(:lane)  => "Draw lanes"
@@ -75,9 +82,11 @@ fn is_on(action: Action) -> Bool? {
   }
 }
 
-pub view Toolbar() {
+pub view Toolbar(has_sight: Bool) {
   <footer class="dock">
-    <p class="hint">{hint_for(controls.tool)}</p>
+    <p class="hint">
+      {if has_sight { keys_for(controls.tool) } else { hint_for(controls.tool) }}
+    </p>
     <div class="panel toolbar">
       <div class="tools" role="group" aria-label="Tools">
         for command in tool_commands key command.label { <Button command={command}/> }

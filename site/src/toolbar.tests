@@ -11,6 +11,24 @@ test "a tool can be chosen by its button or its key, and has its own hint" {
   expect tab.has_text(css(".hint"), "Draw a lane")
 }
 
+test "while the sight shows, the hint gives the chosen tool's keys" {
+  tab = open_tab("/")
+  (key, for_keys, for_pointer) = each(
+    ("1", "Enter keeps a card up", "Tap a wagon"),
+    ("2", "Enter starts and ends a lane. Escape drops it.", "Draw a lane"),
+    ("3", "Enter builds a stack", "Choose a field"),
+    ("4", "Enter brings cold weather", "Brush cold weather"),
+  )
+  tab.press(key)
+  tab.press_in(css("canvas"), "enter")
+  wait(50ms)
+  expect tab.has_text(css(".hint"), for_keys) and tab.has_text(css(".hint"), "Arrows")
+
+  tab.press("tab")
+  wait(50ms)
+  expect tab.has_text(css(".hint"), for_pointer) and not tab.has_text(css(".hint"), "Enter")
+}
+
 test "a day takes eight seconds, or two in a hurry, and none passes in a pause" {
   set_time_limit(2m)
   tab = open_tab("/")
