@@ -30,12 +30,13 @@ fn line_through(places: [Vec2], color: Rgb) -> List<Mark> {
   })
 }
 
-// Four strokes round the middle of the window, which are the same size on the screen at any zoom.
+// Four strokes round the middle of the window. Like every mark's width, their length goes by the
+// window's size and not by the zoom.
 pub fn of_sight(camera: Camera) -> List<Mark> {
-  (place, pixel) = (camera.place_under(camera.middle()), 1 / camera.scale())
+  (place, unit) = (camera.place_under(camera.middle()), camera.view().size.length() / 1200)
   [vec2(1, 0), vec2(0, 1), vec2(-1, 0), vec2(0, -1)].map(way => Mark {
-    from: place + way * 9 * pixel,
-    to: place + way * 17 * pixel,
+    from: place + way * 9 * unit,
+    to: place + way * 17 * unit,
     radius: 0,
     color: chalk,
     weight: 1.6,
