@@ -60,8 +60,14 @@ booked. These are **proved**, whatever the player does:
   the barns is only tested.
 - **There are at most twelve stacks, with three wagons each.** A valley starts with six, which is
   checked as it's made.
+- **Using a tool at the sight changes the valley exactly as the mouse would,** in any valley and view.
+  It's a click in the middle of the window, with the same refusal, or for a lane, a stroke that goes
+  from one end to the other in one move.
+- **Moving the view, reading cards and dropping a sketch never change the valley.** A Cold brush that
+  a pointer is holding down does go on working as the view moves under it. A dropped sketch's start is
+  forgotten, and moving the view never shifts one.
 
-The proofs know nothing of distances or of the page's buttons. They would also hold if the
+The proofs know nothing of distances, or of the page's buttons and keys. They would also hold if the
 dispatcher never proposed a stop, or the brush laid no snow. They say nothing of a call that panics:
 indexes, sums and `require` lines that the compiler can't prove are **checked at run time**. The rest
 is **only tested**:
@@ -77,9 +83,11 @@ is **only tested**:
   is the merchant's aim, and isn't a rule: a long blizzard can empty barns, and then the page says so.
   So, rarely, can winter's own snow in a valley that's left alone. That happens in the first year in 5
   of the first 1,200 valleys, beginning with number 383.
+- Which key does what, when the sight shows, and that Enter is ignored when it repeats or a pointer is
+  pressed.
 - The map, the weather, the tools, the cards, the panels and the picture. Page tests look in the
-  picture for fields, water, lanes, trees, barns, stacks, wagons, flying bales, wisps, their glow, snow
-  and sheep. Nothing tests the mist or the ice, and it has only run on a software GPU.
+  picture for fields, water, lanes, trees, barns, stacks, wagons, flying bales, wisps, their glow, snow,
+  sheep and the sight. Nothing tests the mist or the ice, and it has only run on a software GPU.
 
 ## Where the brief was silent
 
@@ -112,6 +120,7 @@ is **only tested**:
 | picture/ | The shaders, a file for each kind of thing. picture.stet draws them in order. |
 | world, motion, wisps | The valley in real time, and the movement that's only for show. |
 | session, hand, subject, report | What the player does, and what they're told. A `Session` claims that it obeys the Top-ups setting. |
+| parity | The proofs that the keys do what the mouse does. The page doesn't call it. |
 | app, stage, controls, toolbar, panels | The page. |
 
 The page uses Stet's look, icons, dialog, toasts, tooltips, shortcuts and extra/gestures. It leaves

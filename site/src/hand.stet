@@ -41,6 +41,28 @@ pub type Hand {
 pub fn Hand.new() -> Hand { Hand {} }
 
 pub fn Hand.make(edit self, gesture: Gesture, edit valley: Valley, edit camera: Camera) {
+  // Only a tool changes the valley. A brush that's held down goes on working as the view moves.
+  claim if gesture is not (:press(_, _) | :release | :use_at_sight(_)) and old @held != :cold {
+    identical(valley, old valley)
+  }
+
+  // Nor does reading a card, or starting a sketch.
+  claim if gesture == :use_at_sight(:look) and old @held != :cold { identical(valley, old valley) }
+  claim if gesture == :use_at_sight(:lane) and old @held != :cold and old @lane_start() is none {
+    identical(valley, old valley)
+  }
+
+  // The keys never hold a tool down, and a sketch that's dropped can't be laid later.
+  claim if gesture is not :press(_, _) and old @held is none { @held is none }
+  claim if gesture is :drop_lane_start | :hide_sight | :point(_) | :press(_, _) {
+    @lane_start() is none
+  }
+
+  // A lane's start stays where it was fixed on the map.
+  claim if gesture is :drag_view(_, _, _) | :show_sight | :leave {
+    identical(@lane_start(), old @lane_start())
+  }
+
   match gesture {
     :point(pixel) => (@pointer, @sight) = (pixel, none)
     :press(pixel, tool) => (@pointer, @held, @sketch, @sight) = (pixel, tool, [], none)
@@ -59,6 +81,8 @@ pub fn Hand.make(edit self, gesture: Gesture, edit valley: Valley, edit camera: 
 
 // A tool goes on working for as long as it's held down, even if the pointer is still.
 pub fn Hand.keep_working(edit self, edit valley: Valley, camera: Camera) {
+  claim if old @held != :cold { identical(valley, old valley) }
+
   place = camera.place_under(@pointer else return)
   if @held == :cold { valley.bring_cold(place) }
   if @held == :lane { sketch_to(edit @sketch, place) }
@@ -110,6 +134,9 @@ fn build_stack(edit valley: Valley, place: Vec2) {
     }
   }
 }
+
+// Whether it's neither pressing a tool down nor partway through a lane.
+pub spec fn Hand.is_idle(self) -> Bool { @held is none and @lane_start() is none }
 
 pub fn Hand.has_sight(self) -> Bool { @sight is not none }
 

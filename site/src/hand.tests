@@ -90,6 +90,18 @@ test "a sketch keeps its start on the map and ends at the sight, however the vie
   expect hand.sketched_lane(camera) == [vec2(800, 530), camera.place_under(vec2(250, 450))]
 }
 
+test "two Enters lay the lane that a straight stroke of the mouse does" {
+  scale = Camera().scale()
+  by_keys = after([pan(-166 * scale, 0), enter, pan(0, 113 * scale), pan(0, 113 * scale), enter])
+  by_mouse = after([:press(pixel(634, 530), :lane), :point(pixel(634, 756)), :release])
+  (ours, theirs) = (by_keys.district.lanes.junctions, by_mouse.district.lanes.junctions)
+  expect ours.size == theirs.size > Valley(1).district.lanes.junctions.size
+  for k, junction in ours {
+    expect (junction.at - theirs[k].at).length() < 0.01
+      and junction.neighbors == theirs[k].neighbors
+  }
+}
+
 test "nothing is laid if a lane ends where it began, or if its sketch was dropped" {
   lanes = Valley(1).district.lanes
   expect after([enter, pan(0, 120), enter]).district.lanes != lanes
