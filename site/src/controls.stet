@@ -95,9 +95,7 @@ table way_of_arrow(key: Str) -> Vec2? {
 
 fn is_shortcut(event: KeyEvent) -> Bool { event.ctrl or event.alt or event.meta }
 
-// Enter uses the tool, and Escape drops a lane that it began. The arrow keys move the view, and +
-// and
-// - zoom it.
+// Enter uses the tool, and Escape drops a lane that it began. The other keys move or zoom the view.
 pub fn press_key(event: KeyEvent) {
   if is_shortcut(event) { return }
   if event.key == "Enter" and not event.repeat { unless_pressed(:use_at_sight(@tool)) }
