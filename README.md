@@ -12,13 +12,29 @@ coming. Dropped wisps slowly paint the rounds that have become habits.
 
 - **Cold:** brush on snow, in which animals use up to three times the bedding. It drifts east, and
   thaws in five days. Winter brings a little of its own.
-- **Lane:** draw a shortcut or a bridge. Rounds that are planned from then on can use it.
-- **Stack:** place a stack, which comes with three wagons. There can be twelve.
+- **Lane:** draw a shortcut or a bridge, for 2 pence a pace. Rounds that are planned from then on can
+  use it.
+- **Stack:** place a stack, which comes with three wagons, for 1,000 pence. There can be twelve.
 - **Look:** point at a barn, a wagon or a stack to read its card and see its round, or tap to keep its
   card up. Drag to move, and scroll or pinch to zoom.
 - Turn **Top-ups** off, and watch the paces driven per bale climb. You can also pause, hurry, or move
   to a new valley. Each button's tooltip gives its key. Top-ups that are booked already are still
   made, and without new ones, expect some barns to run out in winter.
+
+### The purse
+
+Each valley's purse holds 4,000 pence as day 1 begins, and its first six stacks are free.
+
+- **Sales** are 4 for each bale, as it's used. **Wages** are 1 for each quarter of an hour that a wagon
+  is out. A **forfeit** of 100 is paid each time that a barn runs out, and its card keeps count. Wages
+  and forfeits can take the purse below zero. It's then red, and the trade goes on. Cold is free.
+- **Building** is paid for at once. The price shows beforehand, and is red, with its ring or sketch,
+  while the purse can't pay. Nothing is then built. A stack with no room, or a thirteenth, is refused
+  for that first. A lane's price goes by its whole sketch, to the nearest penny, and a sketch that's
+  dropped or too short to lay costs nothing.
+- **Accounts**, beside the purse, opens this year's and last year's figures, and the best finished
+  year. The earlier wins a tie. A year is forty days, and the page gives its profit as it ends.
+  **Profit** is sales less wages and forfeits, and leaves building out.
 
 ### Without a pointer
 
