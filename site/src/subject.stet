@@ -1,6 +1,7 @@
 // A barn, wagon or stack that the player is asking about, and what there is to say of it.
 import shading { Vec2 }
 import ./rules/barn { wear_per_tick }
+import ./rules/books { Shortage }
 import ./rules/round { Purpose, Stop }
 import ./valley/calendar { day_of }
 import ./valley/district { yard_radius }
@@ -82,6 +83,7 @@ fn barn_card(number: Int, valley: Valley) -> Card {
   extra = wear_per_tick(valley.chills[number]) * 100 / wear_per_tick(0) - 100
   if extra > 0 { lines.push("The cold takes {extra}% more bedding.") }
   lines.push(describe_visit(number, valley))
+  if describe_shortages(number, valley.books.shortages) is some(record) { lines.push(record) }
   Card { title: "{valley.district.farms[number].name} barn", lines }
 }
 
@@ -96,6 +98,16 @@ fn describe_visit(barn: Int, valley: Valley) -> Text {
   }
 
   "No wagon is coming yet."
+}
+
+fn describe_shortages(barn: Int, shortages: [Shortage]) -> Text? {
+  own = shortages.filter(shortage => shortage.barn == barn)
+  day = (try own.last()).day
+  match own.size {
+    1 => "It has run out once, on day {day}."
+    2 => "It has run out twice, last on day {day}."
+    else => "It has run out {own.size} times, last on day {day}."
+  }
 }
 
 fn wagon_card(wagon: Int, valley: Valley) -> Card {

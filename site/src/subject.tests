@@ -88,3 +88,9 @@ test "a stack's card gives its own bales, and how many of its wagons are out" {
     == ["It carries 0 bales.", "It's waiting at the stack."]
   expect Subject.stack(0).card(valley).lines[1] == "Wagons out: 3 of 3."
 }
+
+test "a barn's card counts its own shortages, and gives the day of the last" {
+  shortages = [(7, 3), (7, 20), (7, 55), (8, 60)].map(((barn, day)) => Shortage { barn, day })
+  expect describe_shortages(7, shortages) == "It has run out 3 times, last on day 55."
+  expect describe_shortages(9, shortages) is none
+}

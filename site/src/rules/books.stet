@@ -55,6 +55,10 @@ pub fn Books.new() -> Books { Books {} }
 
 pub spec fn Books.all_sales(self) -> Int { @finished.sum(year => year.sales) + @this_year.sales }
 
+pub spec fn Books.times_out(self, barn: Int) -> Int {
+  @shortages.count(shortage => shortage.barn == barn)
+}
+
 // Enters one tick's trading, which may take the purse below zero.
 pub fn Books.enter(edit self, bales_used: Size, wagons_out: Size, shortages: [Shortage]) {
   spec was = old @this_year

@@ -2,9 +2,10 @@
 import random { Rng }
 import shading { Vec2, vec2 }
 import ../rules/barn { BaleLife, Bales, Barn, Chill, wear_per_tick }
+import ../rules/books { Books, Shortage }
 import ../rules/ledger { Ledger, stack_capacity, wagon_capacity }
 import ../rules/trade { Delivery, Trade, unloaded_from }
-import ./calendar { ticks_per_day }
+import ./calendar { day_of, ticks_per_day, ticks_per_year }
 import ./dispatcher { Wagon }
 import ./district { District }
 import ./journey { Journey }
@@ -31,6 +32,7 @@ pub type Valley {
   pub readonly wagons: List<Wagon> = [],
   pub readonly chills: List<Chill>,
   pub readonly tally: Tally = Tally(),
+  pub readonly books: Books = Books(),
   pub offers_top_ups: Bool = true,
   rng: Rng,
 }
@@ -39,11 +41,15 @@ pub type Valley {
   claim @district.stacks.size == @trade.ledger.stacks.size <= 12
   claim @wagons.size == @trade.ledger.wagons.size == 3 * @district.stacks.size
   claim every number, wagon in @wagons { wagon.stack == number / 3 }
+  // All sales together are 4 for each bale used, and a year has forty days.
+  claim @books.all_sales() == 4 * @trade.ledger.used
+  claim @trade.now >= 0 and @books.this_year.number == @trade.now / (40 * 96) + 1
   // Of all that the player does, only placing a stack touches the trade.
   claim every method except [tick, place_stack] { identical(@trade, old @trade) }
 
 pub fn Valley.new(seed: Int) -> Valley {
   claim result.district.stacks.size == 6
+  claim result.books.purse == 4000 and result.books == Books()
 
   var rng = random.new(seed)
   district = District(edit rng)
@@ -177,9 +183,28 @@ pub fn Valley.tick(edit self) -> List<Delivery> {
   // The dispatcher goes by that same weather.
   claim dispatcher.dispatch(chills: @chills) called and dispatcher.dispatch.calls.size == 1
 
+  // The tick goes into the accounts of the year that it began in.
+  spec was = old @books.this_year
+  spec wagons_out = (old @wagons).count(wagon => wagon.returns > old @trade.now)
+  claim {
+    spec entered = if was.number == @books.this_year.number { @books.this_year } else { @books.finished[was.number - 1] }
+    entered.sales == was.sales + 4 * (@trade.ledger.used - before.used)
+      and entered.wages == was.wages + wagons_out
+      and entered.forfeits == was.forfeits + 100 * (@books.shortages.size - old @books.shortages.size)
+      and entered.building == was.building
+  }
+
+  // A barn costs one forfeit as its last bale goes, and no more while it stands empty.
+  claim every number, barn in before.barns {
+    spec has_run_out = barn.bales > 0 and @trade.ledger.barns[number].bales == 0
+    @books.times_out(number) == old @books.times_out(number) + (if has_run_out { 1 } else { 0 })
+  }
+
+  opening = copy @trade.ledger
   @weather.tick(@trade.now, edit @rng)
   for barn, farm in @district.farms { @chills[barn] = @weather.chill_at(farm.at) }
   deliveries = @trade.tick(@chills)
+  keep_books(edit @books, opening, @trade, @wagons)
   @keep_tally(deliveries)
 
   bring_in_harvest(edit @trade)
@@ -231,6 +256,29 @@ fn load_waiting_wagons(edit trade: Trade, wagons: [Wagon]) {
   for number, wagon in wagons {
     if wagon.returns <= trade.now { trade.load(number, wagon.stack) }
   }
+}
+
+// Enters the tick that the trade has just made. `before` is the ledger as that began.
+fn keep_books(edit books: Books, before: Ledger, trade: Trade, wagons: [Wagon]) {
+  began = trade.now - 1
+  books.enter(
+    trade.ledger.used - before.used,
+    wagons.count(wagon => wagon.returns > began),
+    shortages_between(before, trade.ledger, day_of(began)),
+  )
+  if trade.now % ticks_per_year == 0 { books.close_year() }
+}
+
+// The barns that had straw, and now have none.
+fn shortages_between(before: Ledger, after: Ledger, day: Int) -> List<Shortage> {
+  var shortages = List<Shortage>()
+  for number, barn in before.barns {
+    if barn.bales > 0 and after.barns[number].bales == 0 {
+      shortages.push(Shortage { barn: number, day })
+    }
+  }
+
+  shortages
 }
 
 fn Valley.keep_tally(edit self, deliveries: [Delivery]) {

@@ -1,0 +1,82 @@
+// The first valley's money over whole years. The player acts just as day 2 begins.
+import shading { vec2 }
+import ./rules/books { Year }
+import ./subject { Subject }
+import ./valley/valley { Valley }
+
+fn run_to_day(day: Int, edit valley: Valley) {
+  while valley.trade.now < (day - 1) * 96 { _ = valley.tick() }
+}
+
+fn on_day_two() -> Valley {
+  var valley = Valley(1)
+  run_to_day(2, edit valley)
+  valley
+}
+
+// The opening purse, sales, wages, forfeits, building, the closing purse and the profit.
+fn column(year: Year) -> List<Int> {
+  [
+    year.opening,
+    year.sales,
+    year.wages,
+    year.forfeits,
+    year.building,
+    year.closing(),
+    year.profit(),
+  ]
+}
+
+test "left alone, the merchant does better in the first year than in the second" {
+  set_time_limit(120s)
+  var valley = on_day_two()
+  expect column(valley.books.this_year) == [4000, 624, 1484, 0, 0, 3140, -860]
+  expect valley.books.purse == 3140 and valley.books.best_year() is none
+
+  run_to_day(81, edit valley)
+  expect valley.books.finished.map(column) == [
+    [4000, 54_272, 40_740, 0, 0, 17_532, 13_532],
+    [17_532, 55_676, 42_391, 0, 0, 30_817, 13_285],
+  ]
+  expect valley.books.best_year()?.number == 1
+}
+
+fn card_of(name: Str, valley: Valley) -> List<Text> {
+  barn = valley.district.farms.find_where(farm => farm.name == name) else panic("no such farm")
+  Subject.barn(barn).card(valley).lines
+}
+
+test "without top-ups, barns run out, their cards keep count, and the year makes a loss" {
+  set_time_limit(120s)
+  var valley = on_day_two()
+  valley.offers_top_ups = false
+  run_to_day(17, edit valley)
+  expect valley.books.this_year.forfeits == 0
+  expect not card_of("Birchfield", valley).any(line => line.contains("run out"))
+
+  run_to_day(18, edit valley)
+  expect valley.books.this_year.forfeits == 200
+  for name in ["Birchfield", "Hazelwick"] {
+    expect card_of(name, valley).has("It has run out once, on day 17.")
+  }
+
+  run_to_day(22, edit valley)
+  expect valley.books.purse == -274
+
+  run_to_day(41, edit valley)
+  expect valley.books.best_year().map(column) == [4000, 54_204, 65_222, 1900, 0, -8918, -12_918]
+  expect card_of("Birchfield", valley).filter(line => line.contains("run out"))
+    == ["It has run out once, on day 17."]
+
+  run_to_day(136, edit valley)
+  expect card_of("Larkcote", valley).has("It has run out twice, last on day 135.")
+}
+
+test "cold is free, and sells more straw" {
+  set_time_limit(120s)
+  var valley = on_day_two()
+  valley.bring_cold(vec2(1132, 417))
+  expect valley.books.purse == 3140
+  run_to_day(41, edit valley)
+  expect valley.books.finished.map(column) == [[4000, 54_488, 40_830, 0, 0, 17_658, 13_658]]
+}
