@@ -2,7 +2,7 @@
 import shading { vec2 }
 import ./rules/books { Year }
 import ./subject { Subject }
-import ./valley/valley { Valley }
+import ./valley/valley { Refusal, Valley }
 
 fn run_to_day(day: Int, edit valley: Valley) {
   while valley.trade.now < (day - 1) * 96 { _ = valley.tick() }
@@ -62,6 +62,9 @@ test "without top-ups, barns run out, their cards keep count, and the year makes
 
   run_to_day(22, edit valley)
   expect valley.books.purse == -274
+  expect valley.buy_stack(vec2(560, 400)) fails Refusal.too_dear(1000)
+  expect valley.buy_lane([vec2(634, 530), vec2(634, 536)]) fails Refusal.too_dear(12)
+  valley.buy_lane([vec2(634, 530)])
 
   run_to_day(41, edit valley)
   expect valley.books.best_year().map(column) == [4000, 54_204, 65_222, 1900, 0, -8918, -12_918]
@@ -79,4 +82,47 @@ test "cold is free, and sells more straw" {
   expect valley.books.purse == 3140
   run_to_day(41, edit valley)
   expect valley.books.finished.map(column) == [[4000, 54_488, 40_830, 0, 0, 17_658, 13_658]]
+}
+
+test "a dead end lowers the closing purse, and not the profit" {
+  set_time_limit(120s)
+  var valley = on_day_two()
+  valley.buy_lane([vec2(634, 530), vec2(634, 756)])
+  expect valley.books.purse == 2688
+  run_to_day(41, edit valley)
+  expect valley.books.finished.map(column) == [[4000, 54_272, 40_740, 0, 452, 17_080, 13_532]]
+}
+
+test "three good lanes save wages, and make the second year the best" {
+  set_time_limit(120s)
+  var valley = on_day_two()
+  for (from, to, price) in [
+    (vec2(1284, 293), vec2(1342, 305), 118),
+    (vec2(944, 770), vec2(867, 775), 154),
+    (vec2(847, 283), vec2(739, 115), 399),
+  ] {
+    before = valley.books.purse
+    valley.buy_lane([from, to])
+    expect valley.books.purse == before - price
+  }
+
+  run_to_day(81, edit valley)
+  expect column(valley.books.finished[0]) == [4000, 54_272, 38_705, 0, 671, 18_896, 15_567]
+  expect valley.books.best_year().map(best => (best.number, best.profit())) == (2, 19_000)
+}
+
+test "exactly enough is enough, and a refusal changes nothing" {
+  var valley = on_day_two()
+  for at in [vec2(560, 400), vec2(1060, 400), vec2(560, 780)] { valley.buy_stack(at) }
+  expect valley.books.purse == 140 and valley.district.stacks.size == 9
+
+  before = copy valley
+  expect valley.buy_stack(vec2(1060, 760)) fails Refusal.too_dear(1000)
+  expect valley.buy_stack(vec2(20, 20)) fails Refusal.no_room
+  expect valley.buy_lane([vec2(634, 530), vec2(634, 601)]) fails Refusal.too_dear(142)
+  expect (valley.books, valley.trade) == (before.books, before.trade)
+  expect valley.district.lanes == before.district.lanes
+
+  valley.buy_lane([vec2(634, 530), vec2(634, 600)])
+  expect valley.books.purse == 0 and valley.district.lanes != before.district.lanes
 }

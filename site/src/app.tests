@@ -157,7 +157,7 @@ test "the Stack tool builds a stack with its wagons, or says why it can't" {
     viewer.tab.pointer_up()
   }
 
-  _ = viewer.world.valley.place_stack(vec2(560, 640))
+  viewer.world.valley.buy_stack(vec2(560, 640))
   viewer.redraw()
   expect is_gold(viewer.color_at(viewer.world.valley.district.stacks[6] + vec2(3.8, 12)))
   expect is_white(viewer.color_at(viewer.world.poses[20].at + viewer.world.poses[20].horse * 6))

@@ -3,7 +3,7 @@ import shading { Vec2 }
 import ./picture/camera { Camera }
 import ./subject { Subject }
 import ./valley/land
-import ./valley/valley { Valley, most_stacks }
+import ./valley/valley { Valley }
 
 pub type Tool = look | lane | stack | cold
 
@@ -19,9 +19,6 @@ pub type Gesture =
   | hide_sight
   | use_at_sight(Tool)
   | drop_lane_start
-
-// Why a stack couldn't be built.
-pub type Refusal = no_room | too_many_stacks
 
 // The mark in the middle of the window, for a player who's using the keys. `lane_start` is the
 // place where they've begun a lane, so that goes whenever the sight does.
@@ -109,8 +106,8 @@ fn Hand.lane_start(self) -> Vec2? { (try @sight).lane_start }
 fn Hand.release(edit self, edit valley: Valley, camera: Camera) {
   tool = @held.take()
   place = camera.place_under(@pointer else return)
-  if tool == :lane { valley.lay_lane(replace(edit @sketch, [])) }
-  if tool == :stack { build_stack(edit valley, place) }
+  if tool == :lane { valley.buy_lane(replace(edit @sketch, [])) }
+  if tool == :stack { valley.buy_stack(place) }
 }
 
 fn Hand.use_at_sight(edit self, tool: Tool, edit valley: Valley, camera: Camera) {
@@ -119,19 +116,9 @@ fn Hand.use_at_sight(edit self, tool: Tool, edit valley: Valley, camera: Camera)
   @sight = Sight { lane_start: if is_starting_lane { place } else { none } }
   match tool {
     :look => @pinned = subject_under(camera.middle(), valley, camera)
-    :lane => if not is_starting_lane { valley.lay_lane(lane) }
-    :stack => build_stack(edit valley, place)
+    :lane => if not is_starting_lane { valley.buy_lane(lane) }
+    :stack => valley.buy_stack(place)
     :cold => valley.bring_cold(place)
-  }
-}
-
-fn build_stack(edit valley: Valley, place: Vec2) {
-  if not valley.place_stack(place) {
-    fail if valley.district.stacks.size < most_stacks {
-      Refusal.no_room
-    } else {
-      Refusal.too_many_stacks
-    }
   }
 }
 

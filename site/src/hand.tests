@@ -1,8 +1,10 @@
 import shading { vec2 }
+import ./valley/valley { Refusal }
 
-// Makes these gestures in the first valley, and returns the valley.
-fn after(gestures: [Gesture]) -> Valley {
+// Makes these gestures in the first valley, once it has saved up this much, and returns the valley.
+fn after(gestures: [Gesture], savings: Int = 0) -> Valley {
   var valley = Valley(1), camera = Camera(), hand = Hand()
+  while valley.books.purse < savings { _ = valley.tick() }
   for gesture in gestures { hand.make(gesture, edit valley, edit camera) }
   valley
 }
@@ -45,8 +47,15 @@ test "a thirteenth stack is refused as one too many" {
     ])
   }
 
-  expect after(gestures[..12]).district.stacks.size == 12
-  expect after(gestures) fails Refusal.too_many_stacks
+  expect after(gestures[..12], savings: 6000).district.stacks.size == 12
+  expect after(gestures, savings: 6000) fails Refusal.too_many_stacks
+}
+
+test "a lane costs 2 for each pace along its sketch, and only the total is rounded" {
+  var gestures: List<Gesture> = [:press(pixel(500, 600), :lane)]
+  for k in 1..=10 { gestures.push(:point(pixel(500 + F32(k % 2) * 10.2, 600))) }
+  expect after(gestures + [:release]).books.purse == 4000 - 204
+  expect after(gestures + [:leave, :release]).books.purse == 4000
 }
 
 test "a tapped barn keeps the attention until something else is tapped" {

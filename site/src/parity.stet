@@ -1,8 +1,8 @@
 // The keys change the valley exactly as the mouse does. The page never calls these functions. Each
 // does one thing both ways, so that it can be proved of every valley and every view.
-import ./hand { Gesture, Hand, Refusal, Tool }
+import ./hand { Gesture, Hand, Tool }
 import ./picture/camera { Camera }
-import ./valley/valley { Valley }
+import ./valley/valley { Refusal, Valley }
 
 // A hand at work in a valley of its own, and the last refusal that it was given.
 data Trial { hand: Hand, valley: Valley, refusal: Refusal? = none }

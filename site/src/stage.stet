@@ -5,12 +5,12 @@ import graphics
 import shading { Vec2, vec2 }
 import widgets/toasts
 import ./controls
-import ./hand { Refusal, Tool }
+import ./hand { Tool }
 import ./picture/picture { Picture }
 import ./report { Report }
 import ./session { Session }
 import ./subject { Card }
-import ./valley/valley { most_stacks }
+import ./valley/valley { Refusal, most_stacks }
 
 // Each time that the browser grants a GPU, it gets a new number.
 type Graphics = awaited | missing | ready(number: Int)
@@ -99,6 +99,7 @@ fn explain(refusal: Refusal) -> Text {
   match refusal {
     :no_room => "There's no room for a stack there. Try an open field."
     :too_many_stacks => "The merchant can keep only {most_stacks} stacks."
+    :too_dear(price) => "The purse can't pay the {price.with_commas()} pence for that."
   }
 }
 

@@ -81,9 +81,9 @@ test "a wagon's card gives its load, and enough is set aside to fill each urgent
 
 test "a stack's card gives its own bales, and how many of its wagons are out" {
   var valley = after_a_day()
-  expect valley.place_stack(vec2(560, 640), bales: 77)
+  valley.buy_stack(vec2(560, 640))
   expect Subject.stack(6).card(valley)
-    == Card { title: "Stack 7", lines: ["It has 77 bales.", "Wagons out: 0 of 3."] }
+    == Card { title: "Stack 7", lines: ["It has 450 bales.", "Wagons out: 0 of 3."] }
   expect Subject.wagon(18).card(valley).lines
     == ["It carries 0 bales.", "It's waiting at the stack."]
   expect Subject.stack(0).card(valley).lines[1] == "Wagons out: 3 of 3."

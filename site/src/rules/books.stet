@@ -76,6 +76,23 @@ pub fn Books.enter(edit self, bales_used: Size, wagons_out: Size, shortages: [Sh
   @shortages.extend(shortages)
 }
 
+// What costs nothing is never refused, even below zero.
+pub fn Books.can_pay(self, price: Size) -> Bool {
+  claim result == (price == 0 or @purse - price >= 0)
+
+  price <= max(@purse, 0)
+}
+
+pub fn Books.pay_for_building(edit self, price: Size) {
+  proved require @can_pay(price)
+  claim @purse == old @purse - price and @shortages == old @shortages
+  claim @this_year.building == old @this_year.building + price
+  claim @this_year == Year { ..old @this_year, building: @this_year.building }
+
+  @purse -= price
+  @this_year.building += price
+}
+
 pub fn Books.close_year(edit self) {
   claim @finished == old @finished + [old @this_year]
   claim @this_year == Year { number: @this_year.number, opening: old @purse }

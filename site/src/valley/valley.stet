@@ -17,6 +17,9 @@ import ./weather { Weather }
 pub const most_stacks = 12
 pub const wagons_per_stack = 3
 
+pub const stack_price = 1000
+const pence_per_pace = 2
+
 const first_stacks: List<Vec2> = [
   vec2(330, 270), vec2(800, 200), vec2(1270, 270), vec2(330, 730), vec2(800, 800), vec2(1270, 730),
 ]
@@ -45,7 +48,12 @@ pub type Valley {
   claim @books.all_sales() == 4 * @trade.ledger.used
   claim @trade.now >= 0 and @books.this_year.number == @trade.now / (40 * 96) + 1
   // Of all that the player does, only placing a stack touches the trade.
-  claim every method except [tick, place_stack] { identical(@trade, old @trade) }
+  claim every method except [tick, buy_stack, place_stack] { identical(@trade, old @trade) }
+  // Only buying builds anything, and nothing else that the player does costs a penny.
+  claim every pub method except [buy_lane, buy_stack] {
+    identical((@district.lanes, @district.stacks), (old @district.lanes, old @district.stacks))
+  }
+  claim every method except [tick, buy_lane, buy_stack] { identical(@books, old @books) }
 
 pub fn Valley.new(seed: Int) -> Valley {
   claim result.district.stacks.size == 6
@@ -85,8 +93,56 @@ fn stock_barn(farm: Farm, edit rng: Rng) -> Barn {
 
 // ## What the player can do
 
-pub fn Valley.lay_lane(edit self, points: [Vec2]) { @district.lay_lane(points) }
 pub fn Valley.bring_cold(edit self, at: Vec2) { @weather.bring_cold(at) }
+
+// Why something couldn't be built.
+pub type Refusal = no_room | too_many_stacks | too_dear(price: Int)
+
+// Only the total is rounded, so that the price doesn't depend on how many points a line has.
+pub fn lane_price(points: [Vec2]) -> Size {
+  claim if points.size < 2 { result == 0 }
+
+  var paces = 0.0
+  for k in 1..points.size { paces += F64((points[k] - points[k - 1]).length()) }
+  Size((paces * pence_per_pace).round().to_int() else panic("a lane has a length"))
+}
+
+// Pays for a lane along these points and lays it, or fails with a `Refusal`.
+pub fn Valley.buy_lane(edit self, points: [Vec2]) {
+  spec price = lane_price(points)
+  claim fails == (price > 0 and price > old @books.purse)
+  claim if fails or price == 0 { identical(self, old self) }
+  claim if succeeds { @books.purse == old @books.purse - price }
+  claim if succeeds and price > 0 { District.lay_lane(points: points) called }
+
+  cost = lane_price(points)
+  if cost == 0 { return }
+  pay(edit @books, cost)
+  @lay_lane(points)
+}
+
+// Pays for a stack and builds it, or fails with a `Refusal`.
+pub fn Valley.buy_stack(edit self, wanted: Vec2) {
+  spec has_site = old @district.stacks.size < 12 and old @district.site_near(wanted) is not none
+  claim succeeds == (has_site and old @books.purse >= 1000)
+  claim if fails { identical(self, old self) }
+  claim if succeeds {
+    @books.purse == old @books.purse - 1000 and @district.stacks.size == old @district.stacks.size + 1
+  }
+
+  if @district.stacks.size >= most_stacks { fail Refusal.too_many_stacks }
+  if @site_for_stack(wanted) is none { fail Refusal.no_room }
+  pay(edit @books, stack_price)
+  _ = @place_stack(wanted)
+}
+
+fn pay(edit books: Books, price: Size) {
+  if not books.can_pay(price) { fail Refusal.too_dear(price) }
+  books.pay_for_building(price)
+}
+
+// This and `place_stack` are private, so that the player can't build for nothing.
+fn Valley.lay_lane(edit self, points: [Vec2]) { @district.lay_lane(points) }
 
 // Where a stack would stand if it were asked for here.
 pub fn Valley.site_for_stack(self, wanted: Vec2) -> Vec2? {
@@ -95,7 +151,7 @@ pub fn Valley.site_for_stack(self, wanted: Vec2) -> Vec2? {
 
 // Builds a stack with its own wagons, and returns whether there was a site for it. It starts with
 // enough to load them once.
-pub fn Valley.place_stack(edit self, wanted: Vec2, bales: Size = 450) -> Bool {
+fn Valley.place_stack(edit self, wanted: Vec2, bales: Size = 450) -> Bool {
   claim result == (old @district.stacks.size < 12 and old @district.site_near(wanted) is not none)
   claim if not result { identical(self, old self) }
   claim if result {
