@@ -28,7 +28,7 @@ canvas.tool-look { cursor: grab; }
 .no-gpu { position: fixed; top: 45%; left: 50%; translate: -50%; padding: 1rem 1.5rem; }
 
 /* These panels are only to read, so the pointer goes through them. */
-.masthead, .accounts, .outlook, .details {
+.masthead, .stock, .outlook, .details {
   position: fixed;
   padding: 9px 13px;
   font-size: 13px;
@@ -47,12 +47,12 @@ canvas.tool-look { cursor: grab; }
 .masthead .premise { width: 235px; margin-bottom: 3px; color: var(--faded); font-size: 12px; }
 .promise.broken { color: var(--ember); font-weight: 700; }
 
-.accounts { top: 10px; right: 10px; width: 190px; }
-.accounts dl { display: block; }
-.accounts dl div { display: flex; justify-content: space-between; }
-.accounts dt { color: var(--faded); font: inherit; }
-.accounts dl div:last-child { border-top: 1px solid #ffffff30; }
-.accounts .thrift { margin-top: 4px; color: var(--faded); font-size: 12px; }
+.stock { top: 10px; right: 10px; width: 190px; }
+.stock dl { display: block; }
+.stock dl div { display: flex; justify-content: space-between; }
+.stock dt { color: var(--faded); font: inherit; }
+.stock dl div:last-child { border-top: 1px solid #ffffff30; }
+.stock .thrift { margin-top: 4px; color: var(--faded); font-size: 12px; }
 .thrift strong { color: var(--gold); font-size: 14px; }
 
 .outlook { bottom: 10px; left: 10px; width: 240px; }
@@ -111,10 +111,10 @@ canvas.tool-look { cursor: grab; }
 
 /* On a phone, there's room for little but the valley. */
 @media (max-width: 700px), (max-height: 500px) {
-  .masthead, .accounts, .details { padding: 6px 9px; font-size: 11px; }
+  .masthead, .stock, .details { padding: 6px 9px; font-size: 11px; }
   .masthead h1 { font-size: 16px; }
-  .accounts { width: 135px; }
-  .accounts .thrift, .outlook { display: none; }
+  .stock { width: 135px; }
+  .stock .thrift, .outlook { display: none; }
   .details { bottom: 112px; width: 230px; }
   .hint { font-size: 12px; }
   .toolbar { gap: 4px; }

@@ -2,7 +2,7 @@
 import widgets/dialog
 import widgets/toasts
 import widgets/tooltips
-import ./panels { Accounts, Details, Masthead, Outlook }
+import ./panels { Stocktake, Details, Masthead, Outlook }
 import ./stage { Stage }
 import ./toolbar { Toolbar }
 
@@ -11,7 +11,7 @@ view Page() {
     <Stage/>
     if stage.latest is some(report) {
       <Masthead report={report}/>
-      <Accounts stock={report.stock} paces_per_bale={report.paces_per_bale}/>
+      <Stocktake stock={report.stock} paces_per_bale={report.paces_per_bale}/>
       <Outlook report={report}/>
     }
     if stage.card is some(card) { <Details card={card}/> }

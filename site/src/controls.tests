@@ -22,7 +22,7 @@ pub fn outcome(viewer: Viewer) -> List<Text> {
   wait(1s)
   viewer.tab.click("Hurry")
   wait(8s)
-  figures = viewer.tab.texts(css(".accounts dd, .thrift, .outlook .key span"))
+  figures = viewer.tab.texts(css(".stock dd, .thrift, .outlook .key span"))
   viewer.tab.close()
   figures
 }

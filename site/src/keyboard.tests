@@ -107,7 +107,7 @@ test "Enter with Look keeps a card up, until it's pressed over nothing" {
 
 fn figures(viewer: Viewer) -> List<Text> {
   wait(250ms)
-  viewer.tab.texts(css(".accounts dd, .thrift, .outlook .key span"))
+  viewer.tab.texts(css(".stock dd, .thrift, .outlook .key span"))
 }
 
 fn bales_in_all(viewer: Viewer) -> Int {

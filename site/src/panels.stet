@@ -13,8 +13,8 @@ pub view Masthead(report: Report) {
   </header>
 }
 
-pub view Accounts(stock: Stock, paces_per_bale: F64?) {
-  <section class="panel accounts" aria-label="Where the bales are">
+pub view Stocktake(stock: Stock, paces_per_bale: F64?) {
+  <section class="panel stock" aria-label="Where the bales are">
     <dl>
       <Entry label="In stacks" bales={stock.in_stacks}/>
       <Entry label="On wagons" bales={stock.on_wagons}/>

@@ -22,9 +22,9 @@ test "the panels give the date, the promise and the ledger's own figures" {
     ledger.used,
     ledger.baled,
   ]
-  expect tab.texts(css(".accounts dt"))
+  expect tab.texts(css(".stock dt"))
     == ["In stacks", "On wagons", "In barns", "Used", "Bales in all"]
-  expect tab.texts(css(".accounts dd")) == bales.map(count => count.with_commas())
+  expect tab.texts(css(".stock dd")) == bales.map(count => count.with_commas())
   expect tab.texts(css(".thrift"))
     == ["{(valley.tally.paces_per_bale() else 0).to_fixed(1)} paces driven per bale"]
 
