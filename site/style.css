@@ -12,7 +12,9 @@
 }
 
 html, body { margin: 0; height: 100%; overflow: hidden; background: #14252b; }
-main { color: var(--cream); }
+
+/* Only the masthead and the purse are in the flow, so that one follows the other. */
+main { display: flex; flex-direction: column; align-items: start; gap: 6px; padding: 10px; color: var(--cream); }
 
 canvas { position: fixed; inset: 0; width: 100%; height: 100%; touch-action: none; cursor: crosshair; }
 canvas:focus-visible { outline: 2px solid #ffffff30; outline-offset: -2px; }
@@ -42,10 +44,14 @@ canvas.tool-look { cursor: grab; }
 .urgent { --mark: var(--ember); }
 .top_up { --mark: var(--mint); }
 
-.masthead { top: 10px; left: 10px; }
+.masthead { position: relative; }
 .masthead h1 { font-size: 21px; font-weight: 600; color: var(--gold); }
 .masthead .premise { width: 235px; margin-bottom: 3px; color: var(--faded); font-size: 12px; }
 .promise.broken { color: var(--ember); font-weight: 700; }
+
+.purse { position: relative; display: flex; align-items: center; justify-content: space-between; gap: 8px; width: 236px; min-height: 48px; padding: 4px 6px 4px 13px; font-size: 12px; line-height: 1.3; font-variant-numeric: tabular-nums; }
+.pence strong { color: var(--gold); font-size: 16px; }
+.short, .short strong { color: var(--ember); }
 
 .stock { top: 10px; right: 10px; width: 190px; }
 .stock dl { display: block; }

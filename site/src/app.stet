@@ -3,6 +3,7 @@ import widgets/dialog
 import widgets/toasts
 import widgets/tooltips
 import ./panels { Stocktake, Details, Masthead, Outlook }
+import ./purse { Purse }
 import ./stage { Stage }
 import ./toolbar { Toolbar }
 
@@ -16,6 +17,7 @@ view Page() {
     }
     if stage.card is some(card) { <Details card={card}/> }
     <Toolbar has_sight={stage.has_sight}/>
+    if stage.latest is some(report) { <Purse report={report} quote={stage.quote}/> }
     <dialog.ConfirmDialog/>
     <tooltips.Tooltips/>
     <toasts.ToastList/>

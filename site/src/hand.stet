@@ -1,9 +1,10 @@
 // The player's hand: what the pointer and the keys do to the valley, with each tool.
 import shading { Vec2 }
 import ./picture/camera { Camera }
+import ./rules/books { Books }
 import ./subject { Subject }
 import ./valley/land
-import ./valley/valley { Valley }
+import ./valley/valley { Valley, lane_price, stack_price }
 
 pub type Tool = look | lane | stack | cold
 
@@ -99,6 +100,26 @@ pub fn Hand.sketched_lane(self, camera: Camera) -> List<Vec2> {
   sketch_to(edit straight, start)
   sketch_to(edit straight, camera.place_under(camera.middle()))
   straight
+}
+
+// A lane or a stack that's being pressed down is built when it's let go, so that stays the tool
+// whose price and marks are shown, even if a key has chosen another.
+pub fn Hand.shown_tool(self, chosen: Tool) -> Tool {
+  if @held is some(held) and held is :lane | :stack { held } else { chosen }
+}
+
+// The price of what a tool is about to build.
+pub data Quote { tool: Tool, price: Size, is_too_dear: Bool }
+
+pub fn Hand.quote(self, chosen: Tool, books: Books, camera: Camera) -> Quote? {
+  (tool, lane) = (@shown_tool(chosen), @sketched_lane(camera))
+  price: Size = match tool {
+    :stack => stack_price
+    :lane if not lane.is_empty() => lane_price(lane)
+    else => return none
+  }
+
+  Quote { tool, price, is_too_dear: not books.can_pay(price) }
 }
 
 fn Hand.lane_start(self) -> Vec2? { (try @sight).lane_start }

@@ -13,6 +13,7 @@ pub data Report {
   stock: Stock,
   paces_per_bale: F64?,
   outlook: List<Due>,
+  purse: Int,
 }
 
 pub data Stock { in_stacks: Int, on_wagons: Int, in_barns: Int, used: Int, baled: Int }
@@ -35,6 +36,7 @@ pub fn Report.new(valley: Valley) -> Report {
     stock: take_stock(valley.trade.ledger),
     paces_per_bale: valley.tally.paces_per_bale(),
     outlook: outlook_for(valley, statuses),
+    purse: valley.books.purse,
   }
 }
 

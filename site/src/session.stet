@@ -1,6 +1,6 @@
 // One player's visit to one valley: the world, their view of it and their hand in it.
 import shading { Vec2 }
-import ./hand { Gesture, Hand, Tool }
+import ./hand { Gesture, Hand, Quote, Tool }
 import ./picture/camera { Camera }
 import ./picture/marks { Mark }
 import ./rules/trade { Trade }
@@ -39,6 +39,8 @@ pub fn Session.has_sight(self) -> Bool { @hand.has_sight() }
 pub fn Session.card(self) -> Card? {
   @hand.attention(@world.valley, @camera).map(subject => subject.card(@world.valley))
 }
+
+pub fn Session.quote(self, tool: Tool) -> Quote? { @hand.quote(tool, @world.valley.books, @camera) }
 
 pub fn Session.guides(self, tool: Tool) -> List<Mark> {
   for_tool = marks.of_hand(@hand, tool, @world.valley, @camera)

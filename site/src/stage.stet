@@ -5,7 +5,7 @@ import graphics
 import shading { Vec2, vec2 }
 import widgets/toasts
 import ./controls
-import ./hand { Tool }
+import ./hand { Quote, Tool }
 import ./picture/picture { Picture }
 import ./report { Report }
 import ./session { Session }
@@ -20,6 +20,7 @@ const report_gap = 200.0
 
 pub var latest: Report? = none
 pub var card: Card? = none
+pub var quote: Quote? = none
 pub var has_sight = false
 
 var screen: HTMLCanvasElement? = none
@@ -62,6 +63,7 @@ task play {
     session.advance(seconds * controls.speed, controls.offers_top_ups)
     easel.draw(canvas, session, @support, controls.tool)
     @has_sight = session.has_sight()
+    @quote = session.quote(controls.tool)
     if now - last_report >= report_gap {
       last_report = now
       @latest = Report(session.world.valley)

@@ -46,12 +46,13 @@ pub fn of_sight(camera: Camera) -> List<Mark> {
 // Shows what the tool would do where the hand is aiming.
 pub fn of_hand(hand: Hand, tool: Tool, valley: Valley, camera: Camera) -> List<Mark> {
   place = camera.place_under(hand.aim(camera) else return [])
-  match tool {
+  is_too_dear = hand.quote(tool, valley.books, camera)?.is_too_dear == true
+  match hand.shown_tool(tool) {
     :look => []
-    :lane => line_through(hand.sketched_lane(camera), chalk)
+    :lane => line_through(hand.sketched_lane(camera), if is_too_dear { ember } else { chalk })
     :cold => [Mark { ..ring(place, spell_radius * 0.6, frost), weight: 0.4 }]
     :stack => match valley.site_for_stack(place) {
-      some(site) => [ring(site, yard_radius, gold)]
+      some(site) => [ring(site, yard_radius, if is_too_dear { ember } else { gold })]
       none => [ring(place, 8, ember)]
     }
   }
