@@ -13,8 +13,19 @@
 
 html, body { margin: 0; height: 100%; overflow: hidden; background: #14252b; }
 
-/* Only the masthead and the purse are in the flow, so that one follows the other. */
-main { display: flex; flex-direction: column; align-items: start; gap: 6px; padding: 10px; color: var(--cream); }
+/* The masthead, the purse and the accounts follow each other down the left, and stop short of the
+   lower panels. If the accounts don't fit there, they go alongside. */
+main {
+  display: flex;
+  flex-flow: column wrap;
+  align-items: start;
+  align-content: start;
+  gap: 6px;
+  box-sizing: border-box;
+  height: 100dvh;
+  padding: 10px 10px 220px;
+  color: var(--cream);
+}
 
 canvas { position: fixed; inset: 0; width: 100%; height: 100%; touch-action: none; cursor: crosshair; }
 canvas:focus-visible { outline: 2px solid #ffffff30; outline-offset: -2px; }
@@ -49,9 +60,31 @@ canvas.tool-look { cursor: grab; }
 .masthead .premise { width: 235px; margin-bottom: 3px; color: var(--faded); font-size: 12px; }
 .promise.broken { color: var(--ember); font-weight: 700; }
 
-.purse { position: relative; display: flex; align-items: center; justify-content: space-between; gap: 8px; width: 236px; min-height: 48px; padding: 4px 6px 4px 13px; font-size: 12px; line-height: 1.3; font-variant-numeric: tabular-nums; }
+.purse {
+  position: relative;
+  display: flex;
+  flex: none;
+  align-items: center;
+  justify-content: space-between;
+  gap: 4px;
+  min-width: 240px;
+  min-height: 48px;
+  padding: 4px 6px 4px 13px;
+  font-size: 12px;
+  line-height: 1.3;
+  font-variant-numeric: tabular-nums;
+}
+
 .pence strong { color: var(--gold); font-size: 16px; }
-.short, .short strong { color: var(--ember); }
+.purse .short, .purse .short strong { color: var(--ember); }
+.purse button { padding: 4px 8px; font-size: inherit; }
+.purse button[aria-expanded="true"] { background: var(--gold); color: #221a05; }
+
+.accounts { position: relative; min-width: 240px; max-height: 100%; overflow: auto; padding: 6px 13px; background: #0b171c; font-size: 12px; }
+.accounts :is(th, td) { height: auto; padding: 2px 0; background: #0b171c; font-size: inherit; line-height: 1.3; }
+.accounts :is(th, td):not(:first-child) { padding-left: 12px; }
+.accounts tbody tr:last-child td { color: var(--gold); font-weight: 600; }
+.accounts .best { margin-top: 4px; }
 
 .stock { top: 10px; right: 10px; width: 190px; }
 .stock dl { display: block; }
@@ -118,7 +151,10 @@ canvas.tool-look { cursor: grab; }
 /* On a phone, there's room for little but the valley. */
 @media (max-width: 700px), (max-height: 500px) {
   .masthead, .stock, .details { padding: 6px 9px; font-size: 11px; }
+  main { padding-bottom: 112px; }
   .masthead h1 { font-size: 16px; }
+  .purse { min-width: 198px; padding-left: 9px; font-size: 11px; }
+  .accounts { padding: 4px 9px; }
   .stock { width: 135px; }
   .stock .thrift, .outlook { display: none; }
   .details { bottom: 112px; width: 230px; }
@@ -126,4 +162,14 @@ canvas.tool-look { cursor: grab; }
   .toolbar { gap: 4px; }
   .toolbar button { padding: 4px 9px; }
   .tools button { flex-direction: column; gap: 0; font-size: 11px; }
+}
+
+/* With no room alongside, accounts that don't fit scroll. */
+@media (max-width: 480px) {
+  main { flex-wrap: nowrap; }
+}
+
+/* The purse would reach the stocktake, so it goes below that. */
+@media (max-width: 355px) {
+  .purse { margin-top: 28px; }
 }

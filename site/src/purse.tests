@@ -1,5 +1,5 @@
 import shading { Vec2, vec2 }
-import test_tabs { BrowserTab, css, wait }
+import test_tabs { BrowserTab, css, open_blank_tab, open_tab, wait }
 import ./viewer { Viewer, is_dirt, is_red, is_white }
 
 with test_tabs
@@ -167,4 +167,93 @@ test "below zero the purse is red, and the keys can't build, but snow still fall
   viewer.press("enter p")
   wait(1s)
   expect tab.has_text(css(".details"), "The cold takes 200%")
+}
+
+// ## The accounts
+
+// The heading and the seven figures in a column, where the first year's column is 2.
+fn column(tab: BrowserTab, number: Int) -> List<Text> {
+  wait(500ms)
+  tab.texts(css(".accounts tr > :nth-child({number})"))
+}
+
+test "the accounts start closed, open by Tab and Enter, and follow the player's building" {
+  set_time_limit(5m)
+  var viewer = paused()
+  tab = viewer.tab
+  expect column(tab, 1) == []
+  for _ in 0..9 { viewer.press("tab") }
+  viewer.press("enter")
+  expect column(tab, 1)[1..]
+    == ["Opening purse", "Sales", "Wages", "Forfeits", "Building", "Closing purse", "Profit"]
+  expect column(tab, 2) == ["Year 1 so far", "4,000", "624", "1,484", "0", "0", "3,140", "-860"]
+  expect column(tab, 3) == [] and tab.count(css(".best")) == 0
+
+  viewer.press("2")
+  stroke(viewer, vec2(634, 530), vec2(634, 756))
+  tab.pointer_up()
+  expect column(tab, 2) == ["Year 1 so far", "4,000", "624", "1,484", "0", "452", "2,688", "-860"]
+  tab.click("Accounts")
+  expect column(tab, 1) == []
+}
+
+test "each year's profit is given once, as it ends, and it's then last year in the accounts" {
+  set_time_limit(10m)
+  tab = open_tab("/")
+  tab.set_frame_rate(4)
+  tab.click("Accounts")
+  tab.click("Hurry")
+  wait(77s)
+  expect toasts(tab) == [] and tab.texts(css(".date")) == ["Day 40, Summer"]
+  wait(2s)
+  expect toasts(tab) == ["Year 1 made a profit of 13,532 pence."]
+  expect column(tab, 3) == ["Year 1", "4,000", "54,272", "40,740", "0", "0", "17,532", "13,532"]
+  expect column(tab, 2)[..2] == ["Year 2 so far", "17,532"]
+  wait(6s)
+  expect toasts(tab) == []
+
+  wait(73s)
+  expect toasts(tab) == ["Year 2 made a profit of 13,285 pence."]
+  expect column(tab, 3) == ["Year 2", "17,532", "55,676", "42,391", "0", "0", "30,817", "13,285"]
+  expect tab.texts(css(".best")) == ["Best: year 1, with a profit of 13,532 pence."]
+}
+
+// Whether the purse and the accounts are all in the window, and clear of the toolbar.
+fn is_all_in_view(tab: BrowserTab) -> Bool {
+  (window, toolbar) = (tab.bounding_box(css("canvas")), tab.bounding_box(css(".toolbar")))
+  (sheet, best) = (tab.bounding_box(css(".accounts")), tab.bounding_box(css(".best")))
+  best.y + best.height <= sheet.y + sheet.height
+    and not tab.overflows_horizontally(css(".accounts .data-table"))
+    and not sheet.overlaps(tab.bounding_box(css(".purse")))
+    and tab.bounding_boxes(css(".purse, .accounts"))
+      .all(box => box.x + box.width <= window.width and box.y + box.height <= toolbar.y)
+}
+
+test "on a phone, a tap opens the accounts, two years fit, and a new valley starts them afresh" {
+  set_time_limit(10m)
+  tab = open_blank_tab()
+  tab.add_touch_screen()
+  tab.resize(360, 640)
+  tab.visit("/")
+  tab.set_frame_rate(4)
+  expect not tab.bounding_box(css(".purse")).overlaps(tab.bounding_box(css(".stock")))
+  for label in ["Top-ups", "Accounts", "Hurry"] { tab.tap(label) }
+  wait(79s)
+  tab.tap("Pause")
+  expect toasts(tab) == ["Year 1 made a loss of 12,918 pence."]
+  expect column(tab, 3)
+    == ["Year 1", "4,000", "54,204", "65,222", "1,900", "0", "-8,918", "-12,918"]
+  expect tab.texts(css(".best")) == ["Best: year 1, with a loss of 12,918 pence."]
+  for (width, height) in [(996, 678), (1300, 520), (640, 360), (360, 640)] {
+    tab.resize(width, height)
+    expect is_all_in_view(tab)
+  }
+
+  tab.tap("New valley")
+  expect tab.has_text(css("dialog"), "will be gone, and so will the accounts.")
+  tab.tap("Move")
+  wait(500ms)
+  this_year = column(tab, 2)
+  expect this_year[..2] == ["Year 1 so far", "4,000"] and this_year[4..6] == ["0", "0"]
+  expect column(tab, 3) == [] and tab.count(css(".best")) == 0
 }

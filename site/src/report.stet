@@ -1,4 +1,5 @@
 // The figures that the panels show.
+import ./rules/books { Year }
 import ./rules/ledger { Ledger }
 import ./valley/calendar { Season, ticks_per_day }
 import ./valley/valley { Status, Valley }
@@ -14,6 +15,9 @@ pub data Report {
   paces_per_bale: F64?,
   outlook: List<Due>,
   purse: Int,
+  this_year: Year,
+  last_year: Year?,
+  best_year: Year?,
 }
 
 pub data Stock { in_stacks: Int, on_wagons: Int, in_barns: Int, used: Int, baled: Int }
@@ -37,6 +41,9 @@ pub fn Report.new(valley: Valley) -> Report {
     paces_per_bale: valley.tally.paces_per_bale(),
     outlook: outlook_for(valley, statuses),
     purse: valley.books.purse,
+    this_year: valley.books.this_year,
+    last_year: valley.books.finished.last(),
+    best_year: valley.books.best_year(),
   }
 }
 
@@ -47,6 +54,10 @@ fn describe_promise(empty: Int, last_shortage: Int?) -> Text {
 
   tick = last_shortage else return "No barn has ever run out."
   "No barn has run out since day {calendar.day_of(tick)}."
+}
+
+pub fn describe_profit(year: Year) -> Text {
+  "a {if year.profit() < 0 { "loss" } else { "profit" }} of {year.profit().abs().with_commas()} pence"
 }
 
 fn take_stock(ledger: Ledger) -> Stock {

@@ -4,6 +4,9 @@ expect describe_promise(0, none) == "No barn has ever run out."
 expect describe_promise(1, 200) == "1 barn has run out!"
 expect describe_promise(0, 200) == "No barn has run out since day 3."
 
+expect describe_profit(Year { number: 1, opening: 0, wages: 12_918 }) == "a loss of 12,918 pence"
+expect describe_profit(Year { number: 1, opening: 9, building: 5 }) == "a profit of 0 pence"
+
 test "every barn is in the outlook, and those due within five days all have attention" {
   var valley = Valley(1)
   for _ in 0..300 { _ = valley.tick() }

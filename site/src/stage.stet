@@ -7,7 +7,7 @@ import widgets/toasts
 import ./controls
 import ./hand { Quote, Tool }
 import ./picture/picture { Picture }
-import ./report { Report }
+import ./report { Report, describe_profit }
 import ./session { Session }
 import ./subject { Card }
 import ./valley/valley { Refusal, most_stacks }
@@ -60,7 +60,12 @@ task play {
       session.make(gesture) catch refusal { toasts.show(explain(refusal)) }
     }
 
+    years_before = session.world.valley.books.finished.size
     session.advance(seconds * controls.speed, controls.offers_top_ups)
+    for year in session.world.valley.books.finished[years_before..] {
+      toasts.show("Year {year.number} made {describe_profit(year)}.")
+    }
+
     easel.draw(canvas, session, @support, controls.tool)
     @has_sight = session.has_sight()
     @quote = session.quote(controls.tool)

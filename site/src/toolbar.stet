@@ -65,7 +65,7 @@ fn run(action: Action) {
 action offer_new_valley() {
   skip if running
 
-  detail = "The lanes and stacks that you've added here will be gone."
+  detail = "The lanes and stacks that you've added here will be gone, and so will the accounts."
   if await dialog.confirm("Move to a new valley?", detail: detail, accept: "Move") {
     controls.move_on()
   }

@@ -127,7 +127,8 @@ pub fn Valley.buy_stack(edit self, wanted: Vec2) {
   claim succeeds == (has_site and old @books.purse >= 1000)
   claim if fails { identical(self, old self) }
   claim if succeeds {
-    @books.purse == old @books.purse - 1000 and @district.stacks.size == old @district.stacks.size + 1
+    @books.purse == old @books.purse - 1000
+      and @district.stacks.size == old @district.stacks.size + 1
   }
 
   if @district.stacks.size >= most_stacks { fail Refusal.too_many_stacks }
@@ -243,10 +244,16 @@ pub fn Valley.tick(edit self) -> List<Delivery> {
   spec was = old @books.this_year
   spec wagons_out = (old @wagons).count(wagon => wagon.returns > old @trade.now)
   claim {
-    spec entered = if was.number == @books.this_year.number { @books.this_year } else { @books.finished[was.number - 1] }
+    spec entered = if was.number == @books.this_year.number {
+      @books.this_year
+    } else {
+      @books.finished[was.number - 1]
+    }
+
     entered.sales == was.sales + 4 * (@trade.ledger.used - before.used)
       and entered.wages == was.wages + wagons_out
-      and entered.forfeits == was.forfeits + 100 * (@books.shortages.size - old @books.shortages.size)
+      and entered.forfeits
+        == was.forfeits + 100 * (@books.shortages.size - old @books.shortages.size)
       and entered.building == was.building
   }
 
