@@ -61,6 +61,22 @@ pub fn Hand.make(edit self, gesture: Gesture, edit valley: Valley, edit camera: 
     identical(@lane_start(), old @lane_start())
   }
 
+  // Whatever is built is paid for at the price that was shown, and a refusal changes nothing.
+  spec hand = old self
+  spec view = old camera
+  claim if fails { identical(valley, old valley) }
+  claim if gesture == :release and hand.lane_start() is none {
+    every chosen: Tool {
+      is_as_quoted(hand.quote(chosen, old valley.books, view), old valley, valley)
+    }
+  }
+
+  claim if gesture is :use_at_sight(tool) and hand.held is none {
+    is_as_quoted(hand.quote(tool, old valley.books, view), old valley, valley)
+  }
+
+  claim if gesture is not (:release | :use_at_sight(_)) { is_as_quoted(none, old valley, valley) }
+
   match gesture {
     :point(pixel) => (@pointer, @sight) = (pixel, none)
     :press(pixel, tool) => (@pointer, @held, @sketch, @sight) = (pixel, tool, [], none)
@@ -75,6 +91,19 @@ pub fn Hand.make(edit self, gesture: Gesture, edit valley: Valley, edit camera: 
   }
 
   @keep_working(edit valley, camera)
+}
+
+// Either nothing was built or paid, or the quote's price was paid from a purse that had enough.
+spec fn is_as_quoted(quote: Quote?, before: Valley, after: Valley) -> Bool {
+  (was, now) = (before.district, after.district)
+  if identical(after.books, before.books) {
+    identical((now.lanes, now.stacks), (was.lanes, was.stacks))
+  } else {
+    quote is some(shown)
+      and not shown.is_too_dear
+      and after.books.purse == before.books.purse - shown.price >= 0
+      and now.stacks.size == was.stacks.size + (if shown.tool == :stack { 1 } else { 0 })
+  }
 }
 
 // A tool goes on working for as long as it's held down, even if the pointer is still.

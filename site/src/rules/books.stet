@@ -23,9 +23,13 @@ pub fn Year.profit(self) -> Int {
 }
 
 pub fn Year.closing(self) -> Int {
-  claim result == @opening + @sales - @wages - @forfeits - @building
+  claim result == left_by(self)
 
   @opening + @profit() - @building
+}
+
+spec fn left_by(year: Year) -> Int {
+  year.opening + year.sales - year.wages - year.forfeits - year.building
 }
 
 // One time that a barn ran out.
@@ -38,7 +42,7 @@ pub type Books {
   pub readonly shortages: List<Shortage> = [],
 }
   // Every penny is accounted for, and each year opens with what the one before it closed with.
-  claim @purse == @this_year.closing()
+  claim @purse == left_by(@this_year)
   claim follows(@this_year, @finished)
   claim every at, year in @finished { follows(year, @finished[..at]) }
   claim @finished.sum(year => year.forfeits) + @this_year.forfeits == 100 * @shortages.size
@@ -47,8 +51,7 @@ pub type Books {
 
 spec fn follows(year: Year, earlier: [Year]) -> Bool {
   year.number == earlier.size + 1
-    and year.opening
-      == (if earlier.is_empty() { 4000 } else { earlier[earlier.size - 1].closing() })
+    and year.opening == (if earlier.is_empty() { 4000 } else { left_by(earlier[earlier.size - 1]) })
 }
 
 pub fn Books.new() -> Books { Books {} }

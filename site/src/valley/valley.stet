@@ -126,6 +126,7 @@ pub fn Valley.buy_stack(edit self, wanted: Vec2) {
   spec has_site = old @district.stacks.size < 12 and old @district.site_near(wanted) is not none
   claim succeeds == (has_site and old @books.purse >= 1000)
   claim if fails { identical(self, old self) }
+  claim every wagon, round in old @trade.rounds { @trade.rounds[wagon].stops == round.stops }
   claim if succeeds {
     @books.purse == old @books.purse - 1000
       and @district.stacks.size == old @district.stacks.size + 1
@@ -265,15 +266,38 @@ pub fn Valley.tick(edit self) -> List<Delivery> {
 
   opening = copy @trade.ledger
   @weather.tick(@trade.now, edit @rng)
-  for barn, farm in @district.farms { @chills[barn] = @weather.chill_at(farm.at) }
+  @chills = chills_at(@district.farms, @weather)
   deliveries = @trade.tick(@chills)
   keep_books(edit @books, opening, @trade, @wagons)
-  @keep_tally(deliveries)
+  keep_tally(edit @tally, deliveries, @trade, @wagons)
 
   bring_in_harvest(edit @trade)
   load_waiting_wagons(edit @trade, @wagons)
   dispatcher.dispatch(edit @trade, edit @district, edit @wagons, @chills, @offers_top_ups)
   deliveries
+}
+
+// Money never moves a bale or changes a round: two valleys that differ only in their books still
+// do after a tick. The page never calls this.
+pub fn money_changes_nothing_else(rich: Valley, poor: Valley) -> ProofOnly<Bool> {
+  proved require differ_only_in_books(rich, poor)
+  claim result
+
+  var one = copy rich, other = copy poor
+  _ = (one.tick(), other.tick())
+  proof_only(differ_only_in_books(one, other))
+}
+
+spec fn differ_only_in_books(a: Valley, b: Valley) -> Bool {
+  identical((a.district, a.trade, a.weather, a.wagons), (b.district, b.trade, b.weather, b.wagons))
+    and identical(
+      (a.chills, a.tally, a.offers_top_ups, a.rng),
+      (b.chills, b.tally, b.offers_top_ups, b.rng),
+    )
+}
+
+fn chills_at(farms: [Farm], weather: Weather) -> List<Chill> {
+  farms.map(farm => weather.chill_at(farm.at))
 }
 
 // What the fields owe a stack that has this many bales.
@@ -334,8 +358,19 @@ fn keep_books(edit books: Books, before: Ledger, trade: Trade, wagons: [Wagon]) 
 
 // The barns that had straw, and now have none.
 fn shortages_between(before: Ledger, after: Ledger, day: Int) -> List<Shortage> {
+  claim every shortage in result { shortage.day == day }
+  claim every number, barn in before.barns {
+    result.count(shortage => shortage.barn == number)
+      == (if barn.bales > 0 and after.barns[number].bales == 0 { 1 } else { 0 })
+  }
+
   var shortages = List<Shortage>()
   for number, barn in before.barns {
+    invariant every other, was in before.barns {
+      shortages.count(shortage => shortage.barn == other)
+        == (if other < number and was.bales > 0 and after.barns[other].bales == 0 { 1 } else { 0 })
+    }
+
     if barn.bales > 0 and after.barns[number].bales == 0 {
       shortages.push(Shortage { barn: number, day })
     }
@@ -344,13 +379,13 @@ fn shortages_between(before: Ledger, after: Ledger, day: Int) -> List<Shortage> 
   shortages
 }
 
-fn Valley.keep_tally(edit self, deliveries: [Delivery]) {
-  now = F64(@trade.now)
+fn keep_tally(edit tally: Tally, deliveries: [Delivery], trade: Trade, wagons: [Wagon]) {
+  now = F64(trade.now)
   var paces: F32 = 0
-  for wagon in @wagons {
+  for wagon in wagons {
     paces += (wagon.journey.place_at(now) - wagon.journey.place_at(now - 1)).length()
   }
 
-  has_shortage = @trade.ledger.barns.any(barn => barn.bales == 0)
-  @tally.record(@trade.now, F64(paces), deliveries.sum(made => made.bales), has_shortage)
+  has_shortage = trade.ledger.barns.any(barn => barn.bales == 0)
+  tally.record(trade.now, F64(paces), deliveries.sum(made => made.bales), has_shortage)
 }
