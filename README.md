@@ -77,11 +77,22 @@ booked. These are **proved**, whatever the player does:
 - **There are at most twelve stacks, with three wagons each.** A valley starts with six, which is
   checked as it's made.
 - **Using a tool at the sight changes the valley exactly as the mouse would,** in any valley and view.
-  It's a click in the middle of the window, with the same refusal, or for a lane, a stroke that goes
-  from one end to the other in one move.
+  It's a click in the middle of the window, or for a lane, a stroke that goes from one end to the other
+  in one move, with the same price and the same refusal.
 - **Moving the view, reading cards and dropping a sketch never change the valley.** A Cold brush that
   a pointer is holding down does go on working as the view moves under it. A dropped sketch's start is
   forgotten, and moving the view never shifts one.
+- **Every penny is accounted for.** Year 1 opens with 4,000. A year's opening purse, plus sales, less
+  wages, forfeits and building, is its closing purse, and the next year opens with that. All sales
+  together are 4 for each bale used.
+- **Each tick goes into its own year's accounts,** and a year has forty days. A wagon costs 1 until it's
+  due home, and a barn costs 100 as its last bale goes, and no more while it stands empty. The best year
+  is the finished one with most profit, and the earlier wins a tie.
+- **You pay for just what's built, at the price that's worked out for the page to show.** That's 1,000
+  for a stack. Nothing is built for free, exactly enough is enough, building never takes the purse below
+  zero, and a refusal leaves the valley as it was. That a lane's price is 2 a pace is only tested.
+- **Money never moves a bale or changes a round.** Two valleys that differ only in their money still do
+  after a tick. Buying leaves every round as it was.
 
 The proofs know nothing of distances, or of the page's buttons and keys. They would also hold if the
 dispatcher never proposed a stop, or the brush laid no snow. They say nothing of a call that panics:
@@ -101,6 +112,8 @@ is **only tested**:
   of the first 1,200 valleys, beginning with number 383.
 - Which key does what, when the sight shows, and that Enter is ignored when it repeats or a pointer is
   pressed.
+- That the page shows the purse, the prices and the accounts as they're worked out, and when they're
+  red. Which refusal comes first, the day on a barn's card, and the notice at a year's end.
 - The map, the weather, the tools, the cards, the panels and the picture. Page tests look in the
   picture for fields, water, lanes, trees, barns, stacks, wagons, flying bales, wisps, their glow, snow,
   sheep and the sight. Nothing tests the mist or the ice, and it has only run on a software GPU.
@@ -125,23 +138,30 @@ is **only tested**:
   bales, apart from the 450 that a new stack starts with. Wisps don't count as any part of a bale.
 - A finger uses the tool once it slides or lifts, so a pinch only moves the view.
 - The player's lanes go wherever they're drawn, also through barns and stacks.
+- A day's last quarter of an hour belongs to that day, for the accounts and for the day on which a
+  barn ran out, though the page first shows its result as the next day begins.
+- A pointer's sketch grows in steps of at least 6 paces, so a slow stroke can end that much short of the
+  pointer. Only what's sketched is laid and paid for. If a key chooses another tool during a stroke or a
+  press, its sketch or ring and its price stay up, since letting go still builds it.
+- A press on the purse or the accounts doesn't reach the valley, so nothing is bought unseen beneath
+  them. Their button comes after the toolbar for Tab. Accounts that are open stay open in a new valley.
 - Lanes and stacks can't be removed, and nothing is saved when the page is closed.
 
 ## The code
 
 | In site/src | |
 |-|-|
-| rules/ | Barns, the ledger and the rounds, in whole numbers. Start with trade.stet. |
-| valley/ | The map, the weather and the dispatcher, which can only propose stops to the rules. `Valley.tick` and `dispatch` have claims too. |
+| rules/ | Barns, the ledger, the rounds and the books, in whole numbers. Start with trade.stet. |
+| valley/ | The map, the weather and the dispatcher, which can only propose stops to the rules. `Valley.tick`, buying and `dispatch` have claims too. |
 | picture/ | The shaders, a file for each kind of thing. picture.stet draws them in order. |
 | world, motion, wisps | The valley in real time, and the movement that's only for show. |
 | session, hand, subject, report | What the player does, and what they're told. A `Session` claims that it obeys the Top-ups setting. |
 | parity | The proofs that the keys do what the mouse does. The page doesn't call it. |
-| app, stage, controls, toolbar, panels | The page. |
+| app, stage, controls, toolbar, panels, purse | The page. |
 
-The page uses Stet's look, icons, dialog, toasts, tooltips, shortcuts and extra/gestures. It leaves
-extra/zoomable, which would magnify the canvas instead of having it drawn afresh, and
-extra/data_table, since the ledger is five labeled figures with nothing to sort or search.
+The page uses Stet's look, icons, dialog, toasts, tooltips, shortcuts and extra/gestures, and
+extra/data_table for the accounts. It leaves extra/zoomable, which would magnify the canvas instead of
+having it drawn afresh. The stocktake is five labeled figures, and not a table.
 
 To check it, run `stet prove --thorough` and `stet test --thorough --scripts`. The page tests draw
-in software, and take a few minutes.
+in software, and take about ten minutes.

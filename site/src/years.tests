@@ -71,6 +71,10 @@ test "without top-ups, barns run out, their cards keep count, and the year makes
   expect card_of("Birchfield", valley).filter(line => line.contains("run out"))
     == ["It has run out once, on day 17."]
 
+  // This barn's last bale goes in the day's last quarter of an hour.
+  run_to_day(96, edit valley)
+  expect card_of("Fernfield", valley).any(line => line.ends_with("on day 95."))
+
   run_to_day(136, edit valley)
   expect card_of("Larkcote", valley).has("It has run out twice, last on day 135.")
 }
