@@ -126,6 +126,9 @@ pub fn Valley.buy_stack(edit self, wanted: Vec2) {
   spec has_site = old @district.stacks.size < 12 and old @district.site_near(wanted) is not none
   claim succeeds == (has_site and old @books.purse >= 1000)
   claim if fails { identical(self, old self) }
+  claim if succeeds { @trade.ledger.stacks == old @trade.ledger.stacks + [450] }
+  claim if succeeds { @trade.ledger.wagons == old @trade.ledger.wagons + [0, 0, 0] }
+  claim identical(@trade.ledger.barns, old @trade.ledger.barns)
   claim every wagon, round in old @trade.rounds { @trade.rounds[wagon].stops == round.stops }
   claim if succeeds {
     @books.purse == old @books.purse - 1000
