@@ -15,6 +15,7 @@ coming. Dropped wisps slowly paint the rounds that have become habits.
 - **Lane:** draw a shortcut or a bridge, for 2 pence a pace. Rounds that are planned from then on can
   use it.
 - **Stack:** place a stack, which comes with three wagons, for 1,000 pence. There can be twelve.
+- **Loft:** give a barn room for 10 more bales, for 80 pence. Each barn can have one.
 - **Look:** point at a barn, a wagon or a stack to read its card and see its round, or tap to keep its
   card up. Drag to move, and scroll or pinch to zoom.
 - Turn **Top-ups** off, and watch the paces driven per bale climb. You can also pause, hurry, or move
@@ -35,6 +36,20 @@ Each valley's purse holds 4,000 pence as day 1 begins, and its first six stacks 
 - **Accounts**, beside the purse, opens this year's and last year's figures, and the best finished
   year. The earlier wins a tie. A year is forty days, and the page gives its profit as it ends.
   **Profit** is sales less wages and forfeits, and leaves building out.
+
+### Lofts
+
+- The tool picks a barn as Look does, but ignores wagons and stacks, and rings it. It builds when it's
+  let go, or on Enter, even in a pause.
+- A loft comes empty, and the animals use straw no faster, so the forecast doesn't change. The
+  dispatcher treats the barn as it would any of that size. Its circle keeps its size, shows how full the
+  whole is, and wears a small white roof. Its card says that it has a loft.
+- A loft is refused, in this order, if there's no barn there, if the barn has one already, if the purse
+  can't pay, or if **a wagon is on its way to fill that urgent barn and hasn't 10 bales to spare**.
+  The last isn't in the ticket. It keeps the rule that a wagon carries enough to fill each urgent barn
+  ahead of it, and the loft can be built once that wagon has called.
+- If that wagon does have 10 bales to spare, they're set aside at once, out of what its top-ups would
+  have shared. A top-up that's booked already keeps the share that it had before its barn's loft.
 
 ### Without a pointer
 
@@ -145,7 +160,7 @@ is **only tested**:
   press, its sketch or ring and its price stay up, since letting go still builds it.
 - A press on the purse or the accounts doesn't reach the valley, so nothing is bought unseen beneath
   them. Their button comes after the toolbar for Tab. Accounts that are open stay open in a new valley.
-- Lanes and stacks can't be removed, and nothing is saved when the page is closed.
+- Lanes, stacks and lofts can't be removed, and nothing is saved when the page is closed.
 
 ## The code
 
