@@ -21,12 +21,15 @@ pub type Bales = Int where 0 <= it <= 150
 // A bale lasts at least one tick, and at most a few weeks.
 pub type BaleLife = Int where hardest_wear <= it <= 100_000
 
+pub const loft_bales = 10
+
 // A bale is used up once it has taken `bale_life` of wear, and `wear` is what the present one has
-// taken so far.
+// taken so far. `capacity` includes any loft.
 pub type Barn {
   pub readonly capacity: Bales,
   pub readonly bales: Bales,
   pub readonly bale_life: BaleLife,
+  pub readonly has_loft: Bool = false,
   wear: Int = 0,
 }
   // A barn is never overfilled.
@@ -44,6 +47,13 @@ pub fn Barn.room(self) -> Int {
   claim @bales + result == @capacity
 
   @capacity - @bales
+}
+
+pub fn Barn.add_loft(edit self) {
+  proved require not @has_loft
+
+  @has_loft = true
+  @capacity += loft_bales
 }
 
 // How much more wear it will take to empty the barn.

@@ -26,3 +26,13 @@ test "a barn takes only what it has room for" {
   expect barn.accept(4) == 2
   expect barn.bales == 20
 }
+
+test "a loft comes empty, holds ten more bales, and leaves the forecast as it was" {
+  var barn = Barn(20, 14, 1200)
+  _ = barn.bed_down(50)
+  before = copy barn
+  barn.add_loft()
+  expect (barn.bales, barn.capacity) == (14, 30)
+  expect ticks_until_empty(barn, 0) == before.ticks_left(0) == 418
+  expect barn.accept(40) == 16
+}

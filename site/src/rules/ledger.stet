@@ -43,6 +43,12 @@ pub fn Ledger.add_wagon(edit self) -> Int {
   @wagons.size - 1
 }
 
+pub fn Ledger.add_loft(edit self, barn: Int) {
+  proved require not @barns[barn].has_loft
+
+  @barns[barn].add_loft()
+}
+
 // Brings new bales from the fields to a stack, as far as it has room. Nothing else makes a bale.
 pub fn Ledger.harvest(edit self, stack: Int, bales: Size) {
   claim @stacks[stack] == min(old @stacks[stack] + bales, stack_capacity)

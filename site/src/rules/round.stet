@@ -1,5 +1,5 @@
 // A wagon's timetable: the stops that it has yet to make, in order.
-import ./barn { Bales }
+import ./barn { Bales, loft_bales }
 
 pub type Purpose = urgent | top_up
 
@@ -14,6 +14,8 @@ pub fn Stop.reserved(self) -> Int {
 pub fn Stop.wished(self) -> Int {
   if @purpose == :top_up { @bales } else { 0 }
 }
+
+pub fn Stop.fills(self, barn: Int) -> Bool { @purpose == :urgent and @barn == barn }
 
 pub type Round { pub readonly stops: List<Stop> }
   claim every later in 0..@stops.size {
@@ -63,6 +65,17 @@ pub fn Round.insert(edit self, position: Int, stop: Stop, delay: Size) {
 
   for at in position..@stops.size { @stops[at].arrives += delay }
   @stops.insert(position, stop)
+}
+
+// How many more bales would have to be set aside if this barn had a loft.
+pub fn Round.needed_for_loft(self, barn: Int) -> Int {
+  loft_bales * @stops.count(stop => stop.fills(barn))
+}
+
+pub fn Round.set_aside_for_loft(edit self, barn: Int) {
+  for at in 0..@stops.size {
+    if @stops[at].fills(barn) { @stops[at].bales += loft_bales }
+  }
 }
 
 // How many of the wagon's bales the next stop is offered. The top-ups share whatever isn't set

@@ -20,8 +20,8 @@ pub type Trade {
   claim every round in @rounds {
     every stop in round.stops { is_true_to_barn(stop, @ledger.barns, @now) }
   }
-  // A round changes only when a stop is booked or made.
-  claim every method except [book, tick, make_stop] {
+  // A round changes only when a stop is booked or made, or bales are set aside for a loft.
+  claim every method except [book, tick, make_stop, add_loft] {
     @now == old @now
       and @rounds.size >= old @rounds.size
       and every wagon, round in old @rounds { @rounds[wagon].stops == round.stops }
@@ -155,6 +155,25 @@ pub fn Trade.book(edit self, proposal: Proposal) -> Bool {
   if not @allows(proposal) { return false }
   @rounds[proposal.wagon].insert(proposal.position, @stop_for(proposal), proposal.delay)
   true
+}
+
+// ## Lofts
+
+// A wagon that's on its way to fill this barn, and hasn't the bales to fill a loft as well.
+pub fn Trade.wagon_short_for_loft(self, barn: Int) -> Int? {
+  for wagon, round in @rounds {
+    if round.needed_for_loft(barn) > @spare(wagon) { return wagon }
+  }
+
+  none
+}
+
+// If the barn has an urgent stop booked, that will fill the loft too.
+pub fn Trade.add_loft(edit self, barn: Int) {
+  proved require not @ledger.barns[barn].has_loft and @wagon_short_for_loft(barn) is none
+
+  @ledger.add_loft(barn)
+  for wagon in 0..@rounds.size { @rounds[wagon].set_aside_for_loft(barn) }
 }
 
 // ## The passing of time

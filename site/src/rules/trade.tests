@@ -35,3 +35,30 @@ test "an urgent barn isn't booked on a wagon that can't fill it" {
   var trade = trade_with(19)
   expect not trade.book(rescue)
 }
+
+// Each barn that's called at in the next forty mild ticks, and the bales that it takes.
+fn deliveries_by(take trade: Trade) -> List<(Int, Int)> {
+  var deliveries = List<(Int, Int)>()
+  for _ in 0..40 {
+    deliveries.append(trade.tick([0, 0]).map(made => (made.barn, made.bales)))
+  }
+
+  deliveries
+}
+
+test "an urgent barn's new loft is filled, out of what a top-up ahead of it would have had" {
+  var trade = trade_with(34)
+  expect trade.book(rescue) and trade.book(call_on_the_way(9))
+  expect deliveries_by(trade) == [(1, 14), (0, 17)]
+
+  trade.add_loft(0)
+  expect deliveries_by(trade) == [(1, 4), (0, 27)]
+}
+
+test "a wagon needs ten bales to spare for an urgent barn's loft, and none for any other's" {
+  (cargo, short) = each((29, some(0)), (30, none))
+  var trade = trade_with(Size(cargo))
+  expect trade.wagon_short_for_loft(0) is none
+  expect trade.book(rescue) and trade.book(call_on_the_way(9))
+  expect trade.wagon_short_for_loft(0) == short and trade.wagon_short_for_loft(1) is none
+}
