@@ -106,7 +106,10 @@ fn explain(refusal: Refusal) -> Text {
   match refusal {
     :no_room => "There's no room for a stack there. Try an open field."
     :too_many_stacks => "The merchant can keep only {most_stacks} stacks."
+    :no_barn => "There's no barn there."
+    :has_loft(farm) => "{farm} barn has a loft already."
     :too_dear(price) => "The purse can't pay the {price.with_commas()} pence for that."
+    :wagon_short(horse, farm) => "{horse}'s wagon is on its way to {farm} barn, with too few bales to fill a loft too. Try again once it has called."
   }
 }
 

@@ -80,6 +80,7 @@ fn barn_card(number: Int, valley: Valley) -> Card {
     },
   ]
 
+  if barn.has_loft { lines.push("It has a loft.") }
   extra = wear_per_tick(valley.chills[number]) * 100 / wear_per_tick(0) - 100
   if extra > 0 { lines.push("The cold takes {extra}% more bedding.") }
   lines.push(describe_visit(number, valley))

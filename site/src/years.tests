@@ -2,6 +2,7 @@
 import shading { vec2 }
 import ./rules/books { Year }
 import ./subject { Subject }
+import ./valley/names
 import ./valley/valley { Refusal, Valley }
 
 fn run_to_day(day: Int, edit valley: Valley) {
@@ -41,9 +42,12 @@ test "left alone, the merchant does better in the first year than in the second"
   expect valley.books.best_year()?.number == 1
 }
 
+fn barn_of(name: Str, valley: Valley) -> Int {
+  valley.district.farms.find_where(farm => farm.name == name) else panic("no such farm")
+}
+
 fn card_of(name: Str, valley: Valley) -> List<Text> {
-  barn = valley.district.farms.find_where(farm => farm.name == name) else panic("no such farm")
-  Subject.barn(barn).card(valley).lines
+  Subject.barn(barn_of(name, valley)).card(valley).lines
 }
 
 test "without top-ups, barns run out, their cards keep count, and the year makes a loss" {
@@ -129,4 +133,78 @@ test "exactly enough is enough, and a refusal changes nothing" {
 
   valley.buy_lane([vec2(634, 530), vec2(634, 600)])
   expect valley.books.purse == 0 and valley.district.lanes != before.district.lanes
+}
+
+// ## Lofts
+
+fn buy_loft(name: Str, edit valley: Valley) { valley.buy_loft(barn_of(name, valley)) }
+
+// Runs the valley until this day begins, and describes each call at one barn.
+fn calls_at(name: Str, until_day: Int, edit valley: Valley) -> List<Text> {
+  barn = barn_of(name, valley)
+  var calls = List<Text>()
+  while valley.trade.now < (until_day - 1) * 96 {
+    day = valley.trade.now / 96 + 1
+    for made in valley.tick().filter(made => made.barn == barn) {
+      (horse, left) = (names.horse(made.wagon), valley.trade.ledger.barns[barn].bales)
+      calls.push("day {day}: {horse}, {made.purpose.name}, {made.bales} to make {left}")
+    }
+  }
+
+  calls
+}
+
+test "a loft keeps its barn's forecast, is filled by the wagons, and counts as building" {
+  set_time_limit(120s)
+  var valley = on_day_two()
+  forecast = "It's forecast to be empty on day 19."
+  expect card_of("Birchwick", valley)[..2] == ["It has 12 of 12 bales.", forecast]
+  expect not card_of("Birchwick", valley).has("It has a loft.")
+  buy_loft("Birchwick", edit valley)
+  expect card_of("Birchwick", valley)[..3] == ["It has 12 of 22 bales.", forecast, "It has a loft."]
+  expect valley.books.purse == 3060 and valley.trade.ledger.baled == 9731
+
+  expect calls_at("Birchwick", 41, edit valley)
+    == ["day 13: Clover, urgent, 18 to make 22", "day 25: Bess, top_up, 10 to make 22"]
+  expect valley.books.finished.map(column) == [[4000, 54_272, 40_648, 0, 80, 17_544, 13_624]]
+}
+
+test "a top-up fills a loft too" {
+  set_time_limit(120s)
+  var valley = on_day_two()
+  buy_loft("Bramfield", edit valley)
+  expect calls_at("Bramfield", 5, edit valley) == ["day 4: Violet, top_up, 29 to make 37"]
+  run_to_day(41, edit valley)
+  expect valley.books.finished.map(year => (year.wages, year.profit())) == [(40_733, 13_539)]
+}
+
+test "a wagon that's on its way to an urgent barn fills its new loft too" {
+  var valley = on_day_two()
+  buy_loft("Rushshaw", edit valley)
+  expect card_of("Rushshaw", valley) == [
+    "It has 3 of 23 bales.",
+    "It's forecast to be empty on day 4.",
+    "It has a loft.",
+    "It's urgent, so Bess is due on day 2.",
+  ]
+  expect calls_at("Rushshaw", 3, edit valley) == ["day 2: Bess, urgent, 20 to make 23"]
+}
+
+test "a loft that the wagon on its way couldn't fill is refused, until that has called" {
+  set_time_limit(120s)
+  var valley = on_day_two()
+  run_to_day(14, edit valley)
+  expect card_of("Bramhurst", valley).has("It's urgent, so Punch is due on day 15.")
+  before = copy valley
+  expect buy_loft("Bramhurst", edit valley) fails Refusal.wagon_short("Punch", "Bramhurst")
+  expect (valley.books, valley.trade) == (before.books, before.trade)
+
+  // The purse's refusal comes first, as its red price has said it would.
+  var poor = copy valley
+  poor.buy_lane([vec2(0, 0), vec2(F32(poor.books.purse - 79) / 2, 0)])
+  expect buy_loft("Bramhurst", edit poor) fails Refusal.too_dear(80)
+
+  run_to_day(16, edit valley)
+  buy_loft("Bramhurst", edit valley)
+  expect card_of("Bramhurst", valley).has("It has a loft.")
 }

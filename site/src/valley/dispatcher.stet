@@ -114,7 +114,8 @@ fn choose_wagon(
   none
 }
 
-// A wagon doesn't set out with less than this, which is enough to fill any two barns.
+// A wagon doesn't set out with less than this, which is enough to fill any one barn, or any two
+// that have no loft.
 const least_load = 60
 
 // Keeps adding the first of these barns that fits. Each stop can bring others within reach, so one

@@ -38,7 +38,7 @@ test "with top-ups turned off, there are none" {
 
 // Each barn holds 30 bales, and a bale lasts 100 mild ticks. So with four bales a barn is urgent,
 // and is sure to last 133 ticks.
-data Customer { plot: Plot, bales: Bales, chill: Chill = 0 }
+data Customer { plot: Plot, bales: Bales, chill: Chill = 0, has_loft: Bool = false }
 
 fn customer(along: F32, aside: F32 = 0, bales: Bales = 15, chill: Chill = 0) -> Customer {
   Customer { plot: Plot { along, aside }, bales, chill }
@@ -50,6 +50,10 @@ data Carter { along: F32 = 0, cargo: Size = 150, returns: Int = 0 }
 fn plan(customers: [Customer], carters: [Carter] = [Carter {}]) -> List<Text> {
   var road = straight_road(customers.map(customer => customer.plot)), wagons = List<Wagon>()
   var trade = Trade(customers.map(customer => Barn(30, customer.bales, 4000)))
+  for barn, customer in customers {
+    if customer.has_loft { trade.add_loft(barn) }
+  }
+
   for carter in carters {
     (stack, home) = (trade.add_stack(), junction_along(carter.along))
     trade.harvest(stack, carter.cargo)
@@ -134,6 +138,19 @@ test "a wagon needs sixty bales to set out, and they go to the two barns that wi
   urgent = [customer(10, bales: 4), customer(20, bales: 3), customer(30, bales: 2)]
   expect plan(urgent, [Carter { cargo: 59 }]) == ["home at 0"]
   expect plan(urgent, [Carter { cargo: 60 }]) == ["urgent 1 at 20, urgent 2 at 36, home at 72"]
+}
+
+fn with_loft(customer: Customer) -> Customer { Customer { ..customer, has_loft: true } }
+
+test "a barn with a loft is topped up, and has bales set aside, as a barn of forty would" {
+  urgent = customer(100, bales: 4)
+  expect plan([urgent, with_loft(customer(50, bales: 26))])
+    == ["top_up 1 at 50, urgent 0 at 106, home at 212"]
+  expect plan([urgent, with_loft(customer(50, bales: 27))]) == ["urgent 0 at 100, home at 206"]
+
+  pair = [customer(20, bales: 3), with_loft(customer(30, bales: 2))]
+  expect plan(pair, [Carter { cargo: 69 }]) == ["urgent 1 at 30, home at 66"]
+  expect plan(pair, [Carter { cargo: 70 }]) == ["urgent 0 at 20, urgent 1 at 36, home at 72"]
 }
 
 test "a barn gets the wagon that can be there soonest, even if that one is still out" {

@@ -11,9 +11,10 @@ pub const farm_count = 320
 const hamlet_spacing: F32 = 118
 
 // Where a barn stands. Wagons stop at the junction `gate`, and throw the bales across.
+// `capacity` leaves out any loft, which adds nothing to the barn's circle or to its flock.
 pub data Farm { name: Text, at: Vec2, gate: Int, capacity: Bales }
 
-// A barn's area is in proportion to the bales that it can hold.
+// A barn's area is in proportion to the bales that it can hold without a loft.
 pub fn Farm.radius(self) -> F32 { radius_for(@capacity) }
 
 fn radius_for(capacity: Bales) -> F32 { sqrt(F32(capacity)) * 2.05 }

@@ -10,6 +10,7 @@ import ./dispatcher { Wagon }
 import ./district { District }
 import ./journey { Journey }
 import ./land
+import ./names
 import ./settlement { Farm }
 import ./tally { Tally }
 import ./weather { Weather }
@@ -18,6 +19,7 @@ pub const most_stacks = 12
 pub const wagons_per_stack = 3
 
 pub const stack_price = 1000
+pub const loft_price = 80
 const pence_per_pace = 2
 
 const first_stacks: List<Vec2> = [
@@ -47,13 +49,15 @@ pub type Valley {
   // All sales together are 4 for each bale used, and a year has forty days.
   claim @books.all_sales() == 4 * @trade.ledger.used
   claim @trade.now >= 0 and @books.this_year.number == @trade.now / (40 * 96) + 1
-  // Of all that the player does, only placing a stack touches the trade.
-  claim every method except [tick, buy_stack, place_stack] { identical(@trade, old @trade) }
+  // Of all that the player does, only a new stack or loft touches the trade.
+  claim every method except [tick, buy_stack, place_stack, buy_loft] {
+    identical(@trade, old @trade)
+  }
   // Only buying builds anything, and nothing else that the player does costs a penny.
   claim every pub method except [buy_lane, buy_stack] {
     identical((@district.lanes, @district.stacks), (old @district.lanes, old @district.stacks))
   }
-  claim every method except [tick, buy_lane, buy_stack] { identical(@books, old @books) }
+  claim every method except [tick, buy_lane, buy_stack, buy_loft] { identical(@books, old @books) }
 
 pub fn Valley.new(seed: Int) -> Valley {
   claim result.district.stacks.size == 6
@@ -96,7 +100,13 @@ fn stock_barn(farm: Farm, edit rng: Rng) -> Barn {
 pub fn Valley.bring_cold(edit self, at: Vec2) { @weather.bring_cold(at) }
 
 // Why something couldn't be built.
-pub type Refusal = no_room | too_many_stacks | too_dear(price: Int)
+pub type Refusal =
+  | no_room
+  | too_many_stacks
+  | no_barn
+  | has_loft(farm: Text)
+  | too_dear(price: Int)
+  | wagon_short(horse: Text, farm: Text)
 
 // Only the total is rounded, so that the price doesn't depend on how many points a line has.
 pub fn lane_price(points: [Vec2]) -> Size {
@@ -139,6 +149,19 @@ pub fn Valley.buy_stack(edit self, wanted: Vec2) {
   if @site_for_stack(wanted) is none { fail Refusal.no_room }
   pay(edit @books, stack_price)
   _ = @place_stack(wanted)
+}
+
+// Pays for a loft on this barn and builds it, or fails with a `Refusal`.
+pub fn Valley.buy_loft(edit self, barn: Int) {
+  farm = @district.farms[barn].name
+  if @trade.ledger.barns[barn].has_loft { fail Refusal.has_loft(farm) }
+  if not @books.can_pay(loft_price) { fail Refusal.too_dear(loft_price) }
+  if @trade.wagon_short_for_loft(barn) is some(wagon) {
+    fail Refusal.wagon_short(names.horse(wagon), farm)
+  }
+
+  @books.pay_for_building(loft_price)
+  @trade.add_loft(barn)
 }
 
 fn pay(edit books: Books, price: Size) {

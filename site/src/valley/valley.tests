@@ -204,7 +204,7 @@ test "a new stack starts with just enough to load its three wagons" {
 }
 
 data Move { kind: MoveKind, x: u8, y: u8, then_ticks: u8 }
-type MoveKind = lane | stack | cold | toggle_top_ups
+type MoveKind = lane | stack | cold | lofts | toggle_top_ups
 
 fn Move.play(self, edit valley: Valley) {
   at = vec2(F32(@x) * 7 - 90, F32(@y) * 4.5 - 70)
@@ -212,6 +212,9 @@ fn Move.play(self, edit valley: Valley) {
     :lane => valley.lay_lane([at, vec2(at.y, at.x / 2)])
     :stack => _ = valley.place_stack(at)
     :cold => valley.bring_cold(at)
+    :lofts => for barn in Int(@x)..Int(@x) + 20 {
+      valley.buy_loft(barn) catch _ {}
+    }
     :toggle_top_ups => valley.offers_top_ups = not valley.offers_top_ups
   }
 }
