@@ -4,9 +4,9 @@ import ./picture/camera { Camera }
 import ./rules/books { Books }
 import ./subject { Subject }
 import ./valley/land
-import ./valley/valley { Valley, lane_price, stack_price }
+import ./valley/valley { Refusal, Valley, lane_price, loft_price, stack_price }
 
-pub type Tool = look | lane | stack | cold
+pub type Tool = look | lane | stack | cold | loft
 
 // Each Vec2 is a pixel of the window.
 pub type Gesture =
@@ -131,10 +131,10 @@ pub fn Hand.sketched_lane(self, camera: Camera) -> List<Vec2> {
   straight
 }
 
-// A lane or a stack that's being pressed down is built when it's let go, so that stays the tool
-// whose price and marks are shown, even if a key has chosen another.
+// A lane, a stack or a loft that's being pressed down is built when it's let go, so that stays the
+// tool whose price and marks are shown, even if a key has chosen another.
 pub fn Hand.shown_tool(self, chosen: Tool) -> Tool {
-  if @held is some(held) and held is :lane | :stack { held } else { chosen }
+  if @held is some(held) and held is :lane | :stack | :loft { held } else { chosen }
 }
 
 // The price of what a tool is about to build.
@@ -144,6 +144,7 @@ pub fn Hand.quote(self, chosen: Tool, books: Books, camera: Camera) -> Quote? {
   (tool, lane) = (@shown_tool(chosen), @sketched_lane(camera))
   price: Size = match tool {
     :stack => stack_price
+    :loft => loft_price
     :lane if not lane.is_empty() => lane_price(lane)
     else => return none
   }
@@ -155,9 +156,10 @@ fn Hand.lane_start(self) -> Vec2? { (try @sight).lane_start }
 
 fn Hand.release(edit self, edit valley: Valley, camera: Camera) {
   tool = @held.take()
-  place = camera.place_under(@pointer else return)
+  pixel = @pointer else return
   if tool == :lane { valley.buy_lane(replace(edit @sketch, [])) }
-  if tool == :stack { valley.buy_stack(place) }
+  if tool == :stack { valley.buy_stack(camera.place_under(pixel)) }
+  if tool == :loft { buy_loft_under(pixel, edit valley, camera) }
 }
 
 fn Hand.use_at_sight(edit self, tool: Tool, edit valley: Valley, camera: Camera) {
@@ -169,7 +171,13 @@ fn Hand.use_at_sight(edit self, tool: Tool, edit valley: Valley, camera: Camera)
     :lane => if not is_starting_lane { valley.buy_lane(lane) }
     :stack => valley.buy_stack(place)
     :cold => valley.bring_cold(place)
+    :loft => buy_loft_under(camera.middle(), edit valley, camera)
   }
+}
+
+fn buy_loft_under(pixel: Vec2, edit valley: Valley, camera: Camera) {
+  barn = barn_under(pixel, valley, camera) else fail Refusal.no_barn
+  valley.buy_loft(barn)
 }
 
 // Whether it's neither pressing a tool down nor partway through a lane.
@@ -193,6 +201,13 @@ pub fn Hand.attention(self, valley: Valley, camera: Camera) -> Subject? {
   @pinned
 }
 
+// How many pixels the player may miss a thing by.
+const reach: F32 = 8
+
 fn subject_under(pixel: Vec2, valley: Valley, camera: Camera) -> Subject? {
-  subject.near(camera.place_under(pixel), 8 / camera.scale(), valley)
+  subject.near(camera.place_under(pixel), reach / camera.scale(), valley)
+}
+
+pub fn barn_under(pixel: Vec2, valley: Valley, camera: Camera) -> Int? {
+  subject.barn_near(camera.place_under(pixel), reach / camera.scale(), valley)
 }

@@ -1,5 +1,4 @@
 import shading { vec2 }
-import ./valley/valley { Refusal }
 
 // Makes these gestures in the first valley, once it has saved up this much, and returns the valley.
 fn after(gestures: [Gesture], savings: Int = 0) -> Valley {
@@ -49,6 +48,37 @@ test "a thirteenth stack is refused as one too many" {
 
   expect after(gestures[..12], savings: 6000).district.stacks.size == 12
   expect after(gestures, savings: 6000) fails Refusal.too_many_stacks
+}
+
+fn lofts_in(valley: Valley) -> List<Text> {
+  (farms, barns) = (valley.district.farms, valley.trade.ledger.barns)
+  List.filled_by(barns.size, k => k).filter(k => barns[k].has_loft).map(k => farms[k].name)
+}
+
+test "a loft is built once, on the barn where it's let go, and not if the gesture is broken off" {
+  (start, end) = (Gesture.press(pixel(1013, 508), :loft), Gesture.point(pixel(583, 476)))
+  expect lofts_in(after([start, end, :release, :release])) == ["Birchwick"]
+  expect lofts_in(after([start, end])) == []
+  expect lofts_in(after([start, end, :leave, :release])) == []
+  expect after([start, :point(pixel(20, 20)), :release]) fails Refusal.no_barn
+}
+
+test "Loft picks each barn that Look does, and sees past wagons and stacks" {
+  set_time_limit(120s)
+  var valley = Valley(1), camera = Camera(), hidden = 0
+  for _ in 0..96 { _ = valley.tick() }
+  camera.drag(camera.middle(), camera.middle(), each(1, 3))
+  for k in 0..160 * 100 {
+    at = camera.pixel_of(vec2(F32(k % 160), F32(k / 160)) * 10)
+    picked = barn_under(at, valley, camera)
+    match subject_under(at, valley, camera) {
+      some(:barn(barn)) => expect picked == barn
+      none => expect picked is none
+      else => if picked is not none { hidden += 1 }
+    }
+  }
+
+  expect hidden > 0
 }
 
 test "a lane costs 2 for each pace along its sketch, and only the total is rounded" {

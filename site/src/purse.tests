@@ -5,38 +5,38 @@ import ./viewer { Viewer, is_dirt, is_red, is_white }
 with test_tabs
 
 // The purse and any price, each of them marked with "!" if it's red.
-fn money(tab: BrowserTab) -> List<Text> {
+pub fn money(tab: BrowserTab) -> List<Text> {
   wait(500ms)
   red = tab.texts(css(".purse .short"))
   tab.texts(css(".pence, .price")).map(text => if red.has(text) { "{text}!" } else { text })
 }
 
 // What the toasts say, the newest first, without their buttons.
-fn toasts(tab: BrowserTab) -> List<Text> {
+pub fn toasts(tab: BrowserTab) -> List<Text> {
   tab.texts(css(".toast")).map(text => text.replace(" ×", ""))
 }
 
 // Frames are slow in a test, so there are only four a second.
-fn paused() -> Viewer {
+pub fn paused() -> Viewer {
   viewer = Viewer.with_keys()
   viewer.tab.set_frame_rate(4)
   viewer
 }
 
-fn draw(viewer: Viewer) {
+pub fn draw(viewer: Viewer) {
   viewer.tab.set_gpu_drawing(true)
   wait(500ms)
   viewer.tab.set_gpu_drawing(false)
 }
 
 // Presses the mouse at one place, and moves it to another without letting go.
-fn stroke(viewer: Viewer, from: Vec2, to: Vec2) {
+pub fn stroke(viewer: Viewer, from: Vec2, to: Vec2) {
   viewer.point_at(from)
   viewer.tab.pointer_down()
   viewer.point_at(to)
 }
 
-fn click(viewer: Viewer, at: Vec2) {
+pub fn click(viewer: Viewer, at: Vec2) {
   stroke(viewer, at, at)
   viewer.tab.pointer_up()
 }
@@ -86,7 +86,7 @@ test "a stroke keeps its sketch and its price if a key chooses another tool mean
 }
 
 // Builds three stacks, which leaves 140 pence.
-fn nearly_spent() -> Viewer {
+pub fn nearly_spent() -> Viewer {
   var viewer = paused()
   viewer.press("3")
   expect money(viewer.tab) == ["3,140 pence", "This stack costs 1,000"]
@@ -172,7 +172,7 @@ test "below zero the purse is red, and the keys can't build, but snow still fall
 // ## The accounts
 
 // The heading and the seven figures in a column, where the first year's column is 2.
-fn column(tab: BrowserTab, number: Int) -> List<Text> {
+pub fn column(tab: BrowserTab, number: Int) -> List<Text> {
   wait(500ms)
   tab.texts(css(".accounts tr > :nth-child({number})"))
 }
@@ -182,7 +182,7 @@ test "the accounts start closed, open by Tab and Enter, and follow the player's 
   var viewer = paused()
   tab = viewer.tab
   expect column(tab, 1) == []
-  for _ in 0..9 { viewer.press("tab") }
+  for _ in 0..10 { viewer.press("tab") }
   viewer.press("enter")
   expect column(tab, 1)[1..]
     == ["Opening purse", "Sales", "Wages", "Forfeits", "Building", "Closing purse", "Profit"]

@@ -21,7 +21,7 @@ pub fn Session.new(valley_number: Int, window: Vec2, offers_top_ups: Bool) -> Se
 
 pub fn Session.resize(edit self, window: Vec2) { @camera.window = window }
 
-// This fails with a `Refusal` if the gesture asks for a lane or a stack that can't be built.
+// This fails with a `Refusal` if the gesture asks for something that can't be built.
 pub fn Session.make(edit self, gesture: Gesture) {
   @hand.make(gesture, edit @world.valley, edit @camera)
 }

@@ -24,14 +24,27 @@ pub fn Subject.outline(self, valley: Valley, time: F64) -> Outline {
   }
 }
 
-// The subject whose middle is nearest, of those whose outlines come within `reach` of the place.
 pub fn near(place: Vec2, reach: F32, valley: Valley) -> Subject? {
-  everything = List.filled_by(valley.district.farms.size, k => Subject.barn(k))
+  everything = all_barns(valley)
     + List.filled_by(valley.wagons.size, k => Subject.wagon(k))
     + List.filled_by(valley.district.stacks.size, k => Subject.stack(k))
 
+  nearest_of(everything, place, reach, valley)
+}
+
+pub fn barn_near(place: Vec2, reach: F32, valley: Valley) -> Int? {
+  :barn(barn) = try nearest_of(all_barns(valley), place, reach, valley) else panic("it's a barn")
+  barn
+}
+
+fn all_barns(valley: Valley) -> List<Subject> {
+  List.filled_by(valley.district.farms.size, k => Subject.barn(k))
+}
+
+// The subject whose middle is nearest, of those whose outlines come within `reach` of the place.
+fn nearest_of(subjects: [Subject], place: Vec2, reach: F32, valley: Valley) -> Subject? {
   var nearest: Subject? = none, least: F32 = 1e9
-  for subject in everything {
+  for subject in subjects {
     Outline { at, radius } = subject.outline(valley, F64(valley.trade.now))
     distance = (at - place).length()
     if distance < min(radius + reach, least) { (nearest, least) = (subject, distance) }

@@ -12,6 +12,7 @@ const tool_commands: List<Command<Action>> = [
   Command { id: Action.choose(:lane), label: "Lane", keys: "2" },
   Command { id: Action.choose(:stack), label: "Stack", keys: "3" },
   Command { id: Action.choose(:cold), label: "Cold", keys: "4" },
+  Command { id: Action.choose(:loft), label: "Loft", keys: "5" },
 ]
 
 const other_commands: List<Command<Action>> = [
@@ -26,6 +27,7 @@ table hint_for(tool: Tool) -> Str {
   :lane  => "Draw a lane from one lane to another. Wagons will take it if it's shorter."
   :stack => "Choose a field for a new stack, which comes with three wagons."
   :cold  => "Brush cold weather over some barns, and their animals use up to three times the straw."
+  :loft  => "Choose a barn to give it a loft, which holds 10 more bales."
 }
 
 table keys_for(tool: Tool) -> Str {
@@ -33,6 +35,7 @@ table keys_for(tool: Tool) -> Str {
   :lane  => "Arrows move the sight, a little with Shift. Enter starts and ends a lane. Escape drops it."
   :stack => "Arrows move the sight, a little with Shift. Enter builds a stack with three wagons."
   :cold  => "Arrows move the sight, a little with Shift. Enter brings cold weather."
+  :loft  => "Arrows move the sight, a little with Shift. Enter gives the barn there a loft."
 }
 
 table tip_for(action: Action) -> Str {
@@ -40,6 +43,7 @@ table tip_for(action: Action) -> Str {
   :choose(:lane)  => "Draw lanes"
   :choose(:stack) => "Place stacks"
   :choose(:cold)  => "Bring cold weather"
+  :choose(:loft)  => "Give barns lofts"
   :pause          => "Stop the clock"
   :hurry          => "Run four times as fast"
   :toggle_top_ups => "Turn these off, and wagons visit only urgent barns"
@@ -65,7 +69,8 @@ fn run(action: Action) {
 action offer_new_valley() {
   skip if running
 
-  detail = "The lanes and stacks that you've added here will be gone, and so will the accounts."
+  detail =
+    "The lanes, stacks and lofts that you've added here will be gone, and so will the accounts."
   if await dialog.confirm("Move to a new valley?", detail: detail, accept: "Move") {
     controls.move_on()
   }
@@ -112,6 +117,7 @@ view Button(command: Command<Action>) {
       :choose(:lane) => <Icon name={icons.route}/>
       :choose(:stack) => <Icon name={icons.wheat}/>
       :choose(:cold) => <Icon name={icons.snowflake}/>
+      :choose(:loft) => <Icon name={icons.house_plus}/>
       :pause => <Icon name={icons.pause}/>
       :hurry => <Icon name={icons.fast_forward}/>
       :toggle_top_ups => <Icon name={icons.package_plus}/>

@@ -18,6 +18,7 @@ test "while the sight shows, the hint gives the chosen tool's keys" {
     ("2", "Enter starts and ends a lane. Escape drops it.", "Draw a lane"),
     ("3", "Enter builds a stack", "Choose a field"),
     ("4", "Enter brings cold weather", "Brush cold weather"),
+    ("5", "Enter gives the barn there a loft", "Choose a barn"),
   )
   tab.press(key)
   tab.press_in(css("canvas"), "enter")

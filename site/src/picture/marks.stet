@@ -2,7 +2,7 @@
 import gpu
 import graphics { RenderPass }
 import shading { Quad, Rgb, Vec2, abs, srgb, vec2 }
-import ../hand { Hand, Tool }
+import ../hand { Hand, Tool, barn_under }
 import ../subject { Outline, Subject }
 import ../valley/district { yard_radius }
 import ../valley/land { to_line }
@@ -14,6 +14,9 @@ import ./paint { Look, ember, gold, ink, mint }
 
 const chalk = srgb(0xfffaf0)
 const frost = srgb(0xbfe0ff)
+
+// A subject's ring stands this far off. So does the Loft tool's, which is drawn in its place.
+const ring_gap: F32 = 6
 
 // A mark follows the places that are `radius` from the line between `from` and `to`. That's a ring
 // if the two are the same, and just the line if `radius` is 0.
@@ -45,7 +48,8 @@ pub fn of_sight(camera: Camera) -> List<Mark> {
 
 // Shows what the tool would do where the hand is aiming.
 pub fn of_hand(hand: Hand, tool: Tool, valley: Valley, camera: Camera) -> List<Mark> {
-  place = camera.place_under(hand.aim(camera) else return [])
+  pixel = hand.aim(camera) else return []
+  place = camera.place_under(pixel)
   is_too_dear = hand.quote(tool, valley.books, camera)?.is_too_dear == true
   match hand.shown_tool(tool) {
     :look => []
@@ -54,6 +58,10 @@ pub fn of_hand(hand: Hand, tool: Tool, valley: Valley, camera: Camera) -> List<M
     :stack => match valley.site_for_stack(place) {
       some(site) => [ring(site, yard_radius, if is_too_dear { ember } else { gold })]
       none => [ring(place, 8, ember)]
+    }
+    :loft => {
+      farm = valley.district.farms[barn_under(pixel, valley, camera) else return []]
+      [ring(farm.at, farm.radius() + ring_gap, if is_too_dear { ember } else { gold })]
     }
   }
 }
@@ -73,7 +81,7 @@ pub fn of_subject(subject: Subject, world: World) -> List<Mark> {
   }
 
   Outline { at, radius } = subject.outline(valley, time)
-  marks.push(ring(at, radius + 6, chalk))
+  marks.push(ring(at, radius + ring_gap, chalk))
   marks
 }
 

@@ -1,0 +1,108 @@
+// Lofts, as the page shows them.
+import shading { Vec2, vec2 }
+import test_tabs { BrowserTab, css, wait }
+import ./purse { click, column, draw, money, nearly_spent, paused, stroke, toasts }
+import ./viewer { Viewer, is_gold, is_red }
+
+with test_tabs
+
+const birchwick = vec2(583, 476)
+const coldbank = vec2(1013, 508)
+const fernridge = vec2(606, 447)
+
+fn card(tab: BrowserTab) -> List<Text> {
+  wait(500ms)
+  tab.texts(css(".details :is(h2, p)"))
+}
+
+// Clicks once any earlier toast has gone, and returns what the page then says.
+fn answer_to_click(viewer: Viewer, at: Vec2) -> List<Text> {
+  wait(6s)
+  click(viewer, at)
+  wait(500ms)
+  toasts(viewer.tab)
+}
+
+// A place on the ring that goes round the barn that stands here.
+fn ring_of(at: Vec2, viewer: Viewer) -> Vec2 {
+  farm = viewer.world.valley.district.farms.first_where(farm => (farm.at - at).length() < 1)
+    else panic("no barn stands there")
+  farm.at - vec2(farm.radius() + 6, 0)
+}
+
+test "a click gives a barn its one loft, and a click that can't build one says why" {
+  set_time_limit(5m)
+  var viewer = paused()
+  tab = viewer.tab
+  tab.click("Loft")
+  expect tab.attribute("Loft", "data-tip") == "Give barns lofts"
+  expect money(tab) == ["3,140 pence", "This loft costs 80"]
+  expect answer_to_click(viewer, birchwick) == []
+  with_loft: List<Text> = [
+    "Birchwick barn",
+    "It has 12 of 22 bales.",
+    "It's forecast to be empty on day 19.",
+    "It has a loft.",
+    "No wagon is coming yet.",
+  ]
+  expect card(tab) == with_loft and money(tab) == ["3,060 pence", "This loft costs 80"]
+  expect tab.texts(css(".stock dd"))[4] == "9,731"
+
+  expect answer_to_click(viewer, vec2(20, 20)) == ["There's no barn there."]
+  expect answer_to_click(viewer, vec2(1270, 730)) == ["There's no barn there."]
+  expect answer_to_click(viewer, birchwick) == ["Birchwick barn has a loft already."]
+  expect card(tab) == with_loft and money(tab)[0] == "3,060 pence"
+  tab.click("Accounts")
+  expect column(tab, 2) == ["Year 1 so far", "4,000", "624", "1,484", "0", "80", "3,060", "-860"]
+}
+
+test "Tab, 5 and Enter give the barn at the sight a loft" {
+  set_time_limit(5m)
+  var viewer = paused()
+  forecast = "It's forecast to be empty on day 11."
+  expect card(viewer.tab)[..3] == ["Bramfield barn", "It has 11 of 27 bales.", forecast]
+  viewer.press("5 enter")
+  expect card(viewer.tab)[..4]
+    == ["Bramfield barn", "It has 11 of 37 bales.", forecast, "It has a loft."]
+}
+
+test "the last 80 pence buy a loft, and then the ring and the price are red" {
+  set_time_limit(5m)
+  var viewer = nearly_spent()
+  tab = viewer.tab
+  viewer.press("2")
+  stroke(viewer, vec2(634, 530), vec2(634, 560))
+  tab.pointer_up()
+  viewer.press("5")
+  viewer.point_at(fernridge)
+  draw(viewer)
+  expect is_gold(viewer.color_at(ring_of(fernridge, viewer)))
+  expect money(tab) == ["80 pence", "This loft costs 80"]
+  expect answer_to_click(viewer, coldbank) == []
+  expect card(tab)[..2] == ["Coldbank barn", "It has 14 of 24 bales."]
+
+  viewer.point_at(fernridge)
+  draw(viewer)
+  expect is_red(viewer.color_at(ring_of(fernridge, viewer)))
+  expect money(tab) == ["0 pence", "This loft costs 80!"]
+  expect answer_to_click(viewer, fernridge) == ["The purse can't pay the 80 pence for that."]
+  expect card(tab)[..2] == ["Fernridge barn", "It has 15 of 15 bales."]
+  expect answer_to_click(viewer, coldbank) == ["Coldbank barn has a loft already."]
+  expect answer_to_click(viewer, vec2(20, 20)) == ["There's no barn there."]
+  expect money(tab)[0] == "0 pence"
+}
+
+test "the page says so if the wagon on its way couldn't fill a loft" {
+  set_time_limit(5m)
+  var viewer = paused()
+
+  // It's day 14, and Punch has yet to make the stop that will leave it bales to spare.
+  viewer.press("5 h")
+  wait(24s)
+  viewer.press("p")
+  before = money(viewer.tab)
+  expect answer_to_click(viewer, vec2(349, 312)) == [
+    "Punch's wagon is on its way to Bramhurst barn, with too few bales to fill a loft too. Try again once it has called.",
+  ]
+  expect money(viewer.tab) == before and not card(viewer.tab).has("It has a loft.")
+}
