@@ -2,7 +2,8 @@
 import shading { Vec2, vec2 }
 import test_tabs { BrowserTab, css, wait }
 import ./purse { click, column, draw, money, nearly_spent, paused, stroke, toasts }
-import ./viewer { Viewer, is_gold, is_red }
+import ./valley/settlement { Farm }
+import ./viewer { Viewer, is_dark, is_gold, is_red, is_white }
 
 with test_tabs
 
@@ -23,10 +24,14 @@ fn answer_to_click(viewer: Viewer, at: Vec2) -> List<Text> {
   toasts(viewer.tab)
 }
 
+fn farm_at(at: Vec2, viewer: Viewer) -> Farm {
+  viewer.world.valley.district.farms.first_where(farm => (farm.at - at).length() < 1)
+    else panic("no barn stands there")
+}
+
 // A place on the ring that goes round the barn that stands here.
 fn ring_of(at: Vec2, viewer: Viewer) -> Vec2 {
-  farm = viewer.world.valley.district.farms.first_where(farm => (farm.at - at).length() < 1)
-    else panic("no barn stands there")
+  farm = farm_at(at, viewer)
   farm.at - vec2(farm.radius() + 6, 0)
 }
 
@@ -54,6 +59,28 @@ test "a click gives a barn its one loft, and a click that can't build one says w
   expect card(tab) == with_loft and money(tab)[0] == "3,060 pence"
   tab.click("Accounts")
   expect column(tab, 2) == ["Year 1 so far", "4,000", "624", "1,484", "0", "80", "3,060", "-860"]
+}
+
+test "even in a pause, a new loft's circle keeps its size, gets a roof and shows the whole" {
+  set_time_limit(5m)
+  var viewer = paused()
+  farm = farm_at(birchwick, viewer)
+  (up, right) = (vec2(0, -farm.radius()), vec2(farm.radius(), 0))
+  edge = [0.9, 1.05, 1.3].map(out => farm.at + right * F32(out))
+  viewer.close_in_on(farm.at)
+  draw(viewer)
+  edge_before = edge.map(at => viewer.color_at(at))
+  expect is_gold(viewer.color_at(farm.at + up * 0.25))
+  expect not is_white(viewer.color_at(farm.at + up))
+
+  viewer.tab.click("Loft")
+  click(viewer, farm.at)
+  viewer.tab.hover("Look")
+  draw(viewer)
+  expect is_dark(viewer.color_at(farm.at + up * 0.25))
+  expect is_gold(viewer.color_at(farm.at - up * 0.05))
+  expect is_white(viewer.color_at(farm.at + up))
+  expect edge.map(at => viewer.color_at(at)) == edge_before
 }
 
 test "Tab, 5 and Enter give the barn at the sight a loft" {

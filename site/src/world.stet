@@ -10,11 +10,11 @@ import ./wisps { Wisps }
 
 pub const ticks_per_second = 12.0
 
-// `levels` has how full each barn looks, which follows the truth smoothly, and `poses` has each
-// wagon. `partial_tick` is how far the clock has got toward the valley's next tick, from 0 to 1.
+// `straw` has the bales that each barn looks to hold, which follows the truth smoothly, and `poses`
+// has each wagon. `partial_tick` is how far the clock has got toward the next tick, from 0 to 1.
 pub type World {
   pub valley: Valley,
-  pub readonly levels: List<F32>,
+  straw: List<F32>,
   pub readonly poses: List<Pose> = [],
   pub readonly tosses: List<Toss> = [],
   pub readonly wisps: Wisps = Wisps(),
@@ -23,13 +23,18 @@ pub type World {
 
 // The first day has already passed, so that there are wagons on the lanes from the start.
 pub fn World.new(seed: Int, offers_top_ups: Bool = true) -> World {
-  var world = World { valley: Valley(seed), levels: List.filled(farm_count, 0) }
+  var world = World { valley: Valley(seed), straw: List.filled(farm_count, 0) }
   world.valley.offers_top_ups = offers_top_ups
   world.advance(ticks_per_day / ticks_per_second)
   world
 }
 
 pub fn World.time(self) -> Time { F64(@valley.trade.now) + @partial_tick }
+
+// How full a barn looks, from 0 to 1. A new loft counts at once, even in a pause.
+pub fn World.level(self, barn: Int) -> F32 {
+  @straw[barn] / F32(@valley.trade.ledger.barns[barn].capacity)
+}
 
 pub fn World.advance(edit self, seconds: F64) {
   var ticks = @partial_tick + seconds * ticks_per_second
@@ -41,7 +46,7 @@ pub fn World.advance(edit self, seconds: F64) {
 
   @partial_tick = ticks
   @move_wagons()
-  @ease_levels(F32(seconds))
+  @ease_straw(F32(seconds))
 }
 
 fn World.tick(edit self) {
@@ -79,9 +84,9 @@ fn World.move_wagons(edit self) {
   }
 }
 
-fn World.ease_levels(edit self, seconds: F32) {
+fn World.ease_straw(edit self, seconds: F32) {
   for number, barn in @valley.trade.ledger.barns {
-    level = F32(barn.wear_left()) / F32(barn.capacity * barn.bale_life)
-    @levels[number] = mix(level, @levels[number], exp(seconds * -4))
+    bales = F32(barn.wear_left()) / F32(barn.bale_life)
+    @straw[number] = mix(bales, @straw[number], exp(seconds * -4))
   }
 }

@@ -1,4 +1,5 @@
-// Each barn is a circle that fills with gold from the bottom. Its rim says how it's doing.
+// Each barn is a circle that fills with gold from the bottom. Its rim says how it's doing, and a
+// little roof that it has a loft.
 import gpu
 import graphics { RenderPass }
 import shading {
@@ -8,12 +9,13 @@ import ../valley/valley { Status }
 import ../world { World }
 import ./paint { Look, coat, ember, gold, ink, mint, pale_gold, shadow_cast }
 
-const loft = srgb(0x1c1c1e)
+const hollow = srgb(0x1c1c1e)
 const amber = srgb(0xe8951e)
 const brass = srgb(0xb08a3c)
+const whitewash = srgb(0xffffff)
 
-// `alarm` is how strongly the barn pulses for attention.
-data Circle { at: Vec2, radius: F32, level: F32, rim: Rgb, alarm: F32 }
+// `alarm` is how strongly the barn pulses for attention, and `roof` is 1 if it has a loft, or 0.
+data Circle { at: Vec2, radius: F32, level: F32, rim: Rgb, alarm: F32, roof: F32 }
 
 table signal(status: Status) -> (Rgb, F32) {
   :stocked       => (brass, 0)
@@ -30,9 +32,10 @@ pub fn draw(edit pass: RenderPass, world: World, look: Look) {
     circles.push(Circle {
       at: farm.at,
       radius: farm.radius(),
-      level: world.levels[barn],
+      level: world.level(barn),
       rim,
       alarm,
+      roof: if world.valley.trade.ledger.barns[barn].has_loft { 1 } else { 0 },
     })
   }
 
@@ -59,14 +62,27 @@ fn Circle.color_at(self, offset: Vec2, look: Look) -> Rgba {
 
   coat(edit layers, ink, look.cover(outside - 0.9) * 0.85)
   coat(edit layers, @rim, look.cover(outside))
-  coat(edit layers, loft.mix(ember, smoothstep(0.5, 1, @alarm) * 0.35), look.cover(outside + 1.15))
+  coat(
+    edit layers,
+    hollow.mix(ember, smoothstep(0.5, 1, @alarm) * 0.35),
+    look.cover(outside + 1.15),
+  )
 
   // The straw is a little heaped, and its surface is lighter than its depths.
   inner = @radius - 1.9
   heap = sin(offset.x * 0.6 + @at.y) * 0.3 * smoothstep(0, 0.1, @level)
   depth = offset.y - (1 - 2 * @level) * inner + heap
   coat(edit layers, @straw(offset, depth, look), look.cover(max(outside + 1.9, -depth)))
+
+  gable = to_gable(offset + vec2(0, @radius))
+  coat(edit layers, ink, look.cover(gable - 1) * @roof)
+  coat(edit layers, whitewash, look.cover(gable) * @roof)
   layers
+}
+
+// The distance to a triangle that points up, and sits astride the top of the circle.
+fn to_gable(from_top: Vec2) -> F32 {
+  max(from_top.y - 2, (abs(from_top.x) - from_top.y - 3.5) * 0.707)
 }
 
 fn Circle.straw(self, offset: Vec2, depth: F32, look: Look) -> Rgb {
