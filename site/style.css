@@ -139,12 +139,15 @@ canvas.tool-look { cursor: grab; }
 .toasts { --toasts-inset: auto 1rem 7rem auto; }
 
 /* In a smaller window, the lower panels rise above the dock and the settings lose their words. */
-@media (max-width: 1320px) {
+@media (max-width: 1345px), (pointer: coarse) and (max-width: 1450px) {
   .settings span { display: none; }
 }
 
-@media (max-width: 1120px) {
+@media (max-width: 1200px) {
   .outlook, .details { bottom: 96px; }
+}
+
+@media (max-width: 1120px) {
   .premise { display: none; }
 }
 
@@ -167,6 +170,11 @@ canvas.tool-look { cursor: grab; }
 /* With no room alongside, accounts that don't fit scroll. */
 @media (max-width: 480px) {
   main { flex-wrap: nowrap; }
+}
+
+/* The tools close up, to keep the toolbar in one row. */
+@media (max-width: 400px) {
+  .tools button { min-width: 34px; padding-inline: 4px; }
 }
 
 /* The purse would reach the stocktake, so it goes below that. */

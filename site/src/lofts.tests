@@ -1,9 +1,11 @@
 // Lofts, as the page shows them.
 import shading { Vec2, vec2 }
-import test_tabs { BrowserTab, css, wait }
+import test_tabs { BrowserTab, css, open_blank_tab, wait }
+import ./picture/camera { Camera }
 import ./purse { click, column, draw, money, nearly_spent, paused, stroke, toasts }
 import ./valley/settlement { Farm }
 import ./viewer { Viewer, is_dark, is_gold, is_red, is_white }
+import ./world { World }
 
 with test_tabs
 
@@ -132,4 +134,65 @@ test "the page says so if the wagon on its way couldn't fill a loft" {
     "Punch's wagon is on its way to Bramhurst barn, with too few bales to fill a loft too. Try again once it has called.",
   ]
   expect money(viewer.tab) == before and not card(viewer.tab).has("It has a loft.")
+}
+
+// ## On a phone
+
+fn phone_with_loft_chosen() -> Viewer {
+  tab = open_blank_tab()
+  tab.add_touch_screen()
+  tab.add_gpu()
+  tab.resize(360, 640)
+  tab.set_gpu_drawing(false)
+  tab.visit("/")
+  for label in ["Pause", "Loft"] { tab.tap(label) }
+  tab.set_frame_rate(4)
+  Viewer { tab, world: World(1), camera: Camera.filling(vec2(360, 640)) }
+}
+
+// Brings a barn to the middle of the window by the keys, and reads its card.
+fn card_of(name: Str, edit viewer: Viewer) -> List<Text> {
+  farm = copy viewer.world.valley.district.farms.first_where(farm => farm.name == name)
+    else panic("no such farm")
+  viewer.tab.focus(css("canvas"))
+  viewer.press("shift+left")
+  loop {
+    off = viewer.camera.pixel_of(farm.at) - viewer.camera.middle()
+    if off.x.abs() > 3 {
+      viewer.press(if off.x < 0 { "shift+left" } else { "shift+right" })
+    } else if off.y.abs() > 3 {
+      viewer.press(if off.y < 0 { "shift+up" } else { "shift+down" })
+    } else {
+      return card(viewer.tab)
+    }
+  }
+}
+
+test "a pinch builds no loft" {
+  set_time_limit(5m)
+  var viewer = phone_with_loft_chosen()
+  for finger in 1..=2 {
+    viewer.pinch_and_return(vec2(800, 530), lifted_first: finger)
+  }
+
+  expect money(viewer.tab) == ["3,140 pence", "This loft costs 80"] and toasts(viewer.tab) == []
+}
+
+test "a tap builds a loft, and a new valley has none" {
+  set_time_limit(5m)
+  var viewer = phone_with_loft_chosen()
+  tab = viewer.tab
+  tab.finger_down(css("canvas"), 180.0, 320.0)
+  tab.finger_up()
+  expect money(tab)[0] == "3,060 pence"
+  expect card_of("Bramfield", edit viewer)[..2] == ["Bramfield barn", "It has 11 of 37 bales."]
+
+  tab.tap("New valley")
+  expect tab.has_text(css("dialog"), "The lanes, stacks and lofts that you've added here")
+  tab.tap("Move")
+  (viewer.world, viewer.camera) = (World(2), Camera.filling(vec2(360, 640)))
+  lines = card_of("Bramfield", edit viewer)
+  expect lines[0] == "Bramfield barn" and not lines.has("It has a loft.")
+  tab.tap("Accounts")
+  expect column(tab, 2)[5] == "0"
 }

@@ -1,4 +1,4 @@
-import test_tabs { css, open_tab, wait }
+import test_tabs { css, open_blank_tab, open_tab, wait }
 
 with test_tabs
 
@@ -28,6 +28,27 @@ test "while the sight shows, the hint gives the chosen tool's keys" {
   tab.press("tab")
   wait(50ms)
   expect tab.has_text(css(".hint"), for_pointer) and not tab.has_text(css(".hint"), "Enter")
+}
+
+test "the toolbar is one row, with every button in the window and clear of the cards" {
+  set_time_limit(2m)
+  tab = open_blank_tab()
+  if each(true, false) { tab.add_touch_screen() }
+  tab.visit("/")
+  tab.set_frame_rate(4)
+  for width in [360, 401, 701, 1121, 1201, 1346, 1451] {
+    tab.resize(width, 640)
+    tab.press_in(css("canvas"), "left")
+    tab.press("right")
+    wait(500ms)
+    (toolbar, buttons) = (tab.bounding_box(css(".toolbar")), tab.bounding_boxes(css(".ghost")))
+    expect toolbar.height < 60 and not toolbar.overlaps(tab.bounding_box(css(".details")))
+    expect buttons.size == 9
+    for box in buttons {
+      expect box.width >= 32 and box.x >= 0 and box.x + box.width <= F64(width)
+      expect box.y + box.height <= 640
+    }
+  }
 }
 
 test "a day takes eight seconds, or two in a hurry, and none passes in a pause" {
