@@ -23,6 +23,9 @@ var held_back: Gesture? = none
 
 pub fn choose(choice: Tool) {
   if choice != @tool { @waiting.push(:drop_lane_start) }
+
+  // A finger that's down will still build with the old tool, so the hand has to keep its price up.
+  if @held_back is some(:press(_, :stack | :loft)) { confirm_press() }
   @tool = choice
 }
 

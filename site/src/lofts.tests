@@ -136,6 +136,31 @@ test "the page says so if the wagon on its way couldn't fill a loft" {
   expect money(viewer.tab) == before and not card(viewer.tab).has("It has a loft.")
 }
 
+test "a press keeps its price if a key chooses another tool, by the mouse or by a still finger" {
+  set_time_limit(5m)
+  var viewer = paused()
+  (tab, pixel) = (viewer.tab, viewer.camera.pixel_of(birchwick))
+  (x, y) = (F64(pixel.x), F64(pixel.y))
+  viewer.press("5")
+  stroke(viewer, coldbank, coldbank)
+  viewer.press("3")
+  expect money(tab) == ["3,140 pence", "This loft costs 80"]
+  tab.pointer_up()
+  expect money(tab) == ["3,060 pence", "This stack costs 1,000"]
+
+  for (first, second, price, left) in [
+    ("5", "3", "This loft costs 80", "2,980 pence"),
+    ("3", "5", "This stack costs 1,000", "1,980 pence"),
+  ] {
+    viewer.press(first)
+    tab.finger_down(css("canvas"), x, y)
+    viewer.press(second)
+    expect money(tab)[1] == price
+    tab.finger_up()
+    expect money(tab)[0] == left
+  }
+}
+
 // ## On a phone
 
 fn phone_with_loft_chosen() -> Viewer {
