@@ -97,14 +97,17 @@ pub fn Hand.make(edit self, gesture: Gesture, edit valley: Valley, edit camera: 
 spec fn is_as_quoted(quote: Quote?, before: Valley, after: Valley) -> Bool {
   (was, now) = (before.district, after.district)
   if identical(after.books, before.books) {
-    identical((now.lanes, now.stacks), (was.lanes, was.stacks))
+    identical((now.lanes, now.stacks), (was.lanes, was.stacks)) and lofts(after) == lofts(before)
   } else {
     quote is some(shown)
       and not shown.is_too_dear
       and after.books.purse == before.books.purse - shown.price >= 0
       and now.stacks.size == was.stacks.size + (if shown.tool == :stack { 1 } else { 0 })
+      and lofts(after) == lofts(before) + (if shown.tool == :loft { 1 } else { 0 })
   }
 }
+
+spec fn lofts(valley: Valley) -> Int { valley.trade.ledger.barns.count(barn => barn.has_loft) }
 
 // A tool goes on working for as long as it's held down, even if the pointer is still.
 pub fn Hand.keep_working(edit self, edit valley: Valley, camera: Camera) {

@@ -36,6 +36,7 @@ pub type Barn {
   claim @bales <= @capacity
   claim 0 <= @wear < @bale_life
   claim if @bales == 0 { @wear == 0 }
+  claim every method except [add_loft] { (@capacity, @has_loft) == (old @capacity, old @has_loft) }
 
 pub fn Barn.new(capacity: Bales, bales: Bales, bale_life: BaleLife) -> Barn {
   require bales <= capacity
@@ -51,6 +52,8 @@ pub fn Barn.room(self) -> Int {
 
 pub fn Barn.add_loft(edit self) {
   proved require not @has_loft
+  claim @has_loft and @capacity == old @capacity + 10
+  claim identical(self, Barn { ..old self, capacity: @capacity, has_loft: true })
 
   @has_loft = true
   @capacity += loft_bales

@@ -45,6 +45,8 @@ pub fn Ledger.add_wagon(edit self) -> Int {
 
 pub fn Ledger.add_loft(edit self, barn: Int) {
   proved require not @barns[barn].has_loft
+  claim differ_only_at(barn, @barns, old @barns)
+  claim identical(self, Ledger { ..old self, barns: @barns })
 
   @barns[barn].add_loft()
 }
@@ -102,6 +104,6 @@ pub fn Ledger.bed_down(edit self, chills: [Chill]) {
   for at in 0..@barns.size { @used += @barns[at].bed_down(chills[at]) }
 }
 
-spec fn differ_only_at<T>(changed: Int, now: [T], before: [T]) -> Bool {
+pub spec fn differ_only_at<T>(changed: Int, now: [T], before: [T]) -> Bool {
   now.size == before.size and every at, was in before { at == changed or identical(now[at], was) }
 }

@@ -73,8 +73,20 @@ pub fn Round.needed_for_loft(self, barn: Int) -> Int {
 }
 
 pub fn Round.set_aside_for_loft(edit self, barn: Int) {
+  claim is_set_aside_for_loft(barn, @stops, old @stops)
+  claim @stops.sum(Stop.reserved) == old @stops.sum(Stop.reserved) + old @needed_for_loft(barn)
+
   for at in 0..@stops.size {
     if @stops[at].fills(barn) { @stops[at].bales += loft_bales }
+  }
+}
+
+// The stops are just as they were, but that an urgent one at this barn has 10 more bales set aside.
+pub spec fn is_set_aside_for_loft(barn: Int, now: [Stop], before: [Stop]) -> Bool {
+  now.size == before.size and every at, was in before {
+    now[at] == Stop { ..was, bales: now[at].bales }
+      and now[at].bales
+        == was.bales + (if was.barn == barn and was.purpose == :urgent { 10 } else { 0 })
   }
 }
 

@@ -2,7 +2,7 @@
 // proposes stops, so however it chooses them, it can't break the promises that are claimed here.
 import ./barn { Barn, Chill, wear_per_tick }
 import ./ledger { Ledger }
-import ./round { Purpose, Round, Stop, share_of }
+import ./round { Purpose, Round, Stop, is_set_aside_for_loft, share_of }
 
 // There's a round for each of the ledger's wagons.
 pub type Trade {
@@ -161,6 +161,8 @@ pub fn Trade.book(edit self, proposal: Proposal) -> Bool {
 
 // A wagon that's on its way to fill this barn, and hasn't the bales to fill a loft as well.
 pub fn Trade.wagon_short_for_loft(self, barn: Int) -> Int? {
+  claim (result is none) == can_fill_loft(barn, self)
+
   for wagon, round in @rounds {
     if round.needed_for_loft(barn) > @spare(wagon) { return wagon }
   }
@@ -168,9 +170,22 @@ pub fn Trade.wagon_short_for_loft(self, barn: Int) -> Int? {
   none
 }
 
+// Whether each wagon could still fill its urgent barns from empty if this one held 10 more bales.
+// It's written apart from `wagon_short_for_loft`, which it checks.
+pub spec fn can_fill_loft(barn: Int, trade: Trade) -> Bool {
+  every wagon, round in trade.rounds {
+    calls = round.stops.count(stop => stop.barn == barn and stop.purpose == :urgent)
+    round.stops.sum(Stop.reserved) + 10 * calls <= trade.ledger.wagons[wagon]
+  }
+}
+
 // If the barn has an urgent stop booked, that will fill the loft too.
 pub fn Trade.add_loft(edit self, barn: Int) {
-  proved require not @ledger.barns[barn].has_loft and @wagon_short_for_loft(barn) is none
+  proved require not @ledger.barns[barn].has_loft and can_fill_loft(barn, self)
+  claim @now == old @now
+  claim every wagon, round in old @rounds {
+    is_set_aside_for_loft(barn, @rounds[wagon].stops, round.stops)
+  }
 
   @ledger.add_loft(barn)
   for wagon in 0..@rounds.size { @rounds[wagon].set_aside_for_loft(barn) }

@@ -2,9 +2,10 @@
 import random { Rng }
 import shading { Vec2, vec2 }
 import ../rules/barn { BaleLife, Bales, Barn, Chill, wear_per_tick }
-import ../rules/books { Books, Shortage }
-import ../rules/ledger { Ledger, stack_capacity, wagon_capacity }
-import ../rules/trade { Delivery, Trade, unloaded_from }
+import ../rules/books { Books, Shortage, Year }
+import ../rules/ledger { Ledger, differ_only_at, stack_capacity, wagon_capacity }
+import ../rules/round { is_set_aside_for_loft }
+import ../rules/trade { Delivery, Trade, can_fill_loft, unloaded_from }
 import ./calendar { day_of, ticks_per_day, ticks_per_year }
 import ./dispatcher { Wagon }
 import ./district { District }
@@ -46,6 +47,15 @@ pub type Valley {
   claim @district.stacks.size == @trade.ledger.stacks.size <= 12
   claim @wagons.size == @trade.ledger.wagons.size == 3 * @district.stacks.size
   claim every number, wagon in @wagons { wagon.stack == number / 3 }
+  // No barn has two lofts, and only buying one changes which barns have them.
+  claim every number, barn in @trade.ledger.barns {
+    barn.capacity == @district.farms[number].capacity + (if barn.has_loft { 10 } else { 0 })
+  }
+  claim every method except [buy_loft] {
+    every number, barn in old @trade.ledger.barns {
+      @trade.ledger.barns[number].has_loft == barn.has_loft
+    }
+  }
   // All sales together are 4 for each bale used, and a year has forty days.
   claim @books.all_sales() == 4 * @trade.ledger.used
   claim @trade.now >= 0 and @books.this_year.number == @trade.now / (40 * 96) + 1
@@ -62,6 +72,7 @@ pub type Valley {
 pub fn Valley.new(seed: Int) -> Valley {
   claim result.district.stacks.size == 6
   claim result.books.purse == 4000 and result.books == Books()
+  claim every barn in result.trade.ledger.barns { not barn.has_loft }
 
   var rng = random.new(seed)
   district = District(edit rng)
@@ -153,6 +164,39 @@ pub fn Valley.buy_stack(edit self, wanted: Vec2) {
 
 // Pays for a loft on this barn and builds it, or fails with a `Refusal`.
 pub fn Valley.buy_loft(edit self, barn: Int) {
+  spec before = old @trade.ledger
+  spec was = before.barns[barn]
+  claim succeeds
+    == (not was.has_loft and old @books.purse >= 80 and can_fill_loft(barn, old @trade))
+  claim if fails { identical(self, old self) }
+  claim if succeeds {
+    @books.purse == old @books.purse - 80
+      and @books.this_year == Year { ..old @books.this_year, building: @books.this_year.building }
+      and @books.this_year.building == old @books.this_year.building + 80
+  }
+
+  // The loft comes empty, and the barn's forecast stays as it was, in any weather.
+  claim if succeeds {
+    spec now = @trade.ledger.barns[barn]
+    now.has_loft and now.capacity == was.capacity + 10 and now.bales == was.bales
+  }
+
+  claim every chill: Chill {
+    @trade.ledger.barns[barn].ticks_left(chill) == was.ticks_left(chill)
+  }
+
+  // No bale moves, and every stop keeps its place and its time.
+  claim differ_only_at(barn, @trade.ledger.barns, before.barns)
+  claim (@trade.ledger.stacks, @trade.ledger.wagons) == (before.stacks, before.wagons)
+  claim (@trade.ledger.used, @trade.ledger.baled) == (before.used, before.baled)
+  claim if succeeds {
+    every wagon, round in old @trade.rounds {
+      is_set_aside_for_loft(barn, @trade.rounds[wagon].stops, round.stops)
+    }
+  }
+
+  claim identical(self, Valley { ..old self, trade: @trade, books: @books })
+
   farm = @district.farms[barn].name
   if @trade.ledger.barns[barn].has_loft { fail Refusal.has_loft(farm) }
   if not @books.can_pay(loft_price) { fail Refusal.too_dear(loft_price) }
