@@ -47,7 +47,7 @@ Each valley's purse holds 4,000 pence as day 1 begins, and its first six stacks 
 - A loft is refused, in this order, if there's no barn there, if the barn has one already, if the purse
   can't pay, or if **a wagon is on its way to fill that urgent barn and hasn't 10 bales to spare**.
   The last isn't in the ticket. It keeps the rule that a wagon carries enough to fill each urgent barn
-  ahead of it, and the loft can be built once that wagon has called.
+  ahead of it. It's rare, and lasts at most until that wagon has called.
 - If that wagon does have 10 bales to spare, they're set aside at once, out of what its top-ups would
   have shared. A top-up that's booked already keeps the share that it had before its barn's loft.
 
@@ -104,10 +104,16 @@ booked. These are **proved**, whatever the player does:
   due home, and a barn costs 100 as its last bale goes, and no more while it stands empty. The best year
   is the finished one with most profit, and the earlier wins a tie.
 - **You pay for just what's built, at the price that's worked out for the page to show.** That's 1,000
-  for a stack. Nothing is built for free, exactly enough is enough, building never takes the purse below
-  zero, and a refusal leaves the valley as it was. That a lane's price is 2 a pace is only tested.
+  for a stack and 80 for a loft. Nothing is built for free, exactly enough is enough, building never takes
+  the purse below zero, and a refusal leaves the valley as it was. That a lane's price is 2 a pace is only
+  tested.
+- **No barn has two lofts.** A barn holds what it first did, or 10 more if it has a loft. A new valley has
+  none, and only buying one changes that. The loft comes empty, and leaves the forecast as it was in any
+  weather. Once a barn is picked, its loft is refused only for the reasons given above. Which barn is
+  picked is only tested.
 - **Money never moves a bale or changes a round.** Two valleys that differ only in their money still do
-  after a tick. Buying leaves every round as it was.
+  after a tick. Buying a lane or a stack leaves every round as it was. A loft moves no bale, and leaves
+  every stop with its place and its time. It only sets 10 more bales aside for an urgent stop at its barn.
 
 The proofs know nothing of distances, or of the page's buttons and keys. They would also hold if the
 dispatcher never proposed a stop, or the brush laid no snow. They say nothing of a call that panics:
@@ -120,6 +126,7 @@ is **only tested**:
   track runs through a barn.
 - That the twelve ticks are real driving, that barns which need a stop get one, and the dispatcher's
   other choices, below. Each is compared with rounds on a straight road, worked out by hand.
+- That a valley with no loft plays as it did before there were any, by the first valley's accounts.
 - That top-ups save over a third of the driving in the first valley.
 - The promise itself, which holds for a year in the first eight valleys if they're left alone. It
   is the merchant's aim, and isn't a rule: a long blizzard can empty barns, and then the page says so.
@@ -130,8 +137,8 @@ is **only tested**:
 - That the page shows the purse, the prices and the accounts as they're worked out, and when they're
   red. Which refusal comes first, the day on a barn's card, and the notice at a year's end.
 - The map, the weather, the tools, the cards, the panels and the picture. Page tests look in the
-  picture for fields, water, lanes, trees, barns, stacks, wagons, flying bales, wisps, their glow, snow,
-  sheep and the sight. Nothing tests the mist or the ice, and it has only run on a software GPU.
+  picture for fields, water, lanes, trees, barns, lofts, stacks, wagons, flying bales, wisps, their glow,
+  snow, sheep and the sight. Nothing tests the mist or the ice, and it has only run on a software GPU.
 
 ## Where the brief was silent
 
