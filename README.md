@@ -165,6 +165,8 @@ is **only tested**:
 - A pointer's sketch grows in steps of at least 6 paces, so a slow stroke can end that much short of the
   pointer. Only what's sketched is laid and paid for. If a key chooses another tool during a stroke or a
   press, its sketch or ring and its price stay up, since letting go still builds it.
+- The Loft tool's ring is red only for the purse, and there's none where there's no barn. Cards still
+  come up for wagons and stacks while it's chosen. A loft adds no sheep.
 - A press on the purse or the accounts doesn't reach the valley, so nothing is bought unseen beneath
   them. Their button comes after the toolbar for Tab. Accounts that are open stay open in a new valley.
 - Lanes, stacks and lofts can't be removed, and nothing is saved when the page is closed.
