@@ -78,15 +78,17 @@ booked. These are **proved**, whatever the player does:
 - **No delivery overfills a barn.** A barn takes as much of what it's offered as it has room for.
 - **A top-up never takes bales that an urgent barn on its round needs.** The wagon always carries
   enough to fill each urgent barn ahead of it from empty, and each is filled when its stop is due.
-  The top-ups share the rest, in proportion to the room that each barn had when it was booked.
+  The top-ups share the rest, in proportion to the room that each barn had when it was booked. A share
+  is rounded down, and may come to nothing.
 - **A top-up never takes time that an urgent barn on its round needs.** A barn that comes after a
   top-up has straw until its own stop, even if the hardest frost comes after the wagon has set out.
 - **A stop stays booked until it's due, and is then made.** A proposed stop is refused only if it's
   out of order, it or a later stop would be too late, or the wagon hasn't the bales for it.
 - **A top-up is for a barn that the wagon is passing.** The dispatcher books one only if it puts the
   timetable back by no more than its own stop and twelve ticks, and never while top-ups are off.
-- **A stop is urgent just if its barn would be empty within five days.** That forecast is exact if
-  the weather holds and no wagon comes. Between deliveries, a barn wears by the weather where it stands.
+- **A stop is booked as urgent just if its barn would be empty within five days.** That forecast is
+  exact if the weather holds and no wagon comes. Between deliveries, a barn uses straw at the rate for
+  the weather where it stands.
 - **Each fall of snow is kept for its five days,** however much more is brushed on. How cold it makes
   the barns is only tested.
 - **There are at most twelve stacks, with three wagons each.** A valley starts with six, which is
@@ -100,20 +102,22 @@ booked. These are **proved**, whatever the player does:
 - **Every penny is accounted for.** Year 1 opens with 4,000. A year's opening purse, plus sales, less
   wages, forfeits and building, is its closing purse, and the next year opens with that. All sales
   together are 4 for each bale used.
-- **Each tick goes into its own year's accounts,** and a year has forty days. A wagon costs 1 until it's
-  due home, and a barn costs 100 as its last bale goes, and no more while it stands empty. The best year
-  is the finished one with most profit, and the earlier wins a tie.
+- **Each tick goes into its own year's accounts,** and a year has forty days. A wagon costs 1 a tick
+  until it's due home. A barn costs 100 as its last bale goes, and no more while it stands empty. The
+  best year is the finished one with most profit, and the earlier wins a tie.
 - **You pay for just what's built, at the price that's worked out for the page to show.** That's 1,000
   for a stack and 80 for a loft. Nothing is built for free, exactly enough is enough, building never takes
-  the purse below zero, and a refusal leaves the valley as it was. That a lane's price is 2 a pace is only
-  tested.
+  the purse below zero, and a refusal leaves the valley as it was. Paying for a stack or a loft always
+  gets you one. **For a lane, only the payment is proved.** That it's 2 a pace, and that the lane is then
+  laid, are only tested, and a very short one can be paid for and not laid (see REVIEWS.md).
 - **No barn has two lofts.** A barn holds what it first did, or 10 more if it has a loft. A new valley has
   none, and only buying one changes that. The loft comes empty, and leaves the forecast as it was in any
   weather. Once a barn is picked, its loft is refused only for the reasons given above. Which barn is
   picked is only tested.
-- **Money never moves a bale or changes a round.** Two valleys that differ only in their money still do
-  after a tick. Buying a lane or a stack leaves every round as it was. A loft moves no bale, and leaves
-  every stop with its place and its time. It only sets 10 more bales aside for an urgent stop at its barn.
+- **Money never moves a bale or changes a round.** The trade runs the same however much is in the purse.
+  Buying a lane or a stack leaves every booked stop as it was. A loft moves no bale, and leaves every stop
+  with its place and its time. But if its barn has an urgent stop booked, 10 more bales are set aside for
+  that, so the wagon's top-ups have 10 fewer to share.
 
 The proofs know nothing of distances, or of the page's buttons and keys. They would also hold if the
 dispatcher never proposed a stop, or the brush laid no snow. They say nothing of a call that panics:
