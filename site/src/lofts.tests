@@ -13,7 +13,7 @@ const birchwick = vec2(583, 476)
 const coldbank = vec2(1013, 508)
 const fernridge = vec2(606, 447)
 
-fn card(tab: BrowserTab) -> List<Text> {
+pub fn card(tab: BrowserTab) -> List<Text> {
   wait(500ms)
   tab.texts(css(".details :is(h2, p)"))
 }
@@ -163,14 +163,15 @@ test "a press keeps its price if a key chooses another tool, by the mouse or by 
 
 // ## On a phone
 
-fn phone_with_loft_chosen() -> Viewer {
+// Opens the page on a touch screen of 360 by 640, pauses it and chooses a tool.
+pub fn phone_with(tool: Str) -> Viewer {
   tab = open_blank_tab()
   tab.add_touch_screen()
   tab.add_gpu()
   tab.resize(360, 640)
   tab.set_gpu_drawing(false)
   tab.visit("/")
-  for label in ["Pause", "Loft"] { tab.tap(label) }
+  for label in ["Pause", tool] { tab.tap(label) }
   tab.set_frame_rate(4)
   Viewer { tab, world: World(1), camera: Camera.filling(vec2(360, 640)) }
 }
@@ -195,7 +196,7 @@ fn card_of(name: Str, edit viewer: Viewer) -> List<Text> {
 
 test "a pinch builds no loft" {
   set_time_limit(5m)
-  var viewer = phone_with_loft_chosen()
+  var viewer = phone_with("Loft")
   for finger in 1..=2 {
     viewer.pinch_and_return(vec2(800, 530), lifted_first: finger)
   }
@@ -205,7 +206,7 @@ test "a pinch builds no loft" {
 
 test "a tap builds a loft, and a new valley has none" {
   set_time_limit(5m)
-  var viewer = phone_with_loft_chosen()
+  var viewer = phone_with("Loft")
   tab = viewer.tab
   tab.finger_down(css("canvas"), 180.0, 320.0)
   tab.finger_up()
