@@ -1,8 +1,12 @@
 // Fingers that don't keep still, on a phone.
+import random { Rng }
 import shading { Vec2, vec2 }
 import test_tabs { BrowserTab, css }
+import ./controls { outcome }
+import ./hand { Tool }
 import ./lofts { card, phone_with }
-import ./purse { money }
+import ./purse { money, toasts }
+import ./session { Session }
 
 with test_tabs
 
@@ -36,4 +40,64 @@ test "a finger that drifts builds its stack where a still tap would" {
   tab.finger_up()
   expect card_at(vec2(187, 253), tab).first() == "Stack 7"
   expect money(tab)[0] == "2,140 pence"
+}
+
+// A pixel that's at most this far from another, both across and down.
+fn pixel_near(pixel: Vec2, most: Int, edit rng: Rng) -> Vec2 {
+  pixel + vec2(F32(rng.between(-most, most)), F32(rng.between(-most, most)))
+}
+
+// The twin has a mouse, which clicks where each finger ends up. A key may choose Cold meanwhile.
+test "however a finger wanders, its stack or loft is built at the ring" (seed: u8) {
+  set_time_limit(5m)
+  var rng = random.new(Int(seed)), twin = Session(1, vec2(360, 640), true)
+  tab = phone_with("Loft").tab
+  for tool in List.filled(10, Tool.loft) + [:stack, :stack] {
+    (start, most) = (pixel_near(vec2(180, 290), 110, edit rng), rng.between(1, 9))
+    bend = pixel_near(start, most, edit rng)
+    end = pixel_near(bend, most, edit rng)
+    twin.make(:point(end))
+    ring = copy twin.guides(tool).last() else continue
+    twin.make(:press(end, tool))
+    twin.make(:release) catch _ { continue }
+
+    tab.press(if tool == :loft { "5" } else { "3" })
+    land(tab, start)
+    for pixel in [bend, end] {
+      slide(tab, pixel)
+      if rng.below(4) == 0 { tab.press("4") }
+    }
+
+    tab.finger_up()
+
+    built = twin.camera.pixel_of(ring.from)
+    twin.make(:point(built))
+    expect card_at(built, tab) == twin.card().map(shown => [shown.title] + shown.lines)
+    expect money(tab)[0] == "{twin.world.valley.books.purse.with_commas()} pence"
+  }
+}
+
+fn after_snow(start: Vec2, end: Vec2) -> List<Text> {
+  viewer = phone_with("Cold")
+  land(viewer.tab, start)
+  slide(viewer.tab, end)
+  viewer.tab.finger_up()
+  outcome(viewer)
+}
+
+test "a finger that drifts brings snow where a still tap would" {
+  set_time_limit(5m)
+  (start, end) = (vec2(141, 248), vec2(149, 248))
+  after_tap = after_snow(end, end)
+  expect after_snow(start, start) != after_tap and after_snow(start, end) == after_tap
+}
+
+test "a finger that only drifts sketches no lane, and so pays for none" {
+  set_time_limit(5m)
+  tab = phone_with("Lane").tab
+  land(tab, vec2(141, 248))
+  slide(tab, vec2(149, 248))
+  expect money(tab) == ["3,140 pence"]
+  tab.finger_up()
+  expect money(tab) == ["3,140 pence"] and toasts(tab) == []
 }
