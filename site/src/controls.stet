@@ -19,13 +19,16 @@ var is_using_tool = false
 var waiting: List<Gesture> = []
 
 // A finger's press is held back until it slides or lifts, since it may be the start of a pinch.
-var held_back: Gesture? = none
+// Meanwhile it may drift, and `aim` is the pixel that the tool's ring has followed it to.
+data HeldBack { tool: Tool, landed: Vec2, aim: Vec2 }
+
+var held_back: HeldBack? = none
 
 pub fn choose(choice: Tool) {
   if choice != @tool { @waiting.push(:drop_lane_start) }
 
   // A finger that's down will still build with the old tool, so the hand has to keep its price up.
-  if @held_back is some(:press(_, :stack | :loft)) { confirm_press() }
+  if @held_back?.tool is some(:stack | :loft) { confirm_press() }
   @tool = choice
 }
 
@@ -45,12 +48,13 @@ pub fn press(event: PointerEvent) {
   @is_using_tool = @pointers.count() == 1 and event.button == 0
   if not @is_using_tool { return leave() }
 
-  @held_back = :press(pixel_of(event), @tool)
-  if event.touch { @waiting.push(:point(pixel_of(event))) } else { confirm_press() }
+  pixel = pixel_of(event)
+  @held_back = HeldBack { tool: @tool, landed: pixel, aim: pixel }
+  if event.touch { @waiting.push(:point(pixel)) } else { confirm_press() }
 }
 
 fn confirm_press() {
-  if @held_back.take() is some(gesture) { @waiting.push(gesture) }
+  if @held_back.take() is some(held) { @waiting.push(:press(held.aim, held.tool)) }
 }
 
 pub fn move(event: PointerEvent) {
@@ -60,9 +64,11 @@ pub fn move(event: PointerEvent) {
       return leave()
     }
 
-    confirm_press()
+    // It's a stroke after all, and that starts where the finger landed.
+    if @held_back.take() is some(held) { @waiting.push(:press(held.landed, held.tool)) }
   }
 
+  if edit @held_back is some(held) { held.aim = pixel_of(event) }
   @waiting.push(:point(pixel_of(event)))
 }
 

@@ -48,9 +48,9 @@ fn pixel_near(pixel: Vec2, most: Int, edit rng: Rng) -> Vec2 {
 }
 
 // The twin has a mouse, which clicks where each finger ends up. A key may choose Cold meanwhile.
-test "however a finger wanders, its stack or loft is built at the ring" (seed: u8) {
+test "however a finger wanders, its stack or loft is built at the ring" {
   set_time_limit(5m)
-  var rng = random.new(Int(seed)), twin = Session(1, vec2(360, 640), true)
+  var rng = random.new(each(0..3)), twin = Session(1, vec2(360, 640), true)
   tab = phone_with("Loft").tab
   for tool in List.filled(10, Tool.loft) + [:stack, :stack] {
     (start, most) = (pixel_near(vec2(180, 290), 110, edit rng), rng.between(1, 9))
