@@ -93,7 +93,8 @@ pub fn Hand.make(edit self, gesture: Gesture, edit valley: Valley, edit camera: 
   @keep_working(edit valley, camera)
 }
 
-// Either nothing was built or paid, or the quote's price was paid from a purse that had enough.
+// Either nothing was built or paid, or the quote's price was paid from a purse that had enough, and
+// what it was for was built.
 spec fn is_as_quoted(quote: Quote?, before: Valley, after: Valley) -> Bool {
   (was, now) = (before.district, after.district)
   if identical(after.books, before.books) {
@@ -102,6 +103,7 @@ spec fn is_as_quoted(quote: Quote?, before: Valley, after: Valley) -> Bool {
     quote is some(shown)
       and not shown.is_too_dear
       and after.books.purse == before.books.purse - shown.price >= 0
+      and (shown.tool != :lane or now.lanes.stretches.size > was.lanes.stretches.size)
       and now.stacks.size == was.stacks.size + (if shown.tool == :stack { 1 } else { 0 })
       and lofts(after) == lofts(before) + (if shown.tool == :loft { 1 } else { 0 })
   }

@@ -136,6 +136,10 @@ pub fn Valley.buy_lane(edit self, points: [Vec2]) {
   claim if succeeds { @books.purse == old @books.purse - price }
   claim if succeeds and price > 0 { District.lay_lane(points: points) called }
 
+  // The player never pays and gets no more lane.
+  claim @books.purse == old @books.purse
+    or @district.lanes.stretches.size > old @district.lanes.stretches.size
+
   cost = lane_price(points)
   if cost == 0 { return }
   pay(edit @books, cost)
