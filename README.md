@@ -31,8 +31,11 @@ Each valley's purse holds 4,000 pence as day 1 begins, and its first six stacks 
   and forfeits can take the purse below zero. It's then red, and the trade goes on. Cold is free.
 - **Building** is paid for at once. The price shows beforehand, and is red, with its ring or sketch,
   while the purse can't pay. Nothing is then built. A stack with no room, or a thirteenth, is refused
-  for that first. A lane's price goes by its whole sketch, to the nearest penny, and a sketch that's
-  dropped or too short to lay costs nothing.
+  for that first.
+- **A lane's price** goes by its whole sketch, to the nearest penny, even if only a part of it is new. A
+  sketch that would add no lane is refused, ahead of the purse's refusal: it's too short, or only runs
+  over or close beside a lane that's there. A click, a sketch under 6 paces or one that's dropped does
+  nothing, and says nothing.
 - **Accounts**, beside the purse, opens this year's and last year's figures, and the best finished
   year. The earlier wins a tie. A year is forty days, and the page gives its profit as it ends.
   **Profit** is sales less wages and forfeits, and leaves building out.
@@ -108,8 +111,8 @@ booked. These are **proved**, whatever the player does:
 - **You pay for just what's built, at the price that's worked out for the page to show.** That's 1,000
   for a stack and 80 for a loft. Nothing is built for free, exactly enough is enough, building never takes
   the purse below zero, and a refusal leaves the valley as it was. Paying for a stack or a loft always
-  gets you one. **For a lane, only the payment is proved.** That it's 2 a pace, and that the lane is then
-  laid, are only tested, and a very short one can be paid for and not laid (see REVIEWS.md).
+  gets you one, and paying for a lane always adds some lane. A sketch is refused only if laying it would
+  add none, or the purse can't pay. That a lane is 2 a pace, and follows its sketch, is only tested.
 - **No barn has two lofts.** A barn holds what it first did, or 10 more if it has a loft. A new valley has
   none, and only buying one changes that. The loft comes empty, and leaves the forecast as it was in any
   weather. Once a barn is picked, its loft is refused only for the reasons given above. Which barn is

@@ -83,8 +83,8 @@ test "Loft picks each barn that Look does, and sees past wagons and stacks" {
 
 test "a lane costs 2 for each pace along its sketch, and only the total is rounded" {
   var gestures: List<Gesture> = [:press(pixel(500, 600), :lane)]
-  for k in 1..=10 { gestures.push(:point(pixel(500 + F32(k % 2) * 10.2, 600))) }
-  expect after(gestures + [:release]).books.purse == 4000 - 204
+  for k in 1..=10 { gestures.push(:point(pixel(500 + F32(k % 2) * 20.2, 600))) }
+  expect after(gestures + [:release]).books.purse == 4000 - 404
   expect after(gestures + [:leave, :release]).books.purse == 4000
 }
 

@@ -63,8 +63,7 @@ test "the mouse and a finger pay what the keys do" {
   viewer.tab.pointer_up()
   expect money(viewer.tab) == ["2,688 pence"]
 
-  // It costs as much to go over the same lane again.
-  (from, to) = (viewer.camera.pixel_of(vec2(634, 530)), viewer.camera.pixel_of(vec2(634, 756)))
+  (from, to) = (viewer.camera.pixel_of(vec2(560, 530)), viewer.camera.pixel_of(vec2(560, 756)))
   viewer.tab.finger_down(css("canvas"), F64(from.x), F64(from.y))
   viewer.tab.finger_move(css("canvas"), F64(to.x), F64(to.y))
   expect money(viewer.tab) == ["2,688 pence", "This lane costs 452"]

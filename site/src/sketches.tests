@@ -18,7 +18,7 @@ test "a lane of 10 paces is refused, and leaves room for a stack" {
   viewer.press("3")
   click(viewer, vec2(634, 530))
   for way in [vec2(1, 0), vec2(0, 1), vec2(-1, 0), vec2(0, -1)] {
-    viewer.point_at(vec2(634, 530) + way * 20)
+    viewer.point_at(vec2(634, 530) + way * 10)
     expect card(viewer.tab).first() == "Stack 7"
   }
 }

@@ -67,7 +67,8 @@ test "without top-ups, barns run out, their cards keep count, and the year makes
   run_to_day(22, edit valley)
   expect valley.books.purse == -274
   expect valley.buy_stack(vec2(560, 400)) fails Refusal.too_dear(1000)
-  expect valley.buy_lane([vec2(634, 530), vec2(634, 536)]) fails Refusal.too_dear(12)
+  expect valley.buy_lane([vec2(634, 530), vec2(634, 536)]) fails Refusal.no_lane
+  expect valley.buy_lane([vec2(634, 530), vec2(634, 550)]) fails Refusal.too_dear(40)
   valley.buy_lane([vec2(634, 530)])
 
   run_to_day(41, edit valley)
@@ -133,6 +134,21 @@ test "exactly enough is enough, and a refusal changes nothing" {
 
   valley.buy_lane([vec2(634, 530), vec2(634, 600)])
   expect valley.books.purse == 0 and valley.district.lanes != before.district.lanes
+}
+
+test "a lane that's too short to lay is refused, and a stack can then stand just there" {
+  var valley = on_day_two()
+  expect valley.buy_lane([vec2(634, 530), vec2(644, 530)]) fails Refusal.no_lane
+  valley.buy_stack(vec2(634, 530))
+  expect valley.district.stacks[6] == vec2(634, 530) and valley.books.purse == 2140
+}
+
+test "going over any stretch of the valley's own lanes is refused" {
+  set_time_limit(120s)
+  var valley = on_day_two()
+  for stretch in copy valley.district.lanes.stretches {
+    expect valley.buy_lane([stretch.from, stretch.to]) fails Refusal.no_lane
+  }
 }
 
 // ## Lofts

@@ -38,6 +38,14 @@ pub fn Lanes.lay(edit self, points: [Vec2]) {
   @join(last, finish)
 }
 
+// Whether laying along these points would add any stretch. It wouldn't if they never leave one
+// junction's reach, or only follow a lane that's there.
+pub fn Lanes.would_grow(self, points: [Vec2]) -> Bool {
+  var trial = copy self
+  trial.lay(points)
+  trial.stretches.size > @stretches.size
+}
+
 // The nearest junction within reach, or else a new one.
 pub fn Lanes.junction_at(edit self, at: Vec2) -> Int { @junction_near(at, reach) else @add(at) }
 

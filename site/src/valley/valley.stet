@@ -114,6 +114,7 @@ pub fn Valley.bring_cold(edit self, at: Vec2) { @weather.bring_cold(at) }
 pub type Refusal =
   | no_room
   | too_many_stacks
+  | no_lane
   | no_barn
   | has_loft(farm: Text)
   | too_dear(price: Int)
@@ -131,7 +132,8 @@ pub fn lane_price(points: [Vec2]) -> Size {
 // Pays for a lane along these points and lays it, or fails with a `Refusal`.
 pub fn Valley.buy_lane(edit self, points: [Vec2]) {
   spec price = lane_price(points)
-  claim fails == (price > 0 and price > old @books.purse)
+  spec adds_lane = old @district.lanes.would_grow(points)
+  claim fails == (price > 0 and (not adds_lane or price > old @books.purse))
   claim if fails or price == 0 { identical(self, old self) }
   claim if succeeds { @books.purse == old @books.purse - price }
   claim if succeeds and price > 0 { District.lay_lane(points: points) called }
@@ -142,6 +144,7 @@ pub fn Valley.buy_lane(edit self, points: [Vec2]) {
 
   cost = lane_price(points)
   if cost == 0 { return }
+  if not @district.lanes.would_grow(points) { fail Refusal.no_lane }
   pay(edit @books, cost)
   @lay_lane(points)
 }
