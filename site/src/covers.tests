@@ -1,7 +1,10 @@
 // Nothing is built through the panels that cover the valley.
-import shading { vec2 }
-import test_tabs { css }
+import random
+import shading { Vec2, vec2 }
+import test_tabs { BoundingBox, BrowserTab, css, wait }
+import ./lofts { phone_with }
 import ./purse { click, money, paused, toasts }
+import ./viewer { Viewer }
 
 with test_tabs
 
@@ -42,4 +45,83 @@ test "Enter builds nothing while the accounts hide the sight, and builds once th
   tab.click("Accounts")
   tab.press_in(css("canvas"), "enter")
   expect money(tab)[0] == "2,140 pence" and toasts(tab) == [in_the_way]
+}
+
+// Anything that's bought or refused changes this.
+fn answers(tab: BrowserTab) -> List<Text> { money(tab)[..1] + toasts(tab) }
+
+// There's no barn here, and no panel covers it.
+const field = vec2(560, 640)
+
+fn slide_from_field(viewer: Viewer, x: F64, y: F64, is_finger: Bool) {
+  (tab, start) = (viewer.tab, viewer.camera.pixel_of(field))
+  if is_finger {
+    tab.finger_down(css("canvas"), F64(start.x), F64(start.y))
+    tab.finger_move(css("canvas"), x, y)
+    tab.finger_up()
+  } else {
+    viewer.point_at(field)
+    tab.pointer_down()
+    tab.point_at(css("canvas"), x, y)
+    tab.pointer_up()
+  }
+}
+
+// Lets any old toasts go, and brings up this many.
+fn show_toasts(count: Int, viewer: Viewer) {
+  wait(6s)
+  viewer.tab.press("5")
+  for _ in 0..count { click(viewer, field) }
+  wait(500ms)
+  expect toasts(viewer.tab).size == count
+}
+
+test "a tool does nothing if it's let go anywhere on a panel that stops a press, but works beside it" {
+  set_time_limit(10m)
+  is_phone = each(false, true)
+  viewer = if is_phone { phone_with("Loft") } else { paused() }
+  tab = viewer.tab
+  var rng = random.new(Int(is_phone))
+  tab.click("Accounts")
+  for panel in [".purse", ".accounts", ".toolbar", ".toast"] {
+    show_toasts(if panel == ".toast" { 2 } else { 0 }, viewer)
+    (before, boxes) = (answers(tab), tab.bounding_boxes(css(panel)))
+    for k, key in ["2", "3", "5"] {
+      box = boxes[k % boxes.size]
+      tab.press(key)
+      (x, y) = (box.x + box.width * rng.float(), box.y + box.height * rng.float())
+      slide_from_field(viewer, x, y, rng.below(2) == 0)
+      expect answers(tab) == before
+    }
+
+    slide_from_field(viewer, boxes[0].x - 2, boxes[0].y + 20, is_phone)
+    expect answers(tab) != before
+  }
+}
+
+test "in any window, Enter is refused just if it would build and the accounts cover the middle" {
+  set_time_limit(10m)
+  var viewer = paused(), rng = random.new(1), times_hidden = 0
+  tab = viewer.tab
+  tab.click("Accounts")
+  tab.focus(css("canvas"))
+  for k in 0..15 {
+    (width, height) = (rng.between(320, 1000), rng.between(320, 640))
+    tab.resize(width, height)
+    wait(6s)
+    middle = BoundingBox { x: F64(width) / 2, y: F64(height) / 2, width: 0.01, height: 0.01 }
+    (is_hidden, before) = (tab.bounding_box(css(".accounts")).overlaps(middle), answers(tab))
+    if is_hidden { times_hidden += 1 }
+
+    viewer.press("1 enter 4 enter")
+    expect answers(tab) == before
+    viewer.press(["2 enter left enter right", "3 enter", "5 enter"][k % 3])
+    after = answers(tab)
+    expect after != before and after.has(in_the_way) == is_hidden
+    if is_hidden {
+      expect after[0] == before[0] and after[1..].all(text => text == in_the_way)
+    }
+  }
+
+  expect 3 <= times_hidden <= 12
 }
