@@ -62,6 +62,8 @@ Each valley's purse holds 4,000 pence as day 1 begins, and its first six stacks 
 - The **arrows** move the view by a tenth of the window, or by 6 pixels with Shift. + and - zoom.
 - **Enter** uses the tool at the sight, as a click would, even in a pause or if that same press brings
   the sight up. Holding it down counts once.
+- While the accounts cover the sight's middle, Enter with Lane, Stack or Loft does nothing, and the page
+  says that they're in the way. Look and Cold build nothing, and still work there.
 - With **Lane**, the first Enter fixes the start on the map, and the second lays a straight lane from
   there to the sight. As with the mouse, ends that are under 6 paces apart lay nothing. Escape drops
   the sketch, and so does another tool, a new valley, or anything that makes the sight go.
@@ -175,8 +177,9 @@ is **only tested**:
   press, its sketch or ring and its price stay up, since letting go still builds it.
 - The Loft tool's ring is red only for the purse, and there's none where there's no barn. Cards still
   come up for wagons and stacks while it's chosen. A loft adds no sheep.
-- A press on the purse or the accounts doesn't reach the valley, so nothing is bought unseen beneath
-  them. Their button comes after the toolbar for Tab. Accounts that are open stay open in a new valley.
+- A press on the purse, the accounts, the toolbar or a toast doesn't reach the valley. Letting go over
+  one of them drops the press or the sketch, without a message.
+- The accounts' button comes after the toolbar for Tab. Accounts that are open stay open in a new valley.
 - Lanes, stacks and lofts can't be removed, and nothing is saved when the page is closed.
 
 ## The code

@@ -1,5 +1,7 @@
 // What the player has chosen, and the gestures that are waiting for the next frame.
+import browser
 import shading { Vec2, vec2 }
+import widgets/toasts
 import extra/gestures { Motion, Pointers }
 import ./hand { Gesture, Tool }
 
@@ -72,11 +74,24 @@ pub fn move(event: PointerEvent) {
   @waiting.push(:point(pixel_of(event)))
 }
 
+// The valley hears of a pointer that it has captured even over a panel, which would hide the work.
 pub fn lift(event: PointerEvent) {
+  if is_under(".purse, .accounts, .toolbar, .toast", event.client_x, event.client_y) {
+    return cancel(event)
+  }
+
   is_tap = @pointers.lift(event)
   confirm_press()
   if is_tap and @tool == :look { @waiting.push(:pin(pixel_of(event))) }
   @waiting.push(:release)
+}
+
+// Whether this pixel of the window is in any element that matches the selector.
+fn is_under(selector: Str, x: F64, y: F64) -> Bool {
+  document.query_selector_all(selector).any(panel => {
+    box = panel.get_bounding_client_rect()
+    box.left <= x <= box.right and box.top <= y <= box.bottom
+  })
 }
 
 pub fn cancel(event: PointerEvent) {
@@ -107,7 +122,7 @@ fn is_shortcut(event: KeyEvent) -> Bool { event.ctrl or event.alt or event.meta 
 // Enter uses the tool, and Escape drops a lane that it began. The other keys move or zoom the view.
 pub fn press_key(event: KeyEvent) {
   if is_shortcut(event) { return }
-  if event.key == "Enter" and not event.repeat { unless_pressed(:use_at_sight(@tool)) }
+  if event.key == "Enter" and not event.repeat and @pointers.count() == 0 { use_at_sight() }
   if event.key == "Escape" { @waiting.push(:drop_lane_start) }
   if way_of_arrow(event.key) is some(way) {
     unless_pressed(:show_sight)
@@ -119,6 +134,16 @@ pub fn press_key(event: KeyEvent) {
 
   (width, height) = Window.size()
   if gestures.key(event, F64(width), F64(height)) is some(motion) { move_view(motion) }
+}
+
+fn use_at_sight() {
+  (width, height) = Window.size()
+  if @tool.builds() and is_under(".accounts", F64(width) / 2, F64(height) / 2) {
+    toasts.show("The accounts are in the way.")
+    @waiting.push(:show_sight)
+  } else {
+    @waiting.push(:use_at_sight(@tool))
+  }
 }
 
 // Tab comes up in the element that it has led to. A focus event wouldn't do, since a click, a touch

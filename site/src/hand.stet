@@ -8,6 +8,8 @@ import ./valley/valley { Refusal, Valley, lane_price, loft_price, stack_price }
 
 pub type Tool = look | lane | stack | cold | loft
 
+pub fn Tool.builds(self) -> Bool { self is :lane | :stack | :loft }
+
 // Each Vec2 is a pixel of the window.
 pub type Gesture =
   | point(Vec2)
@@ -139,7 +141,7 @@ pub fn Hand.sketched_lane(self, camera: Camera) -> List<Vec2> {
 // A lane, a stack or a loft that's being pressed down is built when it's let go, so that stays the
 // tool whose price and marks are shown, even if a key has chosen another.
 pub fn Hand.shown_tool(self, chosen: Tool) -> Tool {
-  if @held is some(held) and held is :lane | :stack | :loft { held } else { chosen }
+  if @held is some(held) and held.builds() { held } else { chosen }
 }
 
 // The price of what a tool is about to build.
