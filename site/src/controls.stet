@@ -1,8 +1,8 @@
 // What the player has chosen, and the gestures that are waiting for the next frame.
 import browser
 import shading { Vec2, vec2 }
-import widgets/toasts
 import extra/gestures { Motion, Pointers }
+import widgets/toasts
 import ./hand { Gesture, Tool }
 
 // With Shift, an arrow moves the view by this many pixels.

@@ -1,4 +1,4 @@
-// Fingers that don't keep still, on a phone.
+// Fingers that drift or pinch, on a phone.
 import random { Rng }
 import shading { Vec2, vec2 }
 import test_tabs { BrowserTab, css }
@@ -100,4 +100,33 @@ test "a finger that only drifts sketches no lane, and so pays for none" {
   expect money(tab) == ["3,140 pence"]
   tab.finger_up()
   expect money(tab) == ["3,140 pence"] and toasts(tab) == []
+}
+
+// ## Pinches
+
+// Puts a finger on a panel, at this pixel of the window.
+fn land_on(panel: Str, pixel: Vec2, finger: Int, tab: BrowserTab) {
+  box = tab.bounding_box(css(panel))
+  tab.finger_down(css(panel), F64(pixel.x) - box.x, F64(pixel.y) - box.y, finger: finger)
+}
+
+test "a pinch with one finger on the purse buys no stack, and a tap then does" {
+  set_time_limit(5m)
+  tab = phone_with("Stack").tab
+  for (is_purse_first, lifted_first) in [(true, 1), (true, 2), (false, 1), (false, 2)] {
+    // The second pinch brings the view back, if the first has moved it.
+    for (from, to) in [(vec2(200, 380), vec2(200, 420)), (vec2(200, 420), vec2(200, 380))] {
+      if is_purse_first { land_on(".purse", vec2(60, 105), 2, tab) }
+      land(tab, from)
+      if not is_purse_first { land_on(".purse", vec2(60, 105), 2, tab) }
+      slide(tab, to)
+      tab.finger_up(finger: lifted_first)
+      tab.finger_up(finger: 3 - lifted_first)
+      expect money(tab)[0] == "3,140 pence" and toasts(tab) == []
+    }
+  }
+
+  land(tab, vec2(149, 248))
+  tab.finger_up()
+  expect money(tab)[0] == "2,140 pence" and card_at(vec2(187, 253), tab).first() == "Stack 7"
 }
