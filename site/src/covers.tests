@@ -48,7 +48,7 @@ test "Enter builds nothing while the accounts hide the sight, and builds once th
 }
 
 // Anything that's bought or refused changes this.
-fn answers(tab: BrowserTab) -> List<Text> { money(tab)[..1] + toasts(tab) }
+pub fn answers(tab: BrowserTab) -> List<Text> { money(tab)[..1] + toasts(tab) }
 
 // There's no barn here, and no panel covers it.
 const field = vec2(560, 640)

@@ -1,8 +1,9 @@
 // Fingers that drift or pinch, on a phone.
 import random { Rng }
 import shading { Vec2, vec2 }
-import test_tabs { BrowserTab, css }
+import test_tabs { BrowserTab, css, wait }
 import ./controls { outcome }
+import ./covers { answers }
 import ./hand { Tool }
 import ./lofts { card, phone_with }
 import ./purse { money, toasts }
@@ -129,4 +130,51 @@ test "a pinch with one finger on the purse buys no stack, and a tap then does" {
   land(tab, vec2(149, 248))
   tab.finger_up()
   expect money(tab)[0] == "2,140 pence" and card_at(vec2(187, 253), tab).first() == "Stack 7"
+}
+
+// Finger 1 is on the valley, and finger 2 on the panel. Either may slide whenever it's down.
+fn pinch_at_random(panel: Str, tab: BrowserTab, edit rng: Rng) {
+  box = copy tab.bounding_boxes(css(panel))[0]
+  spots = [vec2(290, 350), vec2(F32(box.x + box.width / 3), F32(box.y + box.height / 2))]
+  var landings = [1, 2], liftings = [1, 2], down = List<Int>()
+  rng.shuffle(edit landings)
+  rng.shuffle(edit liftings)
+  for finger in [landings[0], landings[1], liftings[0], liftings[1]] {
+    if down.has(finger) {
+      tab.finger_up(finger: finger)
+      down.retain(other => other != finger)
+    } else {
+      if finger == 1 { land(tab, spots[0]) } else { land_on(panel, spots[1], 2, tab) }
+      down.push(finger)
+    }
+
+    for sliding in down {
+      if rng.below(3) > 0 { continue }
+      to = pixel_near(spots[sliding - 1], 30, edit rng)
+      tab.finger_move(css("canvas"), F64(to.x), F64(to.y), finger: sliding)
+    }
+  }
+}
+
+test "two fingers build nothing, wherever the second is and however they land, slide and lift" {
+  set_time_limit(10m)
+  tab = phone_with("Loft").tab
+  var rng = random.new(each(0..2))
+  tab.tap("Accounts")
+  for panel in ["canvas", ".purse", ".accounts", ".toolbar", ".toast"] {
+    for key in ["2", "3", "5"] {
+      // One finger still works after the last pinch. At least the second tap brings up a toast.
+      wait(6s)
+      tab.press("5")
+      for _ in 0..2 {
+        land(tab, vec2(290, 350))
+        tab.finger_up()
+      }
+
+      before = answers(tab)
+      tab.press(key)
+      pinch_at_random(panel, tab, edit rng)
+      expect before.size > 1 and answers(tab) == before
+    }
+  }
 }
