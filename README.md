@@ -167,8 +167,10 @@ is **only tested**:
   for the least time are chosen first, until all the leftovers are wished for.
 - The fields send each stack a bale every quarter of an hour, until it's full. Those are the only new
   bales, apart from the 450 that a new stack starts with. Wisps don't count as any part of a bale.
-- A finger uses the tool once it slides or lifts, so a pinch only moves the view. One that only drifts
-  counts as a tap where it ends up, so its stack, loft or snow goes where the ring is as it lifts.
+- A finger uses the tool once it slides or lifts. One that only drifts counts as a tap where it ends up,
+  so its stack, loft or snow goes where the ring is as it lifts.
+- Once two fingers are down together, anywhere on the page, neither uses the tool. Those that are on the
+  valley move the view.
 - The player's lanes go wherever they're drawn, also through barns and stacks.
 - A day's last quarter of an hour belongs to that day, for the accounts and for the day on which a
   barn ran out, though the page first shows its result as the next day begins.

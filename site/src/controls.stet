@@ -55,6 +55,17 @@ pub fn press(event: PointerEvent) {
   if event.touch { @waiting.push(:point(pixel)) } else { confirm_press() }
 }
 
+// The valley never hears of a finger that lands on a panel, so this listens to the whole page. A
+// finger's touchstart comes after its pointerdown, while its press is still held back.
+pub fn watch_for_pinches() {
+  document.on_touchstart(event => if event.touches.size > 1 { stop_using_tool() }, capture: true)
+}
+
+fn stop_using_tool() {
+  @is_using_tool = false
+  leave()
+}
+
 fn confirm_press() {
   if @held_back.take() is some(held) { @waiting.push(:press(held.aim, held.tool)) }
 }

@@ -134,7 +134,7 @@ test "a pinch with one finger on the purse buys no stack, and a tap then does" {
 
 // Finger 1 is on the valley, and finger 2 on the panel. Either may slide whenever it's down.
 fn pinch_at_random(panel: Str, tab: BrowserTab, edit rng: Rng) {
-  box = copy tab.bounding_boxes(css(panel))[0]
+  box = tab.bounding_box(css(panel))
   spots = [vec2(290, 350), vec2(F32(box.x + box.width / 3), F32(box.y + box.height / 2))]
   var landings = [1, 2], liftings = [1, 2], down = List<Int>()
   rng.shuffle(edit landings)
@@ -161,7 +161,7 @@ test "two fingers build nothing, wherever the second is and however they land, s
   tab = phone_with("Loft").tab
   var rng = random.new(each(0..2))
   tab.tap("Accounts")
-  for panel in ["canvas", ".purse", ".accounts", ".toolbar", ".toast"] {
+  for panel in ["canvas", ".purse", ".accounts", ".toolbar", ".toast:first-child"] {
     for key in ["2", "3", "5"] {
       // One finger still works after the last pinch. At least the second tap brings up a toast.
       wait(6s)
