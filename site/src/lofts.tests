@@ -136,6 +136,18 @@ test "the page says so if the wagon on its way couldn't fill a loft" {
   expect money(viewer.tab) == before and not card(viewer.tab).has("It has a loft.")
 }
 
+test "the page says the same if the loft would leave a top-up with nothing" {
+  set_time_limit(5m)
+  var viewer = paused()
+  viewer.press("5 h")
+  wait(23s)
+  viewer.press("p")
+  expect answer_to_click(viewer, vec2(199, 366)) == [
+    "Punch's wagon is on its way to Withycombe barn, with too few bales to fill a loft too. Try again once it has called.",
+  ]
+  expect money(viewer.tab)[0] == "6,070 pence"
+}
+
 test "a press keeps its price if a key chooses another tool, by the mouse or by a still finger" {
   set_time_limit(5m)
   var viewer = paused()

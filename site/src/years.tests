@@ -224,3 +224,28 @@ test "a loft that the wagon on its way couldn't fill is refused, until that has 
   buy_loft("Bramhurst", edit valley)
   expect card_of("Bramhurst", valley).has("It has a loft.")
 }
+
+test "a loft that would leave another barn's top-up with nothing is refused" {
+  set_time_limit(120s)
+  var valley = on_day_two()
+  while valley.trade.now < 12 * 96 + 48 { _ = valley.tick() }
+  expect valley.books.purse == 6070 and card_of("Foxcote", valley)[0] == "It has 7 of 12 bales."
+  before = copy valley
+  expect buy_loft("Withycombe", edit valley) fails Refusal.wagon_short("Punch", "Withycombe")
+  expect (valley.books, valley.trade) == (before.books, before.trade)
+  expect calls_at("Foxcote", 14, edit valley) == ["day 13: Punch, top_up, 4 to make 11"]
+}
+
+test "one loft may make a top-up smaller, but a second can't take the rest of it" {
+  set_time_limit(120s)
+  var valley = Valley(2)
+  run_to_day(20, edit valley)
+  expect valley.books.purse == 9793
+  var left_alone = copy valley
+  expect calls_at("Coldbrook", 21, edit left_alone) == ["day 20: Dobbin, top_up, 8 to make 23"]
+
+  buy_loft("Birchbank", edit valley)
+  expect buy_loft("Rushley", edit valley) fails Refusal.wagon_short("Dobbin", "Rushley")
+  expect valley.books.purse == 9713
+  expect calls_at("Coldbrook", 21, edit valley) == ["day 20: Dobbin, top_up, 4 to make 19"]
+}
