@@ -123,7 +123,10 @@ pub view Stage() {
     on.keydown={controls.press_key(event)}
     on.keyup={controls.lift_key(event)}
     on.blur={controls.hide_sight()}
-    on.mount={@screen = element; controls.watch_for_pinches()}
+    on.mount={
+      @screen = element
+      controls.watch_for_pinches()
+    }
     on.pointerdown={controls.press(event)}
     on.pointermove={controls.move(event)}
     on.pointerup={controls.lift(event)}

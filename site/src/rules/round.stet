@@ -114,6 +114,43 @@ pub spec fn share_of(cargo: Int, stops: [Stop]) -> Int {
   }
 }
 
+// Whether each top-up's share of a cargo's leftovers comes to a whole bale or more.
+pub spec fn feeds_each_top_up(cargo: Int, stops: [Stop]) -> Bool {
+  (leftovers, wishes) = (cargo - stops.sum(Stop.reserved), stops.sum(Stop.wished))
+  every stop in stops {
+    if stop.purpose == :top_up { wishes > 0 and leftovers * stop.bales >= wishes }
+  }
+}
+
+// That stays true as the stops are made, however much of its share each takes. So every one of
+// those top-ups is offered a bale when its turn comes.
+pub proof fn top_ups_stay_fed(cargo: Int, stops: [Stop], taken: Int) {
+  require stops.size > 0 and feeds_each_top_up(cargo, stops) and taken <= share_of(cargo, stops)
+  claim if stops[0].purpose == :top_up { share_of(cargo, stops) >= 1 }
+  claim feeds_each_top_up(cargo - taken, stops[1..])
+
+  (leftovers, wishes) = (cargo - stops.sum(Stop.reserved), stops.sum(Stop.wished))
+  if stops[0].purpose == :top_up {
+    prove every stop in stops[1..] {
+      stop.purpose == :urgent or (leftovers - taken) * stop.bales >= wishes - stops[0].bales
+    } by {
+      if stop.purpose == :top_up {
+        shares_never_shrink(leftovers, wishes, stops[0].bales, taken, stop.bales)
+      }
+    }
+  }
+}
+
+// The first top-up takes no more than its share, so as much is left for each bale of a later wish.
+proof fn shares_never_shrink(leftovers: Int, wishes: Int, first: Int, taken: Int, later: Int) {
+  require 0 <= first <= wishes and wishes > 0 and later >= 0 and leftovers * later >= wishes
+  require taken * wishes <= leftovers * first
+  claim (leftovers - taken) * later >= wishes - first
+
+  prove (leftovers - taken) * wishes * later >= leftovers * (wishes - first) * later
+  prove leftovers * later * (wishes - first) >= wishes * (wishes - first)
+}
+
 pub fn Round.is_due(self, now: Int) -> Bool {
   claim if (every stop in @stops { stop.arrives >= now }) {
     result == any stop in @stops { stop.arrives == now }

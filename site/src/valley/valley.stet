@@ -4,7 +4,7 @@ import shading { Vec2, vec2 }
 import ../rules/barn { BaleLife, Bales, Barn, Chill, wear_per_tick }
 import ../rules/books { Books, Shortage, Year }
 import ../rules/ledger { Ledger, differ_only_at, stack_capacity, wagon_capacity }
-import ../rules/round { is_set_aside_for_loft }
+import ../rules/round { feeds_each_top_up, is_set_aside_for_loft }
 import ../rules/trade { Delivery, Trade, can_fill_loft, unloaded_from }
 import ./calendar { day_of, ticks_per_day, ticks_per_year }
 import ./dispatcher { Wagon }
@@ -200,6 +200,12 @@ pub fn Valley.buy_loft(edit self, barn: Int) {
     every wagon, round in old @trade.rounds {
       is_set_aside_for_loft(barn, @trade.rounds[wagon].stops, round.stops)
     }
+  }
+
+  // No top-up is left with nothing: a round is either as it was, or still has a bale for each.
+  claim every wagon, round in @trade.rounds {
+    round.stops == old @trade.rounds[wagon].stops
+      or feeds_each_top_up(@trade.ledger.wagons[wagon], round.stops)
   }
 
   claim identical(self, Valley { ..old self, trade: @trade, books: @books })
