@@ -48,11 +48,11 @@ Each valley's purse holds 4,000 pence as day 1 begins, and its first six stacks 
   dispatcher treats the barn as it would any of that size. Its circle keeps its size, shows how full the
   whole is, and wears a small white roof. Its card says that it has a loft.
 - A loft is refused, in this order, if there's no barn there, if the barn has one already, if the purse
-  can't pay, or if **a wagon is on its way to fill that urgent barn and hasn't 10 bales to spare**.
-  The last isn't in the ticket. It keeps the rule that a wagon carries enough to fill each urgent barn
-  ahead of it. It's rare, and lasts at most until that wagon has called.
-- If that wagon does have 10 bales to spare, they're set aside at once, out of what its top-ups would
-  have shared. A top-up that's booked already keeps the share that it had before its barn's loft.
+  can't pay, or if **a wagon is on its way to fill that urgent barn and hasn't 10 bales to spare**. Nor
+  can it spare them if any top-up on its round would then have its share of the present leftovers
+  rounded down to nothing. That refusal lasts at most until the wagon has called.
+- If that wagon can spare the 10 bales, they're set aside at once, so its top-ups may be smaller. A top-up
+  that's booked already keeps the share that it had before its barn's loft.
 
 ### Without a pointer
 
@@ -119,6 +119,9 @@ booked. These are **proved**, whatever the player does:
   none, and only buying one changes that. The loft comes empty, and leaves the forecast as it was in any
   weather. Once a barn is picked, its loft is refused only for the reasons given above. Which barn is
   picked is only tested.
+- **A loft never leaves a booked top-up with no bales.** A round that has set bales aside for a loft still
+  has at least one for each of its top-ups, and making a stop keeps that true for the rest. That no stop
+  is added to a round once its wagon has set out is only tested.
 - **Money never moves a bale or changes a round.** The trade runs the same however much is in the purse.
   Buying a lane or a stack leaves every booked stop as it was. A loft moves no bale, and leaves every stop
   with its place and its time. But if its barn has an urgent stop booked, 10 more bales are set aside for

@@ -72,6 +72,11 @@ pub fn Round.needed_for_loft(self, barn: Int) -> Int {
   loft_bales * @stops.count(stop => stop.fills(barn))
 }
 
+// Whether some top-up's share of these leftovers would be rounded down to nothing.
+pub fn Round.starves_a_top_up(self, leftovers: Int) -> Bool {
+  @stops.any(stop => stop.purpose == :top_up and leftovers * stop.bales / max(@wished(), 1) < 1)
+}
+
 pub fn Round.set_aside_for_loft(edit self, barn: Int) {
   claim is_set_aside_for_loft(barn, @stops, old @stops)
   claim @stops.sum(Stop.reserved) == old @stops.sum(Stop.reserved) + old @needed_for_loft(barn)

@@ -39,3 +39,8 @@ test "top-ups share what's left over in proportion to their wishes" {
 test "a top-up gets nothing if every bale is set aside" {
   expect Round { stops: [top_up(10), urgent(20, 99)] }.offer(20) == 0
 }
+
+test "the smallest wish is the first whose share comes to nothing, wherever it is in the round" {
+  round = Round { stops: [top_up(10, bales: 27), urgent(20, 99), top_up(30, bales: 3)] }
+  expect round.starves_a_top_up(9) and not round.starves_a_top_up(10)
+}

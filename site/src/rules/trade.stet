@@ -2,7 +2,9 @@
 // proposes stops, so however it chooses them, it can't break the promises that are claimed here.
 import ./barn { Barn, Chill, wear_per_tick }
 import ./ledger { Ledger }
-import ./round { Purpose, Round, Stop, is_set_aside_for_loft, share_of }
+import ./round {
+  Purpose, Round, Stop, feeds_each_top_up, is_set_aside_for_loft, share_of, top_ups_stay_fed,
+}
 
 // There's a round for each of the ledger's wagons.
 pub type Trade {
@@ -159,23 +161,28 @@ pub fn Trade.book(edit self, proposal: Proposal) -> Bool {
 
 // ## Lofts
 
-// A wagon that's on its way to fill this barn, and hasn't the bales to fill a loft as well.
+// A wagon that's on its way to fill this barn, and hasn't the bales to fill a loft as well, or
+// would then have none for one of its top-ups.
 pub fn Trade.wagon_short_for_loft(self, barn: Int) -> Int? {
   claim (result is none) == can_fill_loft(barn, self)
 
   for wagon, round in @rounds {
-    if round.needed_for_loft(barn) > @spare(wagon) { return wagon }
+    needed = round.needed_for_loft(barn)
+    leftovers = @spare(wagon) - needed
+    if needed > 0 and (leftovers < 0 or round.starves_a_top_up(leftovers)) { return wagon }
   }
 
   none
 }
 
-// Whether each wagon could still fill its urgent barns from empty if this one held 10 more bales.
-// It's written apart from `wagon_short_for_loft`, which it checks.
+// Whether each wagon could still fill its urgent barns from empty if this one held 10 more bales,
+// and any that has to set those aside would still have a bale for each top-up. It's written apart
+// from `wagon_short_for_loft`, which it checks.
 pub spec fn can_fill_loft(barn: Int, trade: Trade) -> Bool {
   every wagon, round in trade.rounds {
     calls = round.stops.count(stop => stop.barn == barn and stop.purpose == :urgent)
     round.stops.sum(Stop.reserved) + 10 * calls <= trade.ledger.wagons[wagon]
+      and (calls == 0 or feeds_each_top_up(trade.ledger.wagons[wagon] - 10 * calls, round.stops))
   }
 }
 
@@ -296,8 +303,22 @@ fn Trade.make_stop(edit self, wagon: Int) -> Delivery {
     old @ledger.barns[next.barn].room(),
   )
 
+  // If there's a bale for each top-up, this one gets its own, and there's still one for the rest.
+  spec was_fed = feeds_each_top_up(old @ledger.wagons[wagon], old @rounds[wagon].stops)
+  claim if was_fed {
+    feeds_each_top_up(@ledger.wagons[wagon], @rounds[wagon].stops)
+  }
+
+  claim if was_fed and next.purpose == :top_up {
+    result.bales >= min(1, old @ledger.barns[next.barn].room())
+  }
+
   Stop { barn, purpose, .. } = copy @rounds[wagon].stops[0]
   bales = @ledger.deliver(wagon, barn, @rounds[wagon].offer(@ledger.wagons[wagon]))
+  proof if was_fed {
+    top_ups_stay_fed(old @ledger.wagons[wagon], @rounds[wagon].stops, bales)
+  }
+
   @rounds[wagon].cross_off()
   Delivery { wagon, barn, purpose, bales }
 }
