@@ -115,6 +115,8 @@ booked. These are **proved**, whatever the player does:
   the purse below zero, and a refusal leaves the valley as it was. Paying for a stack or a loft always
   gets you one, and paying for a lane always adds some lane. A sketch is refused only if laying it would
   add none, or the purse can't pay. That a lane is 2 a pace, and follows its sketch, is only tested.
+- **A stack or a loft goes where the tool was aimed:** on the site or the barn that's picked for that
+  pixel. That the ring is drawn there, and that the aim follows a finger, are only tested.
 - **No barn has two lofts.** A barn holds what it first did, or 10 more if it has a loft. A new valley has
   none, and only buying one changes that. The loft comes empty, and leaves the forecast as it was in any
   weather. Once a barn is picked, its loft is refused only for the reasons given above. Which barn is
@@ -146,6 +148,7 @@ is **only tested**:
   of the first 1,200 valleys, beginning with number 383.
 - Which key does what, when the sight shows, and that Enter is ignored when it repeats or a pointer is
   pressed.
+- That nothing is built by a pinch, by letting go over a panel, or by Enter beneath the accounts.
 - That the page shows the purse, the prices and the accounts as they're worked out, and when they're
   red. Which refusal comes first, the day on a barn's card, and the notice at a year's end.
 - The map, the weather, the tools, the cards, the panels and the picture. Page tests look in the

@@ -79,6 +79,15 @@ pub fn Hand.make(edit self, gesture: Gesture, edit valley: Valley, edit camera: 
 
   claim if gesture is not (:release | :use_at_sight(_)) { is_as_quoted(none, old valley, valley) }
 
+  // A stack or a loft goes where the hand was aiming, which is where its ring is drawn.
+  claim if gesture == :release and not hand.has_sight() and hand.aim(view) is some(pixel) {
+    is_built_only_under(pixel, view, old valley, valley)
+  }
+
+  claim if gesture is :use_at_sight(_) {
+    is_built_only_under(view.middle(), view, old valley, valley)
+  }
+
   match gesture {
     :point(pixel) => (@pointer, @sight) = (pixel, none)
     :press(pixel, tool) => (@pointer, @held, @sketch, @sight) = (pixel, tool, [], none)
@@ -109,6 +118,17 @@ spec fn is_as_quoted(quote: Quote?, before: Valley, after: Valley) -> Bool {
       and now.stacks.size == was.stacks.size + (if shown.tool == :stack { 1 } else { 0 })
       and lofts(after) == lofts(before) + (if shown.tool == :loft { 1 } else { 0 })
   }
+}
+
+// Any new stack stands on the site for this pixel, and any new loft is on the barn that it picks.
+spec fn is_built_only_under(pixel: Vec2, camera: Camera, before: Valley, after: Valley) -> Bool {
+  (count, stacks) = (before.district.stacks.size, after.district.stacks)
+  site = before.site_for_stack(camera.place_under(pixel))
+  (stacks.size == count or identical(stacks.get(count), site))
+    and every number, barn in before.trade.ledger.barns {
+      after.trade.ledger.barns[number].has_loft == barn.has_loft
+        or barn_under(pixel, before, camera) == number
+    }
 }
 
 spec fn lofts(valley: Valley) -> Int { valley.trade.ledger.barns.count(barn => barn.has_loft) }

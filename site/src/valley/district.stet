@@ -68,6 +68,7 @@ const yard_junctions = 12
 // evenly spaced round the yard, for this many wagons to wait at.
 pub fn District.build_yard(edit self, at: Vec2, wagons: Int) -> List<Int> {
   claim result.size == wagons and @stacks.size == old @stacks.size + 1
+  claim identical(@stacks.get(old @stacks.size), some(at))
   claim identical(@farms, old @farms)
 
   entrance = @entrance_for(at)

@@ -163,6 +163,10 @@ pub fn Valley.buy_stack(edit self, wanted: Vec2) {
       and @district.stacks.size == old @district.stacks.size + 1
   }
 
+  claim if succeeds {
+    identical(@district.stacks.get(old @district.stacks.size), old @site_for_stack(wanted))
+  }
+
   if @district.stacks.size >= most_stacks { fail Refusal.too_many_stacks }
   if @site_for_stack(wanted) is none { fail Refusal.no_room }
   pay(edit @books, stack_price)
@@ -245,6 +249,9 @@ fn Valley.place_stack(edit self, wanted: Vec2, bales: Size = 450) -> Bool {
 
   claim if result { @trade.ledger.wagons == old @trade.ledger.wagons + [0, 0, 0] }
   claim identical(@trade.ledger.barns, old @trade.ledger.barns)
+  claim if result {
+    identical(@district.stacks.get(old @district.stacks.size), old @site_for_stack(wanted))
+  }
 
   site = @site_for_stack(wanted) else return false
   stack = @trade.add_stack()
