@@ -181,14 +181,25 @@ is **only tested**:
 - A day's last quarter of an hour belongs to that day, for the accounts and for the day on which a
   barn ran out, though the page first shows its result as the next day begins.
 - A pointer's sketch grows in steps of at least 6 paces, so a slow stroke can end that much short of the
-  pointer. Only what's sketched is laid and paid for. If a key chooses another tool during a stroke or a
-  press, its sketch or ring and its price stay up, since letting go still builds it.
+  pointer. Only what's sketched is laid and paid for. If a key chooses any tool but Look during a stroke or
+  a press, its sketch or ring and its price stay up, since letting go still builds it.
 - The Loft tool's ring is red only for the purse, and there's none where there's no barn. Cards still
   come up for wagons and stacks while it's chosen. A loft adds no sheep.
 - A press on the purse, the accounts, the toolbar or a toast doesn't reach the valley. Letting go over
   one of them drops the press or the sketch, without a message.
 - The accounts' button comes after the toolbar for Tab. Accounts that are open stay open in a new valley.
 - Lanes, stacks and lofts can't be removed, and nothing is saved when the page is closed.
+
+## Limits
+
+- Choosing Look drops a stroke or a press, once the pointer moves on. Escape doesn't drop a pointer's,
+  and whatever stretches a sketch raises its price.
+- Cards, the masthead, the stocktake and the forecast let a press through to the valley.
+- Each click of a double click counts, and a held key other than Enter repeats.
+- Empty barns aren't served in the order in which they ran out, so an endless blizzard can leave one
+  empty for weeks.
+- Cold can earn more in sales than it costs in forfeits, and can make a small barn urgent while it's full.
+- A barn whose last bale goes in a day's last quarter of an hour is forecast to be empty on the next day.
 
 ## The code
 
@@ -207,4 +218,4 @@ extra/data_table for the accounts. It leaves extra/zoomable, which would magnify
 having it drawn afresh. The stocktake is five labeled figures, and not a table.
 
 To check it, run `stet prove --thorough` and `stet test --thorough --scripts`. The page tests draw
-in software, and take about ten minutes.
+in software, and take about a quarter of an hour.

@@ -1,5 +1,8 @@
 # Reviews
 
+Nothing below is still open. Bug 4 and most of the questions are settled as the page behaves, and are
+under "Limits" in README.md. The other bugs are fixed, and a lane that would add nothing is refused.
+
 ## 2027-01-09, at eebfe26
 
 **Tried, in the page:** the mouse, a finger and the keys; changing tools or opening the dialog during a
