@@ -152,6 +152,7 @@ proof fn shares_never_shrink(leftovers: Int, wishes: Int, first: Int, taken: Int
   require taken * wishes <= leftovers * first
   claim (leftovers - taken) * later >= wishes - first
 
+  // Both sides are multiplied by `wishes`, and then each requirement gives one step.
   prove (leftovers - taken) * wishes * later >= leftovers * (wishes - first) * later
   prove leftovers * later * (wishes - first) >= wishes * (wishes - first)
 }

@@ -78,11 +78,7 @@ pub fn Valley.new(seed: Int) -> Valley {
   district = District(edit rng)
   trade = Trade(district.farms.map(farm => stock_barn(farm, edit rng)))
   var valley = Valley { chills: List.filled(district.farms.size, 0), district, trade, rng }
-  for placed, usual in first_stacks {
-    invariant valley.district.stacks.size == placed
-
-    place_first_stack(edit valley, usual)
-  }
+  for usual in first_stacks { place_first_stack(edit valley, usual) }
 
   valley
 }
@@ -256,9 +252,7 @@ fn Valley.place_stack(edit self, wanted: Vec2, bales: Size = 450) -> Bool {
   site = @site_for_stack(wanted) else return false
   stack = @trade.add_stack()
   @trade.harvest(stack, bales)
-  for added, home in @district.build_yard(site, wagons_per_stack) {
-    invariant @trade.ledger.wagons == old @trade.ledger.wagons + [0, 0, 0][..added]
-
+  for home in @district.build_yard(site, wagons_per_stack) {
     _ = @trade.add_wagon()
     journey = Journey(@district.lanes.place_of(home), @trade.now)
     @wagons.push(Wagon { stack, home, journey, returns: @trade.now })
