@@ -113,8 +113,8 @@ booked. These are **proved**, whatever the player does:
 - **You pay for just what's built, at the price that's worked out for the page to show.** That's 1,000
   for a stack and 80 for a loft. Nothing is built for free, exactly enough is enough, building never takes
   the purse below zero, and a refusal leaves the valley as it was. Paying for a stack or a loft always
-  gets you one, and paying for a lane always adds some lane. A sketch is refused only if laying it would
-  add none, or the purse can't pay. That a lane is 2 a pace, and follows its sketch, is only tested.
+  gets you one, and paying for a lane always adds some lane. Which sketches are refused for adding none,
+  and that a lane is 2 a pace and follows its sketch, are only tested.
 - **A stack or a loft goes where the tool was aimed:** on the site or the barn that's picked for that
   pixel. That the ring is drawn there, and that the aim follows a finger, are only tested.
 - **No barn has two lofts.** A barn holds what it first did, or 10 more if it has a loft. A new valley has
@@ -122,8 +122,8 @@ booked. These are **proved**, whatever the player does:
   weather. Once a barn is picked, its loft is refused only for the reasons given above. Which barn is
   picked is only tested.
 - **A loft never leaves a booked top-up with no bales.** A round that has set bales aside for a loft still
-  has at least one for each of its top-ups, and making a stop keeps that true for the rest. That no stop
-  is added to a round once its wagon has set out is only tested.
+  has at least one for each of its top-ups, and making a stop keeps that true for the rest. That the
+  dispatcher books nothing later that would take that bale is only tested.
 - **Money never moves a bale or changes a round.** The trade runs the same however much is in the purse.
   Buying a lane or a stack leaves every booked stop as it was. A loft moves no bale, and leaves every stop
   with its place and its time. But if its barn has an urgent stop booked, 10 more bales are set aside for
