@@ -218,4 +218,4 @@ extra/data_table for the accounts. It leaves extra/zoomable, which would magnify
 having it drawn afresh. The stocktake is five labeled figures, and not a table.
 
 To check it, run `stet prove --thorough` and `stet test --thorough --scripts`. The page tests draw
-in software, and take about a quarter of an hour.
+in software, and take about ten minutes.
