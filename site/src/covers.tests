@@ -2,53 +2,48 @@
 import random
 import shading { Vec2, vec2 }
 import test_tabs { BoundingBox, BrowserTab, css, wait }
-import ./lofts { phone_with }
-import ./purse { click, money, paused, toasts }
 import ./viewer { Viewer }
 
 with test_tabs
 
 test "letting go over the accounts or a button builds nothing, and the next click builds" {
   set_time_limit(5m)
-  viewer = paused()
+  viewer = Viewer.paused()
   tab = viewer.tab
   tab.click("Accounts")
   for tool in ["Lane", "Stack"] {
     tab.click(tool)
-    before = money(tab)
+    before = viewer.money()
     for (target, x, y) in [(css("canvas"), 130.0, 250.0), ("Hurry", 9.0, 9.0)] {
       viewer.point_at(vec2(560, 400))
       tab.pointer_down()
       tab.point_at(target, x, y)
       tab.pointer_up()
-      expect money(tab) == before and before[0] == "3,140 pence" and toasts(tab) == []
+      expect viewer.money() == before and before[0] == "3,140 pence" and viewer.toasts() == []
     }
   }
 
   expect tab.texts(css(".stock dd"))[4] == "9,731"
-  click(viewer, vec2(560, 400))
-  expect money(tab)[0] == "2,140 pence" and tab.texts(css(".stock dd"))[4] == "10,181"
+  viewer.click(vec2(560, 400))
+  expect viewer.money()[0] == "2,140 pence" and tab.texts(css(".stock dd"))[4] == "10,181"
 }
 
 const in_the_way = "The accounts are in the way."
 
 test "Enter builds nothing while the accounts hide the sight, and builds once they're closed" {
   set_time_limit(5m)
-  var viewer = paused()
+  var viewer = Viewer.paused()
   tab = viewer.tab
   tab.resize(640, 360)
   tab.click("Accounts")
   for _ in 0..10 { viewer.press("shift+tab") }
   viewer.press("3 up enter")
-  expect money(tab)[0] == "3,140 pence" and toasts(tab) == [in_the_way]
+  expect viewer.money()[0] == "3,140 pence" and viewer.toasts() == [in_the_way]
 
   tab.click("Accounts")
   tab.press_in(css("canvas"), "enter")
-  expect money(tab)[0] == "2,140 pence" and toasts(tab) == [in_the_way]
+  expect viewer.money()[0] == "2,140 pence" and viewer.toasts() == [in_the_way]
 }
-
-// Anything that's bought or refused changes this.
-pub fn answers(tab: BrowserTab) -> List<Text> { money(tab)[..1] + toasts(tab) }
 
 // There's no barn here, and no panel covers it.
 const field = vec2(560, 640)
@@ -71,37 +66,37 @@ fn slide_from_field(viewer: Viewer, x: F64, y: F64, is_finger: Bool) {
 fn show_toasts(count: Int, viewer: Viewer) {
   wait(6s)
   viewer.tab.press("5")
-  for _ in 0..count { click(viewer, field) }
+  for _ in 0..count { viewer.click(field) }
   wait(500ms)
-  expect toasts(viewer.tab).size == count
+  expect viewer.toasts().size == count
 }
 
 test "a tool does nothing if it's let go anywhere on a panel that stops a press, but works beside it" {
   set_time_limit(10m)
   is_phone = each(false, true)
-  viewer = if is_phone { phone_with("Loft") } else { paused() }
+  viewer = if is_phone { Viewer.phone_with("Loft") } else { Viewer.paused() }
   tab = viewer.tab
   var rng = random.new(Int(is_phone))
   tab.click("Accounts")
   for panel in [".purse", ".accounts", ".toolbar", ".toast"] {
     show_toasts(if panel == ".toast" { 2 } else { 0 }, viewer)
-    (before, boxes) = (answers(tab), tab.bounding_boxes(css(panel)))
+    (before, boxes) = (viewer.answers(), tab.bounding_boxes(css(panel)))
     for k, key in ["2", "3", "5"] {
       box = boxes[k % boxes.size]
       tab.press(key)
       (x, y) = (box.x + box.width * rng.float(), box.y + box.height * rng.float())
       slide_from_field(viewer, x, y, rng.below(2) == 0)
-      expect answers(tab) == before
+      expect viewer.answers() == before
     }
 
     slide_from_field(viewer, boxes[0].x - 2, boxes[0].y + 20, is_phone)
-    expect answers(tab) != before
+    expect viewer.answers() != before
   }
 }
 
 test "in any window, Enter is refused just if it would build and the accounts cover the middle" {
   set_time_limit(10m)
-  var viewer = paused(), rng = random.new(1), times_hidden = 0
+  var viewer = Viewer.paused(), rng = random.new(1), times_hidden = 0
   tab = viewer.tab
   tab.click("Accounts")
   tab.focus(css("canvas"))
@@ -110,13 +105,13 @@ test "in any window, Enter is refused just if it would build and the accounts co
     tab.resize(width, height)
     wait(6s)
     middle = BoundingBox { x: F64(width) / 2, y: F64(height) / 2, width: 0.01, height: 0.01 }
-    (is_hidden, before) = (tab.bounding_box(css(".accounts")).overlaps(middle), answers(tab))
+    (is_hidden, before) = (tab.bounding_box(css(".accounts")).overlaps(middle), viewer.answers())
     if is_hidden { times_hidden += 1 }
 
     viewer.press("1 enter 4 enter")
-    expect answers(tab) == before
+    expect viewer.answers() == before
     viewer.press(["2 enter left enter right", "3 enter", "5 enter"][k % 3])
-    after = answers(tab)
+    after = viewer.answers()
     expect after != before and after.has(in_the_way) == is_hidden
     if is_hidden {
       expect after[0] == before[0] and after[1..].all(text => text == in_the_way)

@@ -2,12 +2,9 @@
 import random { Rng }
 import shading { Vec2, vec2 }
 import test_tabs { BrowserTab, css, wait }
-import ./controls { outcome }
-import ./covers { answers }
 import ./hand { Tool }
-import ./lofts { card, phone_with }
-import ./purse { money, toasts }
 import ./session { Session }
+import ./viewer { Viewer }
 
 with test_tabs
 
@@ -17,30 +14,32 @@ fn slide(tab: BrowserTab, pixel: Vec2) {
   tab.finger_move(css("canvas"), F64(pixel.x), F64(pixel.y))
 }
 
-fn card_at(pixel: Vec2, tab: BrowserTab) -> List<Text> {
-  tab.point_at(css("canvas"), F64(pixel.x), F64(pixel.y))
-  card(tab)
+fn card_at(pixel: Vec2, viewer: Viewer) -> List<Text> {
+  viewer.tab.point_at(css("canvas"), F64(pixel.x), F64(pixel.y))
+  viewer.card()
 }
 
 test "a finger that drifts to the next barn gives that one the loft" {
   set_time_limit(5m)
-  tab = phone_with("Loft").tab
+  viewer = Viewer.phone_with("Loft")
+  tab = viewer.tab
   land(tab, vec2(78, 290))
   slide(tab, vec2(84, 284))
   tab.finger_up()
-  expect card_at(vec2(84, 284), tab)[..2] == ["Fernridge barn", "It has 15 of 25 bales."]
-  expect card_at(vec2(78, 290), tab)[..2] == ["Birchwick barn", "It has 12 of 12 bales."]
-  expect money(tab)[0] == "3,060 pence"
+  expect card_at(vec2(84, 284), viewer)[..2] == ["Fernridge barn", "It has 15 of 25 bales."]
+  expect card_at(vec2(78, 290), viewer)[..2] == ["Birchwick barn", "It has 12 of 12 bales."]
+  expect viewer.money()[0] == "3,060 pence"
 }
 
 test "a finger that drifts builds its stack where a still tap would" {
   set_time_limit(5m)
-  tab = phone_with("Stack").tab
+  viewer = Viewer.phone_with("Stack")
+  tab = viewer.tab
   land(tab, each(vec2(141, 248), vec2(149, 248)))
   slide(tab, vec2(149, 248))
   tab.finger_up()
-  expect card_at(vec2(187, 253), tab).first() == "Stack 7"
-  expect money(tab)[0] == "2,140 pence"
+  expect card_at(vec2(187, 253), viewer).first() == "Stack 7"
+  expect viewer.money()[0] == "2,140 pence"
 }
 
 // A pixel that's at most this far from another, both across and down.
@@ -52,7 +51,8 @@ fn pixel_near(pixel: Vec2, most: Int, edit rng: Rng) -> Vec2 {
 test "however a finger wanders, its stack or loft is built at the ring" {
   set_time_limit(5m)
   var rng = random.new(each(0..3)), twin = Session(1, vec2(360, 640), true)
-  tab = phone_with("Loft").tab
+  viewer = Viewer.phone_with("Loft")
+  tab = viewer.tab
   for tool in List.filled(10, Tool.loft) + [:stack, :stack] {
     (start, most) = (pixel_near(vec2(180, 290), 110, edit rng), rng.between(1, 9))
     bend = pixel_near(start, most, edit rng)
@@ -73,17 +73,17 @@ test "however a finger wanders, its stack or loft is built at the ring" {
 
     built = twin.camera.pixel_of(ring.from)
     twin.make(:point(built))
-    expect card_at(built, tab) == twin.card().map(shown => [shown.title] + shown.lines)
-    expect money(tab)[0] == "{twin.world.valley.books.purse.with_commas()} pence"
+    expect card_at(built, viewer) == twin.card().map(shown => [shown.title] + shown.lines)
+    expect viewer.money()[0] == "{twin.world.valley.books.purse.with_commas()} pence"
   }
 }
 
 fn after_snow(start: Vec2, end: Vec2) -> List<Text> {
-  viewer = phone_with("Cold")
+  viewer = Viewer.phone_with("Cold")
   land(viewer.tab, start)
   slide(viewer.tab, end)
   viewer.tab.finger_up()
-  outcome(viewer)
+  viewer.outcome()
 }
 
 test "a finger that drifts brings snow where a still tap would" {
@@ -95,12 +95,13 @@ test "a finger that drifts brings snow where a still tap would" {
 
 test "a finger that only drifts sketches no lane, and so pays for none" {
   set_time_limit(5m)
-  tab = phone_with("Lane").tab
+  viewer = Viewer.phone_with("Lane")
+  tab = viewer.tab
   land(tab, vec2(141, 248))
   slide(tab, vec2(149, 248))
-  expect money(tab) == ["3,140 pence"]
+  expect viewer.money() == ["3,140 pence"]
   tab.finger_up()
-  expect money(tab) == ["3,140 pence"] and toasts(tab) == []
+  expect viewer.money() == ["3,140 pence"] and viewer.toasts() == []
 }
 
 // ## Pinches
@@ -113,7 +114,8 @@ fn land_on(panel: Str, pixel: Vec2, finger: Int, tab: BrowserTab) {
 
 test "a pinch with one finger on the purse buys no stack, and a tap then does" {
   set_time_limit(5m)
-  tab = phone_with("Stack").tab
+  viewer = Viewer.phone_with("Stack")
+  tab = viewer.tab
   for (is_purse_first, lifted_first) in [(true, 1), (true, 2), (false, 1), (false, 2)] {
     // The second pinch brings the view back, if the first has moved it.
     for (from, to) in [(vec2(200, 380), vec2(200, 420)), (vec2(200, 420), vec2(200, 380))] {
@@ -123,13 +125,13 @@ test "a pinch with one finger on the purse buys no stack, and a tap then does" {
       slide(tab, to)
       tab.finger_up(finger: lifted_first)
       tab.finger_up(finger: 3 - lifted_first)
-      expect money(tab)[0] == "3,140 pence" and toasts(tab) == []
+      expect viewer.money()[0] == "3,140 pence" and viewer.toasts() == []
     }
   }
 
   land(tab, vec2(149, 248))
   tab.finger_up()
-  expect money(tab)[0] == "2,140 pence" and card_at(vec2(187, 253), tab).first() == "Stack 7"
+  expect viewer.money()[0] == "2,140 pence" and card_at(vec2(187, 253), viewer).first() == "Stack 7"
 }
 
 // Finger 1 is on the valley, and finger 2 on the panel. Either may slide whenever it's down.
@@ -158,7 +160,8 @@ fn pinch_at_random(panel: Str, tab: BrowserTab, edit rng: Rng) {
 
 test "two fingers build nothing, wherever the second is and however they land, slide and lift" {
   set_time_limit(10m)
-  tab = phone_with("Loft").tab
+  viewer = Viewer.phone_with("Loft")
+  tab = viewer.tab
   var rng = random.new(each(0..2))
   tab.tap("Accounts")
   for panel in ["canvas", ".purse", ".accounts", ".toolbar", ".toast:first-child"] {
@@ -171,10 +174,10 @@ test "two fingers build nothing, wherever the second is and however they land, s
         tab.finger_up()
       }
 
-      before = answers(tab)
+      before = viewer.answers()
       tab.press(key)
       pinch_at_random(panel, tab, edit rng)
-      expect before.size > 1 and answers(tab) == before
+      expect before.size > 1 and viewer.answers() == before
     }
   }
 }

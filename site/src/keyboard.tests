@@ -1,27 +1,14 @@
 // Playing without a pointer.
 import shading { Vec2, vec2 }
 import test_tabs { TestColor, css, wait }
-import ./controls { holding, outcome }
 import ./picture/camera { Camera }
 import ./viewer { Viewer, is_blue, is_dirt, is_gold, is_green, is_snow, is_white }
 
 with test_tabs
 
-// The valley is paused in most of these tests, so they let time pass without the twin.
-fn draw(viewer: Viewer) {
-  viewer.tab.set_gpu_drawing(true)
-  wait(40ms)
-  viewer.tab.set_gpu_drawing(false)
-}
-
-fn card(viewer: Viewer) -> List<Text> {
-  wait(250ms)
-  viewer.tab.texts(css(".details h2"))
-}
-
 // Whether the picture has the sight's four strokes, each of them white with a dark edge.
-fn is_sight_drawn(viewer: Viewer) -> Bool {
-  draw(viewer)
+fn is_sight_drawn(edit viewer: Viewer) -> Bool {
+  viewer.redraw()
   [vec2(1, 0), vec2(0, 1), vec2(-1, 0), vec2(0, -1)].all(way => {
     stroke = vec2(498, 339) + way * 13.5
     (inside, edge) = (stroke + way.perpendicular() * 0.5, stroke + way.perpendicular() * 2.5)
@@ -33,12 +20,12 @@ fn is_sight_drawn(viewer: Viewer) -> Bool {
 test "the sight brings up the card of what's under it, and goes when the mouse moves" {
   set_time_limit(5m)
   var viewer = Viewer.with_keys()
-  expect is_sight_drawn(viewer) and card(viewer) == ["Bramfield barn"]
+  expect is_sight_drawn(edit viewer) and viewer.card().first() == "Bramfield barn"
   viewer.press("shift+right shift+right shift+right shift+right")
-  expect card(viewer) == ["Oakcombe barn"]
+  expect viewer.card().first() == "Oakcombe barn"
 
   viewer.point_at(vec2(560, 640))
-  expect not is_sight_drawn(viewer) and card(viewer) == []
+  expect not is_sight_drawn(edit viewer) and viewer.card() == []
 }
 
 test "the sight stands out on snow, on a field and on water" {
@@ -49,14 +36,14 @@ test "the sight stands out on snow, on a field and on water" {
   viewer.tab.pointer_up()
   wait(1s)
   viewer.press("p right right up")
-  expect is_sight_drawn(viewer) and is_snow(viewer.color_at(vec2(1094, 444)))
+  expect is_sight_drawn(edit viewer) and is_snow(viewer.color_at(vec2(1094, 444)))
 
   viewer.press("left left left down down")
   for _ in 0..7 { viewer.press("shift+left") }
-  expect is_sight_drawn(viewer) and is_green(viewer.color_at(vec2(560, 640)))
+  expect is_sight_drawn(edit viewer) and is_green(viewer.color_at(vec2(560, 640)))
   for _ in 0..7 { viewer.press("shift+right") }
   viewer.press("shift+up shift+up")
-  expect is_sight_drawn(viewer) and is_blue(viewer.color_at(vec2(634, 623)))
+  expect is_sight_drawn(edit viewer) and is_blue(viewer.color_at(vec2(634, 623)))
 }
 
 test "the Stack and Cold tools draw their rings at the sight" {
@@ -65,12 +52,12 @@ test "the Stack and Cold tools draw their rings at the sight" {
   viewer.press("3 right right up up")
   at = viewer.camera.place_under(vec2(498, 339))
   site = viewer.world.valley.site_for_stack(at) else panic("there's no site")
-  draw(viewer)
+  viewer.redraw()
   expect is_gold(viewer.color_at(site + vec2(27, 0)))
   without_ring = viewer.color_at(at + vec2(0, 78))
 
   viewer.press("4")
-  draw(viewer)
+  viewer.redraw()
   expect not is_gold(viewer.color_at(site + vec2(27, 0)))
   expect viewer.color_at(at + vec2(0, 78)).b > without_ring.b + 40
 }
@@ -84,34 +71,29 @@ test "only Tab or a key in the valley brings up the sight, and it goes with the 
   tab.pointer_down()
   tab.pointer_up()
   viewer.press("ctrl+left n escape")
-  expect tab.is_focused(css("canvas")) and card(viewer) == []
+  expect tab.is_focused(css("canvas")) and viewer.card() == []
 
   viewer.press("left right")
-  expect card(viewer) == ["Bramfield barn"]
+  expect viewer.card().first() == "Bramfield barn"
   viewer.press("tab")
-  expect card(viewer) == []
+  expect viewer.card() == []
   viewer.press("shift+tab")
-  expect card(viewer) == ["Bramfield barn"]
+  expect viewer.card().first() == "Bramfield barn"
   tab.right_click(css("canvas"))
-  expect card(viewer) == []
+  expect viewer.card() == []
 }
 
 test "Enter with Look keeps a card up, until it's pressed over nothing" {
   set_time_limit(5m)
   var viewer = Viewer.with_keys()
   viewer.press("1 enter left")
-  expect card(viewer) == ["Bramfield barn"]
+  expect viewer.card().first() == "Bramfield barn"
   viewer.press("enter")
-  expect card(viewer) == []
-}
-
-fn figures(viewer: Viewer) -> List<Text> {
-  wait(250ms)
-  viewer.tab.texts(css(".stock dd, .thrift, .outlook .key span"))
+  expect viewer.card() == []
 }
 
 fn bales_in_all(viewer: Viewer) -> Int {
-  figures(viewer)[4].replace(",", "").to_int() else panic("that isn't a number")
+  viewer.figures()[4].replace(",", "").to_int() else panic("that isn't a number")
 }
 
 test "Enter with Stack builds one stack, however long it's held" {
@@ -130,15 +112,15 @@ test "Enter with Stack builds one stack, however long it's held" {
   expect bales_in_all(viewer) == before + 450 and viewer.tab.count(css(".toast")) == 0
 
   viewer.point_at(vec2(1163, 333))
-  expect card(viewer) == ["Stack 7"] and viewer.tab.is_visible("Wagons out: 0 of 3.")
+  expect viewer.card().first() == "Stack 7" and viewer.tab.is_visible("Wagons out: 0 of 3.")
 }
 
 test "Enter with Stack is refused where a click would be" {
   set_time_limit(5m)
   var viewer = Viewer.with_keys()
-  before = figures(viewer)
+  before = viewer.figures()
   viewer.press("3 left left left left left up up up up up enter")
-  expect figures(viewer) == before
+  expect viewer.figures() == before
   expect viewer.tab.is_visible("There's no room for a stack there. Try an open field.")
 }
 
@@ -150,44 +132,45 @@ test "Enter with Cold lays snow at the sight, and nowhere else" {
 
   // The sight brings up a barn's ring, which would hide the ground.
   viewer.press("tab")
-  draw(viewer)
+  viewer.redraw()
   expect is_snow(viewer.color_at(vec2(1132, 417))) and is_green(viewer.color_at(vec2(560, 640)))
 }
 
 test "four days after Enter with Cold, the figures are those that a click gives" {
   set_time_limit(10m)
   var by_keys = Viewer.with_keys()
-  by_keys.tab.set_frame_rate(5)
+  by_keys.set_frame_rate(5)
   by_keys.press("4 right right up enter")
-  after_enter = outcome(by_keys)
+  after_enter = by_keys.outcome()
 
-  by_mouse = Viewer.with_keys()
-  by_mouse.tab.set_frame_rate(5)
+  var by_mouse = Viewer.with_keys()
+  by_mouse.set_frame_rate(5)
   by_mouse.point_at(vec2(1132, 417))
   by_mouse.tab.pointer_down()
   by_mouse.tab.pointer_up()
-  expect outcome(by_mouse) == after_enter
-  expect outcome(holding("Look")) != after_enter
+  expect by_mouse.outcome() == after_enter
+  expect Viewer.holding("Look").outcome() != after_enter
 }
 
 test "Enter on a button or in the dialog only presses the button" {
   set_time_limit(5m)
   var viewer = Viewer.with_keys()
-  before = figures(viewer)
+  before = viewer.figures()
   viewer.press("4 tab tab tab")
-  expect viewer.tab.is_focused("Stack") and not is_sight_drawn(viewer)
+  expect viewer.tab.is_focused("Stack") and not is_sight_drawn(edit viewer)
   viewer.press("enter")
   expect viewer.tab.texts(css(".tools [aria-pressed=true]")) == ["Stack"]
-  expect figures(viewer) == before
+  expect viewer.figures() == before
 
   viewer.press("shift+tab shift+tab shift+tab n")
   viewer.tab.press_in("Cancel", "enter")
-  expect figures(viewer) == before and viewer.tab.count(css(".toast")) == 0
+  expect viewer.figures() == before and viewer.tab.count(css(".toast")) == 0
 
   // Snow would show on the card of the barn that's under the sight.
   viewer.press("left right p")
   wait(1s)
-  expect card(viewer) == ["Bramfield barn"] and not viewer.tab.has_text(css(".details"), "The cold")
+  expect viewer.card().first() == "Bramfield barn"
+    and not viewer.tab.has_text(css(".details"), "The cold")
   viewer.press("4 enter")
   wait(1s)
   expect viewer.tab.has_text(css(".details"), "The cold")
@@ -222,12 +205,12 @@ test "two Enters lay a straight lane, which is sketched in between" {
   set_time_limit(5m)
   var viewer = Viewer.with_keys()
   viewer.press("2 left enter down right down left")
-  draw(viewer)
+  viewer.redraw()
   for y in [570, 618, 700] { expect is_white(viewer.color_at(vec2(634, F32(y)))) }
   expect not is_white(viewer.color_at(vec2(800, 700)))
 
   viewer.press("enter tab")
-  draw(viewer)
+  viewer.redraw()
   expect is_dirt(viewer.color_at(vec2(634, 700))) and is_bridge(viewer.color_at(vec2(634, 618)))
 }
 
@@ -235,26 +218,26 @@ test "Escape or another tool drops the sketch, and the next Enter starts a new o
   set_time_limit(5m)
   var viewer = Viewer.with_keys()
   viewer.press("2 left enter down down {each("escape", "4 2")} enter right")
-  draw(viewer)
+  viewer.redraw()
   expect is_blue(viewer.color_at(vec2(634, 618))) and is_white(viewer.color_at(vec2(700, 756)))
 }
 
 // The figures four days after these keys, which begin in the valley with the Lane tool.
 fn after_keys(keys: Str) -> List<Text> {
   var viewer = Viewer.with_keys()
-  viewer.tab.set_frame_rate(5)
+  viewer.set_frame_rate(5)
   viewer.press("2 {keys}")
-  outcome(viewer)
+  viewer.outcome()
 }
 
 test "a lane by the keys gives the figures that the mouse's does, and a dropped one changes none" {
   set_time_limit(10m)
-  by_mouse = holding("Lane")
+  by_mouse = Viewer.holding("Lane")
   by_mouse.point_at(vec2(1132, 304))
   by_mouse.tab.pointer_down()
   by_mouse.point_at(vec2(1298, 756))
   by_mouse.tab.pointer_up()
-  (with_lane, without) = (outcome(by_mouse), outcome(holding("Look")))
+  (with_lane, without) = (by_mouse.outcome(), Viewer.holding("Look").outcome())
   expect with_lane != without
 
   sketch = "right right up up enter down down down down right"
@@ -270,7 +253,7 @@ test "a new valley has no sketch" {
   viewer.camera = Camera.filling(vec2(996, 678))
   wait(100ms)
   viewer.press("down down enter right")
-  draw(viewer)
+  viewer.redraw()
   expect is_white(viewer.color_at(vec2(880, 756))) and not is_white(viewer.color_at(vec2(717, 643)))
 }
 
@@ -281,9 +264,9 @@ test "the keys leave a stroke of the mouse alone, but for moving the view under 
   viewer.point_at(vec2(634, 530))
   viewer.tab.pointer_down()
   viewer.press("down enter escape down")
-  expect not is_sight_drawn(viewer)
+  expect not is_sight_drawn(edit viewer)
   viewer.press("tab")
   viewer.tab.pointer_up()
-  draw(viewer)
+  viewer.redraw()
   expect is_bridge(viewer.color_at(vec2(634, 618)))
 }

@@ -2,7 +2,6 @@
 import shading { Vec2, vec2 }
 import test_tabs { BrowserTab, css, open_blank_tab, wait }
 import ./picture/camera { Camera }
-import ./purse { click, column, draw, money, nearly_spent, paused, stroke, toasts }
 import ./valley/settlement { Farm }
 import ./viewer { Viewer, is_dark, is_gold, is_red, is_white }
 import ./world { World }
@@ -13,17 +12,12 @@ const birchwick = vec2(583, 476)
 const coldbank = vec2(1013, 508)
 const fernridge = vec2(606, 447)
 
-pub fn card(tab: BrowserTab) -> List<Text> {
-  wait(500ms)
-  tab.texts(css(".details :is(h2, p)"))
-}
-
 // Clicks once any earlier toast has gone, and returns what the page then says.
 fn answer_to_click(viewer: Viewer, at: Vec2) -> List<Text> {
   wait(6s)
-  click(viewer, at)
+  viewer.click(at)
   wait(500ms)
-  toasts(viewer.tab)
+  viewer.toasts()
 }
 
 fn farm_at(at: Vec2, viewer: Viewer) -> Farm {
@@ -39,11 +33,11 @@ fn ring_of(at: Vec2, viewer: Viewer) -> Vec2 {
 
 test "a click gives a barn its one loft, and a click that can't build one says why" {
   set_time_limit(5m)
-  var viewer = paused()
+  var viewer = Viewer.paused()
   tab = viewer.tab
   tab.click("Loft")
   expect tab.attribute("Loft", "data-tip") == "Give barns lofts"
-  expect money(tab) == ["3,140 pence", "This loft costs 80"]
+  expect viewer.money() == ["3,140 pence", "This loft costs 80"]
   expect answer_to_click(viewer, birchwick) == []
   with_loft: List<Text> = [
     "Birchwick barn",
@@ -52,33 +46,33 @@ test "a click gives a barn its one loft, and a click that can't build one says w
     "It has a loft.",
     "No wagon is coming yet.",
   ]
-  expect card(tab) == with_loft and money(tab) == ["3,060 pence", "This loft costs 80"]
+  expect viewer.card() == with_loft and viewer.money() == ["3,060 pence", "This loft costs 80"]
   expect tab.texts(css(".stock dd"))[4] == "9,731"
 
   expect answer_to_click(viewer, vec2(20, 20)) == ["There's no barn there."]
   expect answer_to_click(viewer, vec2(1270, 730)) == ["There's no barn there."]
   expect answer_to_click(viewer, birchwick) == ["Birchwick barn has a loft already."]
-  expect card(tab) == with_loft and money(tab)[0] == "3,060 pence"
+  expect viewer.card() == with_loft and viewer.money()[0] == "3,060 pence"
   tab.click("Accounts")
-  expect column(tab, 2) == ["Year 1 so far", "4,000", "624", "1,484", "0", "80", "3,060", "-860"]
+  expect viewer.column(2) == ["Year 1 so far", "4,000", "624", "1,484", "0", "80", "3,060", "-860"]
 }
 
 test "even in a pause, a new loft's circle keeps its size, gets a roof and shows the whole" {
   set_time_limit(5m)
-  var viewer = paused()
+  var viewer = Viewer.paused()
   farm = farm_at(birchwick, viewer)
   (up, right) = (vec2(0, -farm.radius()), vec2(farm.radius(), 0))
   edge = [0.9, 1.05, 1.3].map(out => farm.at + right * F32(out))
   viewer.close_in_on(farm.at)
-  draw(viewer)
+  viewer.redraw()
   edge_before = edge.map(at => viewer.color_at(at))
   expect is_gold(viewer.color_at(farm.at + up * 0.25))
   expect not is_white(viewer.color_at(farm.at + up))
 
   viewer.tab.click("Loft")
-  click(viewer, farm.at)
+  viewer.click(farm.at)
   viewer.tab.hover("Look")
-  draw(viewer)
+  viewer.redraw()
   expect is_dark(viewer.color_at(farm.at + up * 0.25))
   expect is_gold(viewer.color_at(farm.at - up * 0.05))
   expect is_white(viewer.color_at(farm.at + up))
@@ -87,78 +81,78 @@ test "even in a pause, a new loft's circle keeps its size, gets a roof and shows
 
 test "Tab, 5 and Enter give the barn at the sight a loft" {
   set_time_limit(5m)
-  var viewer = paused()
+  var viewer = Viewer.paused()
   forecast = "It's forecast to be empty on day 11."
-  expect card(viewer.tab)[..3] == ["Bramfield barn", "It has 11 of 27 bales.", forecast]
+  expect viewer.card()[..3] == ["Bramfield barn", "It has 11 of 27 bales.", forecast]
   viewer.press("5 enter")
-  expect card(viewer.tab)[..4]
+  expect viewer.card()[..4]
     == ["Bramfield barn", "It has 11 of 37 bales.", forecast, "It has a loft."]
 }
 
 test "the last 80 pence buy a loft, and then the ring and the price are red" {
   set_time_limit(5m)
-  var viewer = nearly_spent()
+  var viewer = Viewer.nearly_spent()
   tab = viewer.tab
   viewer.press("2")
-  stroke(viewer, vec2(634, 530), vec2(634, 560))
+  viewer.stroke(vec2(634, 530), vec2(634, 560))
   tab.pointer_up()
   viewer.press("5")
   viewer.point_at(fernridge)
-  draw(viewer)
+  viewer.redraw()
   expect is_gold(viewer.color_at(ring_of(fernridge, viewer)))
-  expect money(tab) == ["80 pence", "This loft costs 80"]
+  expect viewer.money() == ["80 pence", "This loft costs 80"]
   expect answer_to_click(viewer, coldbank) == []
-  expect card(tab)[..2] == ["Coldbank barn", "It has 14 of 24 bales."]
+  expect viewer.card()[..2] == ["Coldbank barn", "It has 14 of 24 bales."]
 
   viewer.point_at(fernridge)
-  draw(viewer)
+  viewer.redraw()
   expect is_red(viewer.color_at(ring_of(fernridge, viewer)))
-  expect money(tab) == ["0 pence", "This loft costs 80!"]
+  expect viewer.money() == ["0 pence", "This loft costs 80!"]
   expect answer_to_click(viewer, fernridge) == ["The purse can't pay the 80 pence for that."]
-  expect card(tab)[..2] == ["Fernridge barn", "It has 15 of 15 bales."]
+  expect viewer.card()[..2] == ["Fernridge barn", "It has 15 of 15 bales."]
   expect answer_to_click(viewer, coldbank) == ["Coldbank barn has a loft already."]
   expect answer_to_click(viewer, vec2(20, 20)) == ["There's no barn there."]
-  expect money(tab)[0] == "0 pence"
+  expect viewer.money()[0] == "0 pence"
 }
 
 test "the page says so if the wagon on its way couldn't fill a loft" {
   set_time_limit(5m)
-  var viewer = paused()
+  var viewer = Viewer.paused()
 
   // It's day 14, and Punch has yet to make the stop that will leave it bales to spare.
   viewer.press("5 h")
   wait(24s)
   viewer.press("p")
-  before = money(viewer.tab)
+  before = viewer.money()
   expect answer_to_click(viewer, vec2(349, 312)) == [
     "Punch's wagon is on its way to Bramhurst barn, with too few bales to fill a loft too. Try again once it has called.",
   ]
-  expect money(viewer.tab) == before and not card(viewer.tab).has("It has a loft.")
+  expect viewer.money() == before and not viewer.card().has("It has a loft.")
 }
 
 test "the page says the same if the loft would leave a top-up with nothing" {
   set_time_limit(5m)
-  var viewer = paused()
+  var viewer = Viewer.paused()
   viewer.press("5 h")
   wait(23s)
   viewer.press("p")
   expect answer_to_click(viewer, vec2(199, 366)) == [
     "Punch's wagon is on its way to Withycombe barn, with too few bales to fill a loft too. Try again once it has called.",
   ]
-  expect money(viewer.tab)[0] == "6,070 pence"
+  expect viewer.money()[0] == "6,070 pence"
 }
 
 test "a press keeps its price if a key chooses another tool, by the mouse or by a still finger" {
   set_time_limit(5m)
-  var viewer = paused()
+  var viewer = Viewer.paused()
   (tab, pixel) = (viewer.tab, viewer.camera.pixel_of(birchwick))
   (x, y) = (F64(pixel.x), F64(pixel.y))
   viewer.press("5")
-  stroke(viewer, coldbank, coldbank)
+  viewer.stroke(coldbank, coldbank)
   viewer.press("3")
-  expect money(tab) == ["3,140 pence", "This loft costs 80"]
+  expect viewer.money() == ["3,140 pence", "This loft costs 80"]
   tab.pointer_up()
-  expect money(tab) == ["3,060 pence", "This stack costs 1,000"]
+  expect viewer.money() == ["3,060 pence", "This stack costs 1,000"]
 
   for (first, second, price, left) in [
     ("5", "3", "This loft costs 80", "2,980 pence"),
@@ -167,26 +161,13 @@ test "a press keeps its price if a key chooses another tool, by the mouse or by 
     viewer.press(first)
     tab.finger_down(css("canvas"), x, y)
     viewer.press(second)
-    expect money(tab)[1] == price
+    expect viewer.money()[1] == price
     tab.finger_up()
-    expect money(tab)[0] == left
+    expect viewer.money()[0] == left
   }
 }
 
 // ## On a phone
-
-// Opens the page on a touch screen of 360 by 640, pauses it and chooses a tool.
-pub fn phone_with(tool: Str) -> Viewer {
-  tab = open_blank_tab()
-  tab.add_touch_screen()
-  tab.add_gpu()
-  tab.resize(360, 640)
-  tab.set_gpu_drawing(false)
-  tab.visit("/")
-  for label in ["Pause", tool] { tab.tap(label) }
-  tab.set_frame_rate(4)
-  Viewer { tab, world: World(1), camera: Camera.filling(vec2(360, 640)) }
-}
 
 // Brings a barn to the middle of the window by the keys, and reads its card.
 fn card_of(name: Str, edit viewer: Viewer) -> List<Text> {
@@ -201,28 +182,28 @@ fn card_of(name: Str, edit viewer: Viewer) -> List<Text> {
     } else if off.y.abs() > 3 {
       viewer.press(if off.y < 0 { "shift+up" } else { "shift+down" })
     } else {
-      return card(viewer.tab)
+      return viewer.card()
     }
   }
 }
 
 test "a pinch builds no loft" {
   set_time_limit(5m)
-  var viewer = phone_with("Loft")
+  var viewer = Viewer.phone_with("Loft")
   for finger in 1..=2 {
     viewer.pinch_and_return(vec2(800, 530), lifted_first: finger)
   }
 
-  expect money(viewer.tab) == ["3,140 pence", "This loft costs 80"] and toasts(viewer.tab) == []
+  expect viewer.money() == ["3,140 pence", "This loft costs 80"] and viewer.toasts() == []
 }
 
 test "a tap builds a loft, and a new valley has none" {
   set_time_limit(5m)
-  var viewer = phone_with("Loft")
+  var viewer = Viewer.phone_with("Loft")
   tab = viewer.tab
   tab.finger_down(css("canvas"), 180.0, 320.0)
   tab.finger_up()
-  expect money(tab)[0] == "3,060 pence"
+  expect viewer.money()[0] == "3,060 pence"
   expect card_of("Bramfield", edit viewer)[..2] == ["Bramfield barn", "It has 11 of 37 bales."]
 
   tab.tap("New valley")
@@ -232,5 +213,5 @@ test "a tap builds a loft, and a new valley has none" {
   lines = card_of("Bramfield", edit viewer)
   expect lines[0] == "Bramfield barn" and not lines.has("It has a loft.")
   tab.tap("Accounts")
-  expect column(tab, 2)[5] == "0"
+  expect viewer.column(2)[5] == "0"
 }

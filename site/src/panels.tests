@@ -88,10 +88,9 @@ test "a tapped wagon's card stays up, and lists its stops" {
   viewer.tab.pointer_down()
   viewer.tab.pointer_up()
   viewer.tab.hover("Lane")
-  viewer.watch(300ms)
 
   card = Subject.wagon(wagon).card(valley)
-  expect viewer.tab.texts(css(".details :is(h2, p)")) == [card.title] + card.lines
+  expect viewer.card() == [card.title] + card.lines
   expect viewer.tab.texts(css(".details li")) == card.calls.map(call => call.farm)
   expect viewer.tab.count(css(".details .urgent"))
     == card.calls.count(call => call.purpose == :urgent)

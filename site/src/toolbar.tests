@@ -1,4 +1,5 @@
-import test_tabs { css, open_blank_tab, open_tab, wait }
+import test_tabs { css, open_tab, wait }
+import ./viewer { Screen, Viewer }
 
 with test_tabs
 
@@ -32,9 +33,7 @@ test "while the sight shows, the hint gives the chosen tool's keys" {
 
 test "the toolbar is one row, with every button in the window and clear of the cards" {
   set_time_limit(2m)
-  tab = open_blank_tab()
-  if each(true, false) { tab.add_touch_screen() }
-  tab.visit("/")
+  tab = Viewer(screen: each(Screen.all), has_gpu: false).tab
   tab.set_frame_rate(4)
   for width in [360, 401, 701, 1121, 1201, 1346, 1451] {
     tab.resize(width, 640)

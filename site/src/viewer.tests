@@ -1,23 +1,89 @@
-// Helpers for tests that open the page in a tab with a GPU, and look at its picture.
+// The page tests' helpers. They open the page in a tab, play it, and read its panels and its
+// picture.
 import shading { Vec2, vec2 }
 import test_tabs { BrowserTab, TestColor, css, open_blank_tab, wait }
 import ./picture/camera { Camera }
 import ./world { World }
 
 // `world` and `camera` are twins of the page's own, which say what should be where on the screen.
-pub data Viewer { tab: BrowserTab, world: World, camera: Camera }
+// The twin world knows nothing of the page's buttons, so it runs on through a pause.
+pub data Viewer { tab: BrowserTab, world: World, camera: Camera, frame_rate: Int = 60 }
+
+// ## Opening the page
+
+pub table Screen | width: Int | height: Int | has_touch: Bool {
+  desktop        | 996        | 678         | false
+  phone          | 360        | 640         | true
+}
 
 // Drawing in software is slow, so it's only turned on by `redraw`.
-pub fn Viewer.new() -> Viewer {
+pub fn Viewer.new(screen: Screen = :desktop, has_gpu: Bool = true) -> Viewer {
   tab = open_blank_tab()
-  tab.add_gpu()
-  tab.resize(996, 678)
-  tab.set_gpu_drawing(false)
+  if screen.has_touch { tab.add_touch_screen() }
+  if has_gpu {
+    tab.add_gpu()
+    tab.set_gpu_drawing(false)
+  }
+
+  tab.resize(screen.width, screen.height)
   tab.visit("/")
-  var camera = Camera()
-  camera.window = vec2(996, 678)
-  Viewer { tab, world: World(1), camera }
+  Viewer {
+    tab,
+    world: World(1),
+    camera: Camera.filling(vec2(F32(screen.width), F32(screen.height))),
+  }
 }
+
+// Tabs to the valley, and pauses it as day 2 begins. The sight is then at (800, 530).
+pub fn Viewer.with_keys() -> Viewer {
+  var viewer = Viewer()
+  viewer.press("tab p")
+  viewer
+}
+
+// The same, with only four frames a second, since frames are slow in a test.
+pub fn Viewer.paused() -> Viewer {
+  var viewer = Viewer.with_keys()
+  viewer.set_frame_rate(4)
+  viewer
+}
+
+// Pauses the valley and chooses a tool by their buttons, so there's no sight.
+pub fn Viewer.holding(tool: Str) -> Viewer {
+  var viewer = Viewer()
+  viewer.set_frame_rate(5)
+  for label in ["Pause", tool] { viewer.tab.click(label) }
+  viewer
+}
+
+pub fn Viewer.phone_with(tool: Str) -> Viewer {
+  var viewer = Viewer(screen: :phone)
+  for label in ["Pause", tool] { viewer.tab.tap(label) }
+  viewer.set_frame_rate(4)
+  viewer
+}
+
+// Builds three stacks, which leaves 140 pence.
+pub fn Viewer.nearly_spent() -> Viewer {
+  var viewer = Viewer.paused()
+  viewer.press("3")
+  expect viewer.money() == ["3,140 pence", "This stack costs 1,000"]
+  for at in [vec2(560, 400), vec2(1060, 400), vec2(560, 780)] {
+    viewer.click(at)
+    viewer.world.valley.buy_stack(at)
+  }
+
+  viewer
+}
+
+// ## Time
+
+pub fn Viewer.set_frame_rate(edit self, per_second: Int) {
+  @frame_rate = per_second
+  @tab.set_frame_rate(per_second)
+}
+
+fn Viewer.two_frames(self) -> Duration { 2s / @frame_rate }
 
 // Lets time pass in the page and in its twin.
 pub fn Viewer.watch(edit self, time: Duration) {
@@ -25,32 +91,23 @@ pub fn Viewer.watch(edit self, time: Duration) {
   for _ in 0..time.ms() / 10 { @world.advance(0.01) }
 }
 
+// Draws the picture, which then stays as it is for `color_at` to read.
 pub fn Viewer.redraw(edit self) {
   @tab.set_gpu_drawing(true)
-  @watch(40ms)
+  @watch(max(@two_frames(), 40ms))
+  @tab.set_gpu_drawing(false)
 }
 
-// Lets whole seconds pass with few frames and no drawing, and then draws.
+// Lets whole seconds pass with few frames, and then draws.
 pub fn Viewer.skip(edit self, time: Duration) {
-  @tab.set_gpu_drawing(false)
-  @tab.set_frame_rate(5)
+  @set_frame_rate(5)
   @watch(time)
-  @tab.set_frame_rate(60)
+  @set_frame_rate(60)
   @watch(200ms)
   @redraw()
 }
 
-pub fn Viewer.point_at(self, place: Vec2) {
-  pixel = @camera.pixel_of(place)
-  @tab.point_at(css("canvas"), F64(pixel.x), F64(pixel.y))
-}
-
-// Opens the page, tabs to the valley and pauses it. The sight is then at (800, 530).
-pub fn Viewer.with_keys() -> Viewer {
-  var viewer = Viewer()
-  viewer.press("tab p")
-  viewer
-}
+// ## The keys
 
 // Presses each of these keys in turn, and moves the twin's view as the arrows should.
 pub fn Viewer.press(edit self, keys: Str) {
@@ -67,6 +124,25 @@ table way_of(key: Str) -> Vec2 {
   "up"    => vec2(0, -1)
   "down"  => vec2(0, 1)
   else    => vec2(0, 0)
+}
+
+// ## The mouse
+
+pub fn Viewer.point_at(self, place: Vec2) {
+  pixel = @camera.pixel_of(place)
+  @tab.point_at(css("canvas"), F64(pixel.x), F64(pixel.y))
+}
+
+// Presses the mouse at one place, and moves it to another without letting go.
+pub fn Viewer.stroke(self, from: Vec2, to: Vec2) {
+  @point_at(from)
+  @tab.pointer_down()
+  @point_at(to)
+}
+
+pub fn Viewer.click(self, place: Vec2) {
+  @stroke(place, place)
+  @tab.pointer_up()
 }
 
 // Drags the view with the Look tool.
@@ -88,6 +164,8 @@ pub fn Viewer.close_in_on(edit self, place: Vec2) {
   @tab.hover("Look")
 }
 
+// ## Fingers
+
 // Puts a finger on a place, and a moment later another beside it. They spread, close up again and
 // lift in turn, which leaves the view as it was.
 pub fn Viewer.pinch_and_return(edit self, place: Vec2, lifted_first: Int = 1) {
@@ -105,6 +183,52 @@ pub fn Viewer.pinch_and_return(edit self, place: Vec2, lifted_first: Int = 1) {
   @tab.finger_up(finger: lifted_first)
   @tab.finger_up(finger: 3 - lifted_first)
 }
+
+// ## The panels
+
+// Waits for the panels to catch up, and reads whatever matches the selector.
+fn Viewer.read_panel(self, selector: Str) -> List<Text> {
+  wait(max(@two_frames(), 250ms))
+  @tab.texts(css(selector))
+}
+
+// The purse and any price, each of them marked with "!" if it's red.
+pub fn Viewer.money(self) -> List<Text> {
+  red = @read_panel(".purse .short")
+  @tab.texts(css(".pence, .price")).map(text => if red.has(text) { "{text}!" } else { text })
+}
+
+// What the toasts say, the newest first, without their buttons.
+pub fn Viewer.toasts(self) -> List<Text> {
+  @tab.texts(css(".toast")).map(text => text.replace(" ×", ""))
+}
+
+// Anything that's bought or refused changes this.
+pub fn Viewer.answers(self) -> List<Text> { @money()[..1] + @toasts() }
+
+// The card's title, and then its lines.
+pub fn Viewer.card(self) -> List<Text> { @read_panel(".details :is(h2, p)") }
+
+// The heading and the seven figures in a column of the accounts, where this year's column is 2.
+pub fn Viewer.column(self, number: Int) -> List<Text> {
+  @read_panel(".accounts tr > :nth-child({number})")
+}
+
+// The figures of the stocktake and the forecast.
+pub fn Viewer.figures(self) -> List<Text> { @read_panel(".stock dd, .thrift, .outlook .key span") }
+
+// Lets four days pass, reads the figures and closes the tab. Any snow, stack or useful lane changes
+// those.
+pub fn Viewer.outcome(self) -> List<Text> {
+  wait(1s)
+  @tab.click("Hurry")
+  wait(8s)
+  figures = @figures()
+  @tab.close()
+  figures
+}
+
+// ## The picture
 
 pub fn Viewer.color_at(self, place: Vec2) -> TestColor {
   pixel = @camera.pixel_of(place)

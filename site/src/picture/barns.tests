@@ -35,7 +35,7 @@ test "when a blizzard empties barns, the page says how many, and those are red r
   var viewer = Viewer()
   viewer.tab.click("Top-ups")
   viewer.tab.click("Hurry")
-  viewer.tab.set_frame_rate(5)
+  viewer.set_frame_rate(5)
   while not viewer.tab.is_visible(css(".broken")) {
     for row in 0..4 {
       viewer.point_at(vec2(250, 230 + F32(row) * 170))
