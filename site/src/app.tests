@@ -122,9 +122,7 @@ test "in a minute, the ground glows beside the busiest lane, and not beside the 
 test "the Cold tool lays snow where it's pressed, and nowhere else" {
   set_time_limit(5m)
   var viewer = Viewer()
-  viewer.point_at(vec2(1100, 420))
-  viewer.tab.pointer_down()
-  viewer.tab.pointer_up()
+  viewer.click(vec2(1100, 420))
   viewer.skip(1s)
   expect is_snow(viewer.color_at(vec2(1100, 420))) and is_green(viewer.color_at(vec2(560, 640)))
 }
@@ -134,9 +132,7 @@ test "a lane shows as a sketch while it's drawn, and then as a lane with a bridg
   var viewer = Viewer()
   crossing = viewer.world.valley.district.land.river_at(600)
   viewer.tab.click("Lane")
-  viewer.point_at(crossing - vec2(0, 60))
-  viewer.tab.pointer_down()
-  viewer.point_at(crossing + vec2(0, 120))
+  viewer.stroke(crossing - vec2(0, 60), crossing + vec2(0, 120))
   viewer.redraw()
   expect is_white(viewer.color_at(crossing + vec2(0, 70)))
 
@@ -151,11 +147,7 @@ test "the Stack tool builds a stack with its wagons, or says why it can't" {
   set_time_limit(5m)
   var viewer = Viewer()
   viewer.tab.click("Stack")
-  for place in [vec2(10, 10), vec2(560, 640)] {
-    viewer.point_at(place)
-    viewer.tab.pointer_down()
-    viewer.tab.pointer_up()
-  }
+  for place in [vec2(10, 10), vec2(560, 640)] { viewer.click(place) }
 
   viewer.world.valley.buy_stack(vec2(560, 640))
   viewer.redraw()
@@ -196,14 +188,12 @@ test "dragging with the Look tool moves the view" {
 test "a pinch zooms in on the place between the fingers" {
   set_time_limit(5m)
   var viewer = Viewer()
-  (tab, canvas) = (viewer.tab, css("canvas"))
-  tab.click("Look")
-  tab.finger_down(canvas, 400.0, 300.0)
-  tab.finger_down(canvas, 500.0, 300.0, finger: 2)
-  tab.finger_move(canvas, 350.0, 300.0)
-  tab.finger_move(canvas, 550.0, 300.0, finger: 2)
-  tab.finger_up()
-  tab.finger_up(finger: 2)
+  viewer.tab.click("Look")
+  viewer.land(vec2(400, 300))
+  viewer.land(vec2(500, 300), finger: 2)
+  viewer.slide(vec2(350, 300))
+  viewer.slide(vec2(550, 300), finger: 2)
+  for finger in 1..=2 { viewer.tab.finger_up(finger: finger) }
   viewer.camera.drag(vec2(450, 300), vec2(450, 300), 2)
   viewer.redraw()
   for x in [500, 600, 1000] {

@@ -11,8 +11,7 @@ const to = vec2(1160, 700)
 // A test's finger slides in eight moves, so the mouse does too.
 fn use_mouse(label: Str, is_stroke: Bool) -> List<Text> {
   viewer = Viewer.holding(label)
-  viewer.point_at(from)
-  viewer.tab.pointer_down()
+  viewer.hold_at(from)
   if is_stroke {
     for k in 1..=8 { viewer.point_at(from.mix(to, F32(k) / 8)) }
   }
@@ -24,12 +23,7 @@ fn use_mouse(label: Str, is_stroke: Bool) -> List<Text> {
 fn use_finger(label: Str, is_stroke: Bool) -> List<Text> {
   viewer = Viewer.holding(label)
   (start, end) = (viewer.camera.pixel_of(from), viewer.camera.pixel_of(to))
-  viewer.tab.finger_down(css("canvas"), F64(start.x), F64(start.y))
-  if is_stroke {
-    viewer.tab.finger_move(css("canvas"), F64(end.x), F64(end.y))
-  }
-
-  viewer.tab.finger_up()
+  if is_stroke { viewer.swipe(start, end) } else { viewer.tap(start) }
   viewer.outcome()
 }
 

@@ -15,8 +15,7 @@ test "letting go over the accounts or a button builds nothing, and the next clic
     tab.click(tool)
     before = viewer.money()
     for (target, x, y) in [(css("canvas"), 130.0, 250.0), ("Hurry", 9.0, 9.0)] {
-      viewer.point_at(vec2(560, 400))
-      tab.pointer_down()
+      viewer.hold_at(vec2(560, 400))
       tab.point_at(target, x, y)
       tab.pointer_up()
       expect viewer.money() == before and before[0] == "3,140 pence" and viewer.toasts() == []
@@ -49,17 +48,11 @@ test "Enter builds nothing while the accounts hide the sight, and builds once th
 const field = vec2(560, 640)
 
 fn slide_from_field(viewer: Viewer, x: F64, y: F64, is_finger: Bool) {
-  (tab, start) = (viewer.tab, viewer.camera.pixel_of(field))
-  if is_finger {
-    tab.finger_down(css("canvas"), F64(start.x), F64(start.y))
-    tab.finger_move(css("canvas"), x, y)
-    tab.finger_up()
-  } else {
-    viewer.point_at(field)
-    tab.pointer_down()
-    tab.point_at(css("canvas"), x, y)
-    tab.pointer_up()
-  }
+  pixel = vec2(F32(x), F32(y))
+  if is_finger { return viewer.swipe(viewer.camera.pixel_of(field), pixel) }
+  viewer.hold_at(field)
+  viewer.point_at_pixel(pixel)
+  viewer.tab.pointer_up()
 }
 
 // Lets any old toasts go, and brings up this many.

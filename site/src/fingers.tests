@@ -8,37 +8,20 @@ import ./viewer { Viewer }
 
 with test_tabs
 
-fn land(tab: BrowserTab, pixel: Vec2) { tab.finger_down(css("canvas"), F64(pixel.x), F64(pixel.y)) }
-
-fn slide(tab: BrowserTab, pixel: Vec2) {
-  tab.finger_move(css("canvas"), F64(pixel.x), F64(pixel.y))
-}
-
-fn card_at(pixel: Vec2, viewer: Viewer) -> List<Text> {
-  viewer.tab.point_at(css("canvas"), F64(pixel.x), F64(pixel.y))
-  viewer.card()
-}
-
 test "a finger that drifts to the next barn gives that one the loft" {
   set_time_limit(5m)
   viewer = Viewer.phone_with("Loft")
-  tab = viewer.tab
-  land(tab, vec2(78, 290))
-  slide(tab, vec2(84, 284))
-  tab.finger_up()
-  expect card_at(vec2(84, 284), viewer)[..2] == ["Fernridge barn", "It has 15 of 25 bales."]
-  expect card_at(vec2(78, 290), viewer)[..2] == ["Birchwick barn", "It has 12 of 12 bales."]
+  viewer.swipe(vec2(78, 290), vec2(84, 284))
+  expect viewer.card_at(vec2(84, 284))[..2] == ["Fernridge barn", "It has 15 of 25 bales."]
+  expect viewer.card_at(vec2(78, 290))[..2] == ["Birchwick barn", "It has 12 of 12 bales."]
   expect viewer.money()[0] == "3,060 pence"
 }
 
 test "a finger that drifts builds its stack where a still tap would" {
   set_time_limit(5m)
   viewer = Viewer.phone_with("Stack")
-  tab = viewer.tab
-  land(tab, each(vec2(141, 248), vec2(149, 248)))
-  slide(tab, vec2(149, 248))
-  tab.finger_up()
-  expect card_at(vec2(187, 253), viewer).first() == "Stack 7"
+  viewer.swipe(each(vec2(141, 248), vec2(149, 248)), vec2(149, 248))
+  expect viewer.card_at(vec2(187, 253)).first() == "Stack 7"
   expect viewer.money()[0] == "2,140 pence"
 }
 
@@ -63,9 +46,9 @@ test "however a finger wanders, its stack or loft is built at the ring" {
     twin.make(:release) catch _ { continue }
 
     tab.press(if tool == :loft { "5" } else { "3" })
-    land(tab, start)
+    viewer.land(start)
     for pixel in [bend, end] {
-      slide(tab, pixel)
+      viewer.slide(pixel)
       if rng.below(4) == 0 { tab.press("4") }
     }
 
@@ -73,16 +56,14 @@ test "however a finger wanders, its stack or loft is built at the ring" {
 
     built = twin.camera.pixel_of(ring.from)
     twin.make(:point(built))
-    expect card_at(built, viewer) == twin.card().map(shown => [shown.title] + shown.lines)
+    expect viewer.card_at(built) == twin.card().map(shown => [shown.title] + shown.lines)
     expect viewer.money()[0] == "{twin.world.valley.books.purse.with_commas()} pence"
   }
 }
 
 fn after_snow(start: Vec2, end: Vec2) -> List<Text> {
   viewer = Viewer.phone_with("Cold")
-  land(viewer.tab, start)
-  slide(viewer.tab, end)
-  viewer.tab.finger_up()
+  viewer.swipe(start, end)
   viewer.outcome()
 }
 
@@ -97,8 +78,8 @@ test "a finger that only drifts sketches no lane, and so pays for none" {
   set_time_limit(5m)
   viewer = Viewer.phone_with("Lane")
   tab = viewer.tab
-  land(tab, vec2(141, 248))
-  slide(tab, vec2(149, 248))
+  viewer.land(vec2(141, 248))
+  viewer.slide(vec2(149, 248))
   expect viewer.money() == ["3,140 pence"]
   tab.finger_up()
   expect viewer.money() == ["3,140 pence"] and viewer.toasts() == []
@@ -120,22 +101,22 @@ test "a pinch with one finger on the purse buys no stack, and a tap then does" {
     // The second pinch brings the view back, if the first has moved it.
     for (from, to) in [(vec2(200, 380), vec2(200, 420)), (vec2(200, 420), vec2(200, 380))] {
       if is_purse_first { land_on(".purse", vec2(60, 105), 2, tab) }
-      land(tab, from)
+      viewer.land(from)
       if not is_purse_first { land_on(".purse", vec2(60, 105), 2, tab) }
-      slide(tab, to)
+      viewer.slide(to)
       tab.finger_up(finger: lifted_first)
       tab.finger_up(finger: 3 - lifted_first)
       expect viewer.money()[0] == "3,140 pence" and viewer.toasts() == []
     }
   }
 
-  land(tab, vec2(149, 248))
-  tab.finger_up()
-  expect viewer.money()[0] == "2,140 pence" and card_at(vec2(187, 253), viewer).first() == "Stack 7"
+  viewer.tap(vec2(149, 248))
+  expect viewer.money()[0] == "2,140 pence" and viewer.card_at(vec2(187, 253)).first() == "Stack 7"
 }
 
 // Finger 1 is on the valley, and finger 2 on the panel. Either may slide whenever it's down.
-fn pinch_at_random(panel: Str, tab: BrowserTab, edit rng: Rng) {
+fn pinch_at_random(panel: Str, viewer: Viewer, edit rng: Rng) {
+  tab = viewer.tab
   box = tab.bounding_box(css(panel))
   spots = [vec2(290, 350), vec2(F32(box.x + box.width / 3), F32(box.y + box.height / 2))]
   var landings = [1, 2], liftings = [1, 2], down = List<Int>()
@@ -146,14 +127,13 @@ fn pinch_at_random(panel: Str, tab: BrowserTab, edit rng: Rng) {
       tab.finger_up(finger: finger)
       down.retain(other => other != finger)
     } else {
-      if finger == 1 { land(tab, spots[0]) } else { land_on(panel, spots[1], 2, tab) }
+      if finger == 1 { viewer.land(spots[0]) } else { land_on(panel, spots[1], 2, tab) }
       down.push(finger)
     }
 
     for sliding in down {
       if rng.below(3) > 0 { continue }
-      to = pixel_near(spots[sliding - 1], 30, edit rng)
-      tab.finger_move(css("canvas"), F64(to.x), F64(to.y), finger: sliding)
+      viewer.slide(pixel_near(spots[sliding - 1], 30, edit rng), finger: sliding)
     }
   }
 }
@@ -169,14 +149,11 @@ test "two fingers build nothing, wherever the second is and however they land, s
       // One finger still works after the last pinch. At least the second tap brings up a toast.
       wait(6s)
       tab.press("5")
-      for _ in 0..2 {
-        land(tab, vec2(290, 350))
-        tab.finger_up()
-      }
+      for _ in 0..2 { viewer.tap(vec2(290, 350)) }
 
       before = viewer.answers()
       tab.press(key)
-      pinch_at_random(panel, tab, edit rng)
+      pinch_at_random(panel, viewer, edit rng)
       expect before.size > 1 and viewer.answers() == before
     }
   }

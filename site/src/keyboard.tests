@@ -31,9 +31,7 @@ test "the sight brings up the card of what's under it, and goes when the mouse m
 test "the sight stands out on snow, on a field and on water" {
   set_time_limit(5m)
   var viewer = Viewer()
-  viewer.point_at(vec2(1132, 417))
-  viewer.tab.pointer_down()
-  viewer.tab.pointer_up()
+  viewer.click(vec2(1132, 417))
   wait(1s)
   viewer.press("p right right up")
   expect is_sight_drawn(edit viewer) and is_snow(viewer.color_at(vec2(1094, 444)))
@@ -67,9 +65,7 @@ test "only Tab or a key in the valley brings up the sight, and it goes with the 
   var viewer = Viewer()
   tab = viewer.tab
   viewer.press("p 1")
-  viewer.point_at(vec2(560, 640))
-  tab.pointer_down()
-  tab.pointer_up()
+  viewer.click(vec2(560, 640))
   viewer.press("ctrl+left n escape")
   expect tab.is_focused(css("canvas")) and viewer.card() == []
 
@@ -145,9 +141,7 @@ test "four days after Enter with Cold, the figures are those that a click gives"
 
   var by_mouse = Viewer.with_keys()
   by_mouse.set_frame_rate(5)
-  by_mouse.point_at(vec2(1132, 417))
-  by_mouse.tab.pointer_down()
-  by_mouse.tab.pointer_up()
+  by_mouse.click(vec2(1132, 417))
   expect by_mouse.outcome() == after_enter
   expect Viewer.holding("Look").outcome() != after_enter
 }
@@ -181,14 +175,13 @@ test "Enter does nothing while the mouse or a finger is down, and works once it 
   var viewer = Viewer.with_keys()
   (tab, before) = (viewer.tab, bales_in_all(viewer))
   viewer.press("1 right right up up")
-  viewer.point_at(vec2(1100, 420))
-  tab.pointer_down()
+  viewer.hold_at(vec2(1100, 420))
   viewer.press("3 enter")
 
   // It's let go over a button, where the valley still has to hear of it.
   tab.point_at("Lane", 5.0, 5.0)
   tab.pointer_up()
-  tab.finger_down(css("canvas"), 300.0, 200.0)
+  viewer.land(vec2(300, 200))
   viewer.press("3 enter")
   tab.cancel_touch()
   expect bales_in_all(viewer) == before
@@ -233,9 +226,7 @@ fn after_keys(keys: Str) -> List<Text> {
 test "a lane by the keys gives the figures that the mouse's does, and a dropped one changes none" {
   set_time_limit(10m)
   by_mouse = Viewer.holding("Lane")
-  by_mouse.point_at(vec2(1132, 304))
-  by_mouse.tab.pointer_down()
-  by_mouse.point_at(vec2(1298, 756))
+  by_mouse.stroke(vec2(1132, 304), vec2(1298, 756))
   by_mouse.tab.pointer_up()
   (with_lane, without) = (by_mouse.outcome(), Viewer.holding("Look").outcome())
   expect with_lane != without
@@ -261,8 +252,7 @@ test "the keys leave a stroke of the mouse alone, but for moving the view under 
   set_time_limit(5m)
   var viewer = Viewer.with_keys()
   viewer.press("2")
-  viewer.point_at(vec2(634, 530))
-  viewer.tab.pointer_down()
+  viewer.hold_at(vec2(634, 530))
   viewer.press("down enter escape down")
   expect not is_sight_drawn(edit viewer)
   viewer.press("tab")

@@ -146,9 +146,8 @@ test "a press keeps its price if a key chooses another tool, by the mouse or by 
   set_time_limit(5m)
   var viewer = Viewer.paused()
   (tab, pixel) = (viewer.tab, viewer.camera.pixel_of(birchwick))
-  (x, y) = (F64(pixel.x), F64(pixel.y))
   viewer.press("5")
-  viewer.stroke(coldbank, coldbank)
+  viewer.hold_at(coldbank)
   viewer.press("3")
   expect viewer.money() == ["3,140 pence", "This loft costs 80"]
   tab.pointer_up()
@@ -159,7 +158,7 @@ test "a press keeps its price if a key chooses another tool, by the mouse or by 
     ("3", "5", "This stack costs 1,000", "1,980 pence"),
   ] {
     viewer.press(first)
-    tab.finger_down(css("canvas"), x, y)
+    viewer.land(pixel)
     viewer.press(second)
     expect viewer.money()[1] == price
     tab.finger_up()
@@ -201,8 +200,7 @@ test "a tap builds a loft, and a new valley has none" {
   set_time_limit(5m)
   var viewer = Viewer.phone_with("Loft")
   tab = viewer.tab
-  tab.finger_down(css("canvas"), 180.0, 320.0)
-  tab.finger_up()
+  viewer.tap(vec2(180, 320))
   expect viewer.money()[0] == "3,060 pence"
   expect card_of("Bramfield", edit viewer)[..2] == ["Bramfield barn", "It has 11 of 37 bales."]
 

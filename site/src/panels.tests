@@ -84,9 +84,7 @@ test "a tapped wagon's card stays up, and lists its stops" {
   valley = copy viewer.world.valley
   wagon =
     valley.trade.rounds.find_where(round => round.stops.size > 4) else panic("no round is long")
-  viewer.point_at(viewer.world.poses[wagon].at)
-  viewer.tab.pointer_down()
-  viewer.tab.pointer_up()
+  viewer.click(viewer.world.poses[wagon].at)
   viewer.tab.hover("Lane")
 
   card = Subject.wagon(wagon).card(valley)

@@ -26,9 +26,8 @@ test "the mouse and a finger pay what the keys do" {
   viewer.tab.pointer_up()
   expect viewer.money() == ["2,688 pence"]
 
-  (from, to) = (viewer.camera.pixel_of(vec2(560, 530)), viewer.camera.pixel_of(vec2(560, 756)))
-  viewer.tab.finger_down(css("canvas"), F64(from.x), F64(from.y))
-  viewer.tab.finger_move(css("canvas"), F64(to.x), F64(to.y))
+  viewer.land(viewer.camera.pixel_of(vec2(560, 530)))
+  viewer.slide(viewer.camera.pixel_of(vec2(560, 756)))
   expect viewer.money() == ["2,688 pence", "This lane costs 452"]
   viewer.tab.finger_up()
   expect viewer.money() == ["2,236 pence"]

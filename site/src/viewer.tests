@@ -1,5 +1,5 @@
 // The page tests' helpers. They open the page in a tab, play it, and read its panels and its
-// picture.
+// picture. A `pixel` is one of the window's, and a `place` is on the map, in paces.
 import shading { Vec2, vec2 }
 import test_tabs { BrowserTab, TestColor, css, open_blank_tab, wait }
 import ./picture/camera { Camera }
@@ -128,29 +128,35 @@ table way_of(key: Str) -> Vec2 {
 
 // ## The mouse
 
-pub fn Viewer.point_at(self, place: Vec2) {
-  pixel = @camera.pixel_of(place)
+pub fn Viewer.point_at_pixel(self, pixel: Vec2) {
   @tab.point_at(css("canvas"), F64(pixel.x), F64(pixel.y))
+}
+
+pub fn Viewer.point_at(self, place: Vec2) { @point_at_pixel(@camera.pixel_of(place)) }
+
+// Presses the mouse, and doesn't let go.
+pub fn Viewer.hold_at(self, place: Vec2) {
+  @point_at(place)
+  @tab.pointer_down()
 }
 
 // Presses the mouse at one place, and moves it to another without letting go.
 pub fn Viewer.stroke(self, from: Vec2, to: Vec2) {
-  @point_at(from)
-  @tab.pointer_down()
+  @hold_at(from)
   @point_at(to)
 }
 
 pub fn Viewer.click(self, place: Vec2) {
-  @stroke(place, place)
+  @hold_at(place)
   @tab.pointer_up()
 }
 
-// Drags the view with the Look tool.
+// Drags the view from one pixel to another, with the Look tool.
 pub fn Viewer.drag_view(edit self, from: Vec2, to: Vec2) {
   @tab.click("Look")
-  @tab.point_at(css("canvas"), F64(from.x), F64(from.y))
+  @point_at_pixel(from)
   @tab.pointer_down()
-  @tab.point_at(css("canvas"), F64(to.x), F64(to.y))
+  @point_at_pixel(to)
   @tab.pointer_up()
   @camera.drag(from, to, 1)
 }
@@ -166,18 +172,38 @@ pub fn Viewer.close_in_on(edit self, place: Vec2) {
 
 // ## Fingers
 
+pub fn Viewer.land(self, pixel: Vec2, finger: Int = 1) {
+  @tab.finger_down(css("canvas"), F64(pixel.x), F64(pixel.y), finger: finger)
+}
+
+pub fn Viewer.slide(self, pixel: Vec2, finger: Int = 1) {
+  @tab.finger_move(css("canvas"), F64(pixel.x), F64(pixel.y), finger: finger)
+}
+
+pub fn Viewer.tap(self, pixel: Vec2) {
+  @land(pixel)
+  @tab.finger_up()
+}
+
+// Lands a finger on one pixel, slides it to another, and lifts it.
+pub fn Viewer.swipe(self, from: Vec2, to: Vec2) {
+  @land(from)
+  @slide(to)
+  @tab.finger_up()
+}
+
 // Puts a finger on a place, and a moment later another beside it. They spread, close up again and
 // lift in turn, which leaves the view as it was.
 pub fn Viewer.pinch_and_return(edit self, place: Vec2, lifted_first: Int = 1) {
-  (canvas, pixel) = (css("canvas"), @camera.pixel_of(place))
-  (x, y) = (F64(pixel.x), F64(pixel.y))
-  @tab.finger_down(canvas, x, y)
-  @tab.finger_move(canvas, x + 1, y)
+  pixel = @camera.pixel_of(place)
+  (first, second) = (pixel + vec2(1, 0), pixel + vec2(100, 0))
+  @land(pixel)
+  @slide(first)
   @watch(200ms)
-  @tab.finger_down(canvas, x + 100, y, finger: 2)
-  for spread in [40.0, 0.0] {
-    @tab.finger_move(canvas, x + 1 - spread, y)
-    @tab.finger_move(canvas, x + 100 + spread, y, finger: 2)
+  @land(second, finger: 2)
+  for spread in [vec2(40, 0), Vec2.zero()] {
+    @slide(first - spread)
+    @slide(second + spread, finger: 2)
   }
 
   @tab.finger_up(finger: lifted_first)
@@ -208,6 +234,11 @@ pub fn Viewer.answers(self) -> List<Text> { @money()[..1] + @toasts() }
 
 // The card's title, and then its lines.
 pub fn Viewer.card(self) -> List<Text> { @read_panel(".details :is(h2, p)") }
+
+pub fn Viewer.card_at(self, pixel: Vec2) -> List<Text> {
+  @point_at_pixel(pixel)
+  @card()
+}
 
 // The heading and the seven figures in a column of the accounts, where this year's column is 2.
 pub fn Viewer.column(self, number: Int) -> List<Text> {

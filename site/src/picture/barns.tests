@@ -38,8 +38,7 @@ test "when a blizzard empties barns, the page says how many, and those are red r
   viewer.set_frame_rate(5)
   while not viewer.tab.is_visible(css(".broken")) {
     for row in 0..4 {
-      viewer.point_at(vec2(250, 230 + F32(row) * 170))
-      viewer.tab.pointer_down()
+      viewer.hold_at(vec2(250, 230 + F32(row) * 170))
       for column in 1..8 {
         viewer.point_at(vec2(250 + F32(column) * 160, 230 + F32(row) * 170))
       }

@@ -7,9 +7,7 @@ test "in the cold, a sheep stands against its barn's wall" with test_tabs {
   sheep = flocks(viewer.world.valley.district)
       .first_where(sheep => (sheep.shelter - vec2(800, 500)).length() < 200 and sheep.luck > 0.7)
     else panic("there are no sheep")
-  viewer.point_at(sheep.shelter)
-  viewer.tab.pointer_down()
-  viewer.tab.pointer_up()
+  viewer.click(sheep.shelter)
   viewer.close_in_on(sheep.shelter)
   viewer.skip(1s)
 

@@ -6,9 +6,7 @@ test "flakes fall in a spell, and are whiter than the snow that lies there" with
   set_time_limit(5m)
   var viewer = Viewer()
   middle = vec2(560, 640)
-  viewer.point_at(middle)
-  viewer.tab.pointer_down()
-  viewer.tab.pointer_up()
+  viewer.click(middle)
   viewer.world.valley.bring_cold(middle)
   viewer.close_in_on(middle)
   viewer.skip(1s)
