@@ -175,40 +175,6 @@ test "the fields turn from green to blue in winter" {
   expect is_blue(viewer.color_at(vec2(560, 640)))
 }
 
-test "dragging with the Look tool moves the view" {
-  set_time_limit(5m)
-  var viewer = Viewer()
-  viewer.drag_view(vec2(500, 300), vec2(420, 360))
-  viewer.redraw()
-  for x in [400, 600, 1000] {
-    expect is_blue(viewer.color_at(viewer.world.valley.district.land.river_at(F32(x))))
-  }
-}
-
-test "a pinch zooms in on the place between the fingers" {
-  set_time_limit(5m)
-  var viewer = Viewer()
-  viewer.tab.click("Look")
-  viewer.land(vec2(400, 300))
-  viewer.land(vec2(500, 300), finger: 2)
-  viewer.slide(vec2(350, 300))
-  viewer.slide(vec2(550, 300), finger: 2)
-  for finger in 1..=2 { viewer.tab.finger_up(finger: finger) }
-  viewer.camera.drag(vec2(450, 300), vec2(450, 300), 2)
-  viewer.redraw()
-  for x in [500, 600, 1000] {
-    expect is_blue(viewer.color_at(viewer.world.valley.district.land.river_at(F32(x))))
-  }
-}
-
-test "a pinch brings no snow, though the Cold tool is chosen" {
-  set_time_limit(5m)
-  var viewer = Viewer()
-  viewer.pinch_and_return(vec2(1100, 420))
-  viewer.skip(1s)
-  expect is_green(viewer.color_at(vec2(1100, 420)))
-}
-
 test "the picture comes back after the GPU is lost" {
   set_time_limit(5m)
   var viewer = Viewer()

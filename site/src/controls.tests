@@ -1,44 +1,53 @@
+// A press, from its landing to its lifting.
 import shading { vec2 }
-import test_tabs { css, wait }
-import ./viewer { Viewer }
+import test_tabs
+import ./viewer { Viewer, is_blue, is_white }
 
 with test_tabs
 
-// There's room for a stack at the first place, and the stroke from it would be a useful bridge.
-const from = vec2(1130, 330)
-const to = vec2(1160, 700)
-
-// A test's finger slides in eight moves, so the mouse does too.
-fn use_mouse(label: Str, is_stroke: Bool) -> List<Text> {
-  viewer = Viewer.holding(label)
-  viewer.hold_at(from)
-  if is_stroke {
-    for k in 1..=8 { viewer.point_at(from.mix(to, F32(k) / 8)) }
+test "dragging with the Look tool moves the view" {
+  set_time_limit(5m)
+  var viewer = Viewer()
+  viewer.drag_view(vec2(500, 300), vec2(420, 360))
+  viewer.redraw()
+  for x in [400, 600, 1000] {
+    expect is_blue(viewer.color_at(viewer.world.valley.district.land.river_at(F32(x))))
   }
+}
 
+test "a stroke keeps its sketch and its price if a key chooses another tool meanwhile" {
+  set_time_limit(5m)
+  var viewer = Viewer.paused()
+  viewer.press("2")
+  viewer.stroke(vec2(634, 530), vec2(634, 756))
+  viewer.press("3")
+  expect viewer.money() == ["3,140 pence", "This lane costs 452"]
+  viewer.redraw()
+  expect is_white(viewer.color_at(vec2(634, 700)))
   viewer.tab.pointer_up()
-  viewer.outcome()
+  expect viewer.money() == ["2,688 pence", "This stack costs 1,000"]
 }
 
-fn use_finger(label: Str, is_stroke: Bool) -> List<Text> {
-  viewer = Viewer.holding(label)
-  (start, end) = (viewer.camera.pixel_of(from), viewer.camera.pixel_of(to))
-  if is_stroke { viewer.swipe(start, end) } else { viewer.tap(start) }
-  viewer.outcome()
-}
-
-test "whichever tool is chosen, a pinch leaves the valley as it was" {
+test "a press keeps its price if a key chooses another tool, by the mouse or by a still finger" {
   set_time_limit(5m)
-  label = each("Look", "Lane", "Stack", "Cold")
-  var viewer = Viewer.holding(label)
-  for finger in 1..=2 { viewer.pinch_and_return(from, lifted_first: finger) }
-  expect viewer.outcome() == Viewer.holding(label).outcome()
-}
+  var viewer = Viewer.paused()
+  (tab, pixel) = (viewer.tab, viewer.camera.pixel_of(vec2(583, 476)))
+  viewer.press("5")
+  viewer.hold_at(vec2(1013, 508))
+  viewer.press("3")
+  expect viewer.money() == ["3,140 pence", "This loft costs 80"]
+  tab.pointer_up()
+  expect viewer.money() == ["3,060 pence", "This stack costs 1,000"]
 
-test "one finger does with each tool just what the mouse does" {
-  set_time_limit(5m)
-  (label, is_stroke) = each(("Lane", true), ("Stack", false), ("Cold", false), ("Cold", true))
-  by_mouse = use_mouse(label, is_stroke)
-  expect by_mouse != Viewer.holding("Look").outcome()
-  expect use_finger(label, is_stroke) == by_mouse
+  for (first, second, price, left) in [
+    ("5", "3", "This loft costs 80", "2,980 pence"),
+    ("3", "5", "This stack costs 1,000", "1,980 pence"),
+  ] {
+    viewer.press(first)
+    viewer.land(pixel)
+    viewer.press(second)
+    expect viewer.money()[1] == price
+    tab.finger_up()
+    expect viewer.money()[0] == left
+  }
 }

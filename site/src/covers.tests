@@ -1,7 +1,7 @@
 // Nothing is built through the panels that cover the valley.
 import random
-import shading { Vec2, vec2 }
-import test_tabs { BoundingBox, BrowserTab, css, wait }
+import shading { vec2 }
+import test_tabs { BoundingBox, css, wait }
 import ./viewer { Viewer }
 
 with test_tabs

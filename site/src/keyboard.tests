@@ -1,5 +1,5 @@
 // Playing without a pointer.
-import shading { Vec2, vec2 }
+import shading { vec2 }
 import test_tabs { TestColor, css, wait }
 import ./picture/camera { Camera }
 import ./viewer { Viewer, is_blue, is_dirt, is_gold, is_green, is_snow, is_white }

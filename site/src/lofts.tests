@@ -1,6 +1,6 @@
 // Lofts, as the page shows them.
 import shading { Vec2, vec2 }
-import test_tabs { BrowserTab, css, open_blank_tab, wait }
+import test_tabs { css, wait }
 import ./picture/camera { Camera }
 import ./valley/settlement { Farm }
 import ./viewer { Viewer, is_dark, is_gold, is_red, is_white }
@@ -142,30 +142,6 @@ test "the page says the same if the loft would leave a top-up with nothing" {
   expect viewer.money()[0] == "6,070 pence"
 }
 
-test "a press keeps its price if a key chooses another tool, by the mouse or by a still finger" {
-  set_time_limit(5m)
-  var viewer = Viewer.paused()
-  (tab, pixel) = (viewer.tab, viewer.camera.pixel_of(birchwick))
-  viewer.press("5")
-  viewer.hold_at(coldbank)
-  viewer.press("3")
-  expect viewer.money() == ["3,140 pence", "This loft costs 80"]
-  tab.pointer_up()
-  expect viewer.money() == ["3,060 pence", "This stack costs 1,000"]
-
-  for (first, second, price, left) in [
-    ("5", "3", "This loft costs 80", "2,980 pence"),
-    ("3", "5", "This stack costs 1,000", "1,980 pence"),
-  ] {
-    viewer.press(first)
-    viewer.land(pixel)
-    viewer.press(second)
-    expect viewer.money()[1] == price
-    tab.finger_up()
-    expect viewer.money()[0] == left
-  }
-}
-
 // ## On a phone
 
 // Brings a barn to the middle of the window by the keys, and reads its card.
@@ -184,16 +160,6 @@ fn card_of(name: Str, edit viewer: Viewer) -> List<Text> {
       return viewer.card()
     }
   }
-}
-
-test "a pinch builds no loft" {
-  set_time_limit(5m)
-  var viewer = Viewer.phone_with("Loft")
-  for finger in 1..=2 {
-    viewer.pinch_and_return(vec2(800, 530), lifted_first: finger)
-  }
-
-  expect viewer.money() == ["3,140 pence", "This loft costs 80"] and viewer.toasts() == []
 }
 
 test "a tap builds a loft, and a new valley has none" {

@@ -1,5 +1,5 @@
-import shading { Vec2, vec2 }
-import test_tabs { BrowserTab, css, open_blank_tab, open_tab, wait }
+import shading { vec2 }
+import test_tabs { BrowserTab, css, wait }
 import ./viewer { Viewer, is_dirt, is_red, is_white }
 
 with test_tabs
@@ -31,19 +31,6 @@ test "the mouse and a finger pay what the keys do" {
   expect viewer.money() == ["2,688 pence", "This lane costs 452"]
   viewer.tab.finger_up()
   expect viewer.money() == ["2,236 pence"]
-}
-
-test "a stroke keeps its sketch and its price if a key chooses another tool meanwhile" {
-  set_time_limit(5m)
-  var viewer = Viewer.paused()
-  viewer.press("2")
-  viewer.stroke(vec2(634, 530), vec2(634, 756))
-  viewer.press("3")
-  expect viewer.money() == ["3,140 pence", "This lane costs 452"]
-  viewer.redraw()
-  expect is_white(viewer.color_at(vec2(634, 700)))
-  viewer.tab.pointer_up()
-  expect viewer.money() == ["2,688 pence", "This stack costs 1,000"]
 }
 
 test "a stack that's too dear is red, and is refused unless there's no room for it anyway" {

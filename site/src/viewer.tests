@@ -1,5 +1,6 @@
 // The page tests' helpers. They open the page in a tab, play it, and read its panels and its
 // picture. A `pixel` is one of the window's, and a `place` is on the map, in paces.
+import random { Rng }
 import shading { Vec2, vec2 }
 import test_tabs { BrowserTab, TestColor, css, open_blank_tab, wait }
 import ./picture/camera { Camera }
@@ -190,6 +191,11 @@ pub fn Viewer.swipe(self, from: Vec2, to: Vec2) {
   @land(from)
   @slide(to)
   @tab.finger_up()
+}
+
+// A pixel that's at most this far from another, both across and down.
+pub fn pixel_near(pixel: Vec2, most: Int, edit rng: Rng) -> Vec2 {
+  pixel + vec2(F32(rng.between(-most, most)), F32(rng.between(-most, most)))
 }
 
 // Puts a finger on a place, and a moment later another beside it. They spread, close up again and
