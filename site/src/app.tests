@@ -127,45 +127,6 @@ test "the Cold tool lays snow where it's pressed, and nowhere else" {
   expect is_snow(viewer.color_at(vec2(1100, 420))) and is_green(viewer.color_at(vec2(560, 640)))
 }
 
-test "a lane shows as a sketch while it's drawn, and then as a lane with a bridge" {
-  set_time_limit(5m)
-  var viewer = Viewer()
-  crossing = viewer.world.valley.district.land.river_at(600)
-  viewer.tab.click("Lane")
-  viewer.stroke(crossing - vec2(0, 60), crossing + vec2(0, 120))
-  viewer.redraw()
-  expect is_white(viewer.color_at(crossing + vec2(0, 70)))
-
-  viewer.tab.pointer_up()
-  viewer.redraw()
-  expect is_dirt(viewer.color_at(crossing + vec2(0, 70)))
-  planks = viewer.color_at(crossing)
-  expect Int(planks.r) > Int(planks.b) + 30
-}
-
-test "the Stack tool builds a stack with its wagons, or says why it can't" {
-  set_time_limit(5m)
-  var viewer = Viewer()
-  viewer.tab.click("Stack")
-  for place in [vec2(10, 10), vec2(560, 640)] { viewer.click(place) }
-
-  viewer.world.valley.buy_stack(vec2(560, 640))
-  viewer.redraw()
-  expect is_gold(viewer.color_at(viewer.world.valley.district.stacks[6] + vec2(3.8, 12)))
-  expect is_white(viewer.color_at(viewer.world.poses[20].at + viewer.world.poses[20].horse * 6))
-  expect viewer.tab.is_visible("There's no room for a stack there. Try an open field.")
-}
-
-test "the Stack tool rings the site where it would build" {
-  set_time_limit(5m)
-  var viewer = Viewer()
-  site = viewer.world.valley.site_for_stack(vec2(560, 640)) else panic("there's no site")
-  viewer.tab.click("Stack")
-  viewer.point_at(vec2(560, 640))
-  viewer.redraw()
-  expect is_gold(viewer.color_at(site + vec2(27, 0))) and not is_gold(viewer.color_at(site))
-}
-
 test "the fields turn from green to blue in winter" {
   set_time_limit(10m)
   var viewer = Viewer()

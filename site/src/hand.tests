@@ -1,4 +1,5 @@
 import shading { vec2 }
+import ./valleys { on_day_two }
 
 // Makes these gestures in the first valley, once it has saved up this much, and returns the valley.
 fn after(gestures: [Gesture], savings: Int = 0) -> Valley {
@@ -65,8 +66,8 @@ test "a loft is built once, on the barn where it's let go, and not if the gestur
 
 test "Loft picks each barn that Look does, and sees past wagons and stacks" {
   set_time_limit(120s)
-  var valley = Valley(1), camera = Camera(), hidden = 0
-  for _ in 0..96 { _ = valley.tick() }
+  valley = on_day_two()
+  var camera = Camera(), hidden = 0
   camera.drag(camera.middle(), camera.middle(), each(1, 3))
   for k in 0..160 * 100 {
     at = camera.pixel_of(vec2(F32(k % 160), F32(k / 160)) * 10)

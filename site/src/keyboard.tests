@@ -1,8 +1,8 @@
 // Playing without a pointer.
 import shading { vec2 }
-import test_tabs { TestColor, css, wait }
+import test_tabs { css, wait }
 import ./picture/camera { Camera }
-import ./viewer { Viewer, is_blue, is_dirt, is_gold, is_green, is_snow, is_white }
+import ./viewer { Viewer, is_blue, is_bridge, is_dirt, is_gold, is_green, is_snow, is_white }
 
 with test_tabs
 
@@ -191,8 +191,6 @@ test "Enter does nothing while the mouse or a finger is down, and works once it 
 }
 
 // ## Lanes
-
-fn is_bridge(color: TestColor) -> Bool { color.r > color.b + 30 }
 
 test "two Enters lay a straight lane, which is sketched in between" {
   set_time_limit(5m)

@@ -1,8 +1,11 @@
-// Lofts, as the page shows them.
+// Lofts: what the page shows of them, and what they do to the rounds.
 import shading { Vec2, vec2 }
 import test_tabs { css, wait }
 import ./picture/camera { Camera }
 import ./valley/settlement { Farm }
+import ./valley/calendar { ticks_per_year }
+import ./valley/valley { Refusal, Valley }
+import ./valleys { accounts_of, barn_of, calls_at, card_of, on_day_two, run_to_day }
 import ./viewer { Viewer, is_dark, is_gold, is_red, is_white }
 import ./world { World }
 
@@ -145,7 +148,7 @@ test "the page says the same if the loft would leave a top-up with nothing" {
 // ## On a phone
 
 // Brings a barn to the middle of the window by the keys, and reads its card.
-fn card_of(name: Str, edit viewer: Viewer) -> List<Text> {
+fn card_by_keys(name: Str, edit viewer: Viewer) -> List<Text> {
   farm = copy viewer.world.valley.district.farms.first_where(farm => farm.name == name)
     else panic("no such farm")
   viewer.tab.focus(css("canvas"))
@@ -168,14 +171,119 @@ test "a tap builds a loft, and a new valley has none" {
   tab = viewer.tab
   viewer.tap(vec2(180, 320))
   expect viewer.money()[0] == "3,060 pence"
-  expect card_of("Bramfield", edit viewer)[..2] == ["Bramfield barn", "It has 11 of 37 bales."]
+  expect card_by_keys("Bramfield", edit viewer)[..2] == ["Bramfield barn", "It has 11 of 37 bales."]
 
   tab.tap("New valley")
   expect tab.has_text(css("dialog"), "The lanes, stacks and lofts that you've added here")
   tab.tap("Move")
   (viewer.world, viewer.camera) = (World(2), Camera.filling(vec2(360, 640)))
-  lines = card_of("Bramfield", edit viewer)
+  lines = card_by_keys("Bramfield", edit viewer)
   expect lines[0] == "Bramfield barn" and not lines.has("It has a loft.")
   tab.tap("Accounts")
   expect viewer.column(2)[5] == "0"
+}
+
+// ## Without the page
+
+fn buy_loft(name: Str, edit valley: Valley) { valley.buy_loft(barn_of(name, valley)) }
+
+test "a loft keeps its barn's forecast, is filled by the wagons, and counts as building" {
+  set_time_limit(120s)
+  var valley = on_day_two()
+  forecast = "It's forecast to be empty on day 19."
+  expect card_of("Birchwick", valley)[..2] == ["It has 12 of 12 bales.", forecast]
+  expect not card_of("Birchwick", valley).has("It has a loft.")
+  buy_loft("Birchwick", edit valley)
+  expect card_of("Birchwick", valley)[..3] == ["It has 12 of 22 bales.", forecast, "It has a loft."]
+  expect valley.books.purse == 3060 and valley.trade.ledger.baled == 9731
+
+  expect calls_at("Birchwick", 41, edit valley)
+    == ["day 13: Clover, urgent, 18 to make 22", "day 25: Bess, top_up, 10 to make 22"]
+  expect valley.books.finished.map(accounts_of) == [[4000, 54_272, 40_648, 0, 80, 17_544, 13_624]]
+}
+
+test "a top-up fills a loft too" {
+  set_time_limit(120s)
+  var valley = on_day_two()
+  buy_loft("Bramfield", edit valley)
+  expect calls_at("Bramfield", 5, edit valley) == ["day 4: Violet, top_up, 29 to make 37"]
+  run_to_day(41, edit valley)
+  expect valley.books.finished.map(year => (year.wages, year.profit())) == [(40_733, 13_539)]
+}
+
+test "a wagon that's on its way to an urgent barn fills its new loft too" {
+  var valley = on_day_two()
+  buy_loft("Rushshaw", edit valley)
+  expect card_of("Rushshaw", valley) == [
+    "It has 3 of 23 bales.",
+    "It's forecast to be empty on day 4.",
+    "It has a loft.",
+    "It's urgent, so Bess is due on day 2.",
+  ]
+  expect calls_at("Rushshaw", 3, edit valley) == ["day 2: Bess, urgent, 20 to make 23"]
+}
+
+test "a loft that the wagon on its way couldn't fill is refused, until that has called" {
+  set_time_limit(120s)
+  var valley = on_day_two()
+  run_to_day(14, edit valley)
+  expect card_of("Bramhurst", valley).has("It's urgent, so Punch is due on day 15.")
+  before = copy valley
+  expect buy_loft("Bramhurst", edit valley) fails Refusal.wagon_short("Punch", "Bramhurst")
+  expect (valley.books, valley.trade) == (before.books, before.trade)
+
+  // The purse's refusal comes first, as its red price has said it would.
+  var poor = copy valley
+  poor.buy_lane([vec2(0, 0), vec2(F32(poor.books.purse - 79) / 2, 0)])
+  expect buy_loft("Bramhurst", edit poor) fails Refusal.too_dear(80)
+
+  run_to_day(16, edit valley)
+  buy_loft("Bramhurst", edit valley)
+  expect card_of("Bramhurst", valley).has("It has a loft.")
+}
+
+test "a loft that would leave another barn's top-up with nothing is refused" {
+  set_time_limit(120s)
+  var valley = on_day_two()
+  while valley.trade.now < 12 * 96 + 48 { _ = valley.tick() }
+  expect valley.books.purse == 6070 and card_of("Foxcote", valley)[0] == "It has 7 of 12 bales."
+  before = copy valley
+  expect buy_loft("Withycombe", edit valley) fails Refusal.wagon_short("Punch", "Withycombe")
+  expect (valley.books, valley.trade) == (before.books, before.trade)
+  expect calls_at("Foxcote", 14, edit valley) == ["day 13: Punch, top_up, 4 to make 11"]
+}
+
+test "one loft may make a top-up smaller, but a second can't take the rest of it" {
+  set_time_limit(120s)
+  var valley = Valley(2)
+  run_to_day(20, edit valley)
+  expect valley.books.purse == 9793
+  var left_alone = copy valley
+  expect calls_at("Coldbrook", 21, edit left_alone) == ["day 20: Dobbin, top_up, 8 to make 23"]
+
+  buy_loft("Birchbank", edit valley)
+  expect buy_loft("Rushley", edit valley) fails Refusal.wagon_short("Dobbin", "Rushley")
+  expect valley.books.purse == 9713
+  expect calls_at("Coldbrook", 21, edit valley) == ["day 20: Dobbin, top_up, 4 to make 19"]
+}
+
+test "every top-up brings straw, even if each urgent barn is given a loft whenever it can be" {
+  set_time_limit(120s)
+  var valley = Valley(each(1..=4)), top_ups = 0
+  for tick in 0..ticks_per_year {
+    if tick > ticks_per_year / 4 {
+      for stop in valley.trade.rounds.flat_map(round => round.stops) {
+        if stop.purpose == :urgent {
+          valley.buy_loft(stop.barn) catch _ {}
+        }
+      }
+    }
+
+    for made in valley.tick().filter(made => made.purpose == :top_up) {
+      expect made.bales > 0
+      top_ups += 1
+    }
+  }
+
+  expect top_ups > 100 and valley.trade.ledger.barns.count(barn => barn.has_loft) > 50
 }

@@ -1,83 +1,39 @@
 import shading { vec2 }
 import test_tabs { BrowserTab, css, wait }
-import ./viewer { Viewer, is_dirt, is_red, is_white }
+import ./valley/valley { Refusal }
+import ./valleys { on_day_two, run_to_day }
+import ./viewer { Viewer }
 
 with test_tabs
 
-test "a lane's price shows as the keys sketch it, and is paid only when it's laid" {
-  set_time_limit(5m)
-  var viewer = Viewer.paused()
-  viewer.press("2 left")
-  expect viewer.money() == ["3,140 pence"]
-  viewer.press("enter down down")
-  expect viewer.money() == ["3,140 pence", "This lane costs 452"]
-  viewer.press("escape")
-  expect viewer.money() == ["3,140 pence"]
-  viewer.press("up up enter down down enter")
-  expect viewer.money() == ["2,688 pence"]
+test "exactly enough is enough, and a refusal changes nothing" {
+  var valley = on_day_two()
+  for at in [vec2(560, 400), vec2(1060, 400), vec2(560, 780)] { valley.buy_stack(at) }
+  expect valley.books.purse == 140 and valley.district.stacks.size == 9
+
+  before = copy valley
+  expect valley.buy_stack(vec2(1060, 760)) fails Refusal.too_dear(1000)
+  expect valley.buy_stack(vec2(20, 20)) fails Refusal.no_room
+  expect valley.buy_lane([vec2(634, 530), vec2(634, 601)]) fails Refusal.too_dear(142)
+  expect (valley.books, valley.trade) == (before.books, before.trade)
+  expect valley.district.lanes == before.district.lanes
+
+  valley.buy_lane([vec2(634, 530), vec2(634, 600)])
+  expect valley.books.purse == 0 and valley.district.lanes != before.district.lanes
 }
 
-test "the mouse and a finger pay what the keys do" {
-  set_time_limit(5m)
-  var viewer = Viewer.paused()
-  viewer.press("2")
-  viewer.stroke(vec2(634, 530), vec2(634, 756))
-  expect viewer.money() == ["3,140 pence", "This lane costs 452"]
-  viewer.tab.pointer_up()
-  expect viewer.money() == ["2,688 pence"]
-
-  viewer.land(viewer.camera.pixel_of(vec2(560, 530)))
-  viewer.slide(viewer.camera.pixel_of(vec2(560, 756)))
-  expect viewer.money() == ["2,688 pence", "This lane costs 452"]
-  viewer.tab.finger_up()
-  expect viewer.money() == ["2,236 pence"]
-}
-
-test "a stack that's too dear is red, and is refused unless there's no room for it anyway" {
-  set_time_limit(5m)
-  var viewer = Viewer.nearly_spent()
-  tab = viewer.tab
-  expect viewer.money() == ["140 pence", "This stack costs 1,000!"]
-  stock = tab.texts(css(".stock dd"))
-  site = viewer.world.valley.site_for_stack(vec2(1060, 760)) else panic("there's no site")
-  viewer.point_at(vec2(1060, 760))
-  viewer.redraw()
-  expect is_red(viewer.color_at(site + vec2(27, 0)))
-
-  viewer.click(vec2(1060, 760))
-  expect viewer.money()[0] == "140 pence" and tab.texts(css(".stock dd")) == stock
-  expect viewer.toasts() == ["The purse can't pay the 1,000 pence for that."]
-  wait(6s)
-  viewer.click(vec2(20, 20))
-  expect viewer.money()[0] == "140 pence"
-  expect viewer.toasts() == ["There's no room for a stack there. Try an open field."]
-}
-
-test "a lane that's too dear is red and refused, and one that empties the purse is laid" {
-  set_time_limit(5m)
-  var viewer = Viewer.nearly_spent()
-  (tab, midway) = (viewer.tab, vec2(634, 570))
-  viewer.press("2")
-  viewer.redraw()
-  field = viewer.color_at(midway)
-  viewer.stroke(vec2(634, 530), vec2(634, 601))
-  viewer.redraw()
-  expect is_red(viewer.color_at(midway)) and viewer.money() == ["140 pence", "This lane costs 142!"]
-  tab.pointer_up()
-  viewer.redraw()
-  expect viewer.color_at(midway) == field and viewer.money() == ["140 pence"]
-  expect viewer.toasts() == ["The purse can't pay the 142 pence for that."]
-
-  wait(6s)
-  viewer.stroke(vec2(634, 530), vec2(634, 600))
-  viewer.redraw()
-  expect is_white(viewer.color_at(midway))
-    and viewer.money() == ["140 pence", "This lane costs 140"]
-  tab.pointer_up()
-  viewer.redraw()
-  expect is_dirt(viewer.color_at(midway)) and viewer.money() == ["0 pence"]
-  viewer.click(vec2(634, 700))
-  expect viewer.money() == ["0 pence"] and viewer.toasts() == []
+test "below zero, whatever has a price is refused, and a sketch that has none isn't" {
+  set_time_limit(120s)
+  var valley = on_day_two()
+  valley.offers_top_ups = false
+  run_to_day(22, edit valley)
+  before = copy valley
+  expect valley.buy_stack(vec2(560, 400)) fails Refusal.too_dear(1000)
+  expect valley.buy_lane([vec2(634, 530), vec2(634, 536)]) fails Refusal.no_lane
+  expect valley.buy_lane([vec2(634, 530), vec2(634, 550)]) fails Refusal.too_dear(40)
+  valley.buy_lane([vec2(634, 530)])
+  expect (valley.books, valley.trade) == (before.books, before.trade)
+  expect valley.books.purse == -274 and valley.district.lanes == before.district.lanes
 }
 
 test "below zero the purse is red, and the keys can't build, but snow still falls" {

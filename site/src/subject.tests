@@ -1,20 +1,15 @@
 import shading { vec2 }
-
-fn after_a_day() -> Valley {
-  var valley = Valley(1)
-  for _ in 0..96 { _ = valley.tick() }
-  valley
-}
+import ./valleys { on_day_two }
 
 test "pointing at a thing finds it, and pointing at the hills finds nothing" {
-  valley = after_a_day()
+  valley = on_day_two()
   subject = each(Subject.barn(7), Subject.wagon(4), Subject.stack(2))
   expect near(subject.outline(valley, 96.0).at, 10, valley) == subject
   expect near(vec2(0, 0), 10, valley) is none
 }
 
 test "a barn that nobody visits is empty on the day that its card forecast" {
-  valley = after_a_day()
+  valley = on_day_two()
   var barn = copy valley.trade.ledger.barns[7], tick = 96
   card = Subject.barn(7).card(valley)
   expect card.lines[0] == "It has {barn.bales} of {barn.capacity} bales."
@@ -27,7 +22,7 @@ test "a barn that nobody visits is empty on the day that its card forecast" {
 }
 
 test "a wagon's card lists its stops, and each of those barns' cards names its horse" {
-  valley = after_a_day()
+  valley = on_day_two()
   for wagon, round in valley.trade.rounds {
     calls = Subject.wagon(wagon).card(valley).calls
     expect calls.size == round.stops.size
@@ -48,7 +43,7 @@ test "a barn's card says how much more bedding the cold takes" {
 }
 
 test "a barn's card gives the day on which its wagon really comes" {
-  var valley = after_a_day()
+  var valley = on_day_two()
   cards = List.filled_by(320, barn => Subject.barn(barn).card(valley))
   var awaited = Set.of(valley.trade.rounds.flat_map(round => round.stops.map(stop => stop.barn)))
   expect awaited.size > 50
@@ -67,7 +62,7 @@ test "a barn's card gives the day on which its wagon really comes" {
 }
 
 test "a wagon's card gives its load, and enough is set aside to fill each urgent barn ahead" {
-  valley = after_a_day()
+  valley = on_day_two()
   for wagon, round in valley.trade.rounds {
     if round.stops.is_empty() { continue }
     urgent = round.stops.filter(stop => stop.purpose == :urgent)
@@ -80,7 +75,7 @@ test "a wagon's card gives its load, and enough is set aside to fill each urgent
 }
 
 test "a stack's card gives its own bales, and how many of its wagons are out" {
-  var valley = after_a_day()
+  var valley = on_day_two()
   valley.buy_stack(vec2(560, 640))
   expect Subject.stack(6).card(valley)
     == Card { title: "Stack 7", lines: ["It has 450 bales.", "Wagons out: 0 of 3."] }

@@ -293,3 +293,4 @@ pub fn is_white(color: TestColor) -> Bool { color.r > 170 and color.g > 170 and 
 
 pub fn is_straw(color: TestColor) -> Bool { color.r > 150 and Int(color.r) > Int(color.b) + 30 }
 pub fn is_snow(color: TestColor) -> Bool { color.b > 150 and color.b >= color.g >= color.r > 110 }
+pub fn is_bridge(color: TestColor) -> Bool { color.r > color.b + 30 }

@@ -203,27 +203,6 @@ test "a new stack starts with just enough to load its three wagons" {
   expect valley.trade.ledger.wagons[18..] == [150, 150, 150] and valley.trade.ledger.stacks[6] == 1
 }
 
-test "every top-up brings straw, even if each urgent barn is given a loft whenever it can be" {
-  set_time_limit(120s)
-  var valley = Valley(each(1..=4)), top_ups = 0
-  for tick in 0..year {
-    if tick > year / 4 {
-      for stop in valley.trade.rounds.flat_map(round => round.stops) {
-        if stop.purpose == :urgent {
-          valley.buy_loft(stop.barn) catch _ {}
-        }
-      }
-    }
-
-    for made in valley.tick().filter(made => made.purpose == :top_up) {
-      expect made.bales > 0
-      top_ups += 1
-    }
-  }
-
-  expect top_ups > 100 and valley.trade.ledger.barns.count(barn => barn.has_loft) > 50
-}
-
 data Move { kind: MoveKind, x: u8, y: u8, then_ticks: u8 }
 type MoveKind = lane | stack | cold | lofts | toggle_top_ups
 
