@@ -1,5 +1,5 @@
 import test_tabs { css }
-import ../viewer { Viewer, is_mint, is_red }
+import ../viewer { Viewer, is_dark, is_gold, is_mint, is_red }
 
 // The barns near a place that no wagon is hiding.
 fn barns_around(place: Vec2, world: World) -> List<Int> {
@@ -58,4 +58,21 @@ test "when a blizzard empties barns, the page says how many, and those are red r
   })
 
   expect viewer.tab.texts(css(".promise")) == ["{red.with_noun("barn has", "barns have")} run out!"]
+}
+
+test "a low barn has gold only at the bottom, and fills when its wagon has come" with test_tabs {
+  set_time_limit(5m)
+  var viewer = Viewer()
+  viewer.redraw()
+  stops = viewer.world.valley.trade.rounds.flat_map(round => round.stops)
+  farms = copy viewer.world.valley.district.farms
+  stop = stops.first_where(
+    stop => stop.purpose == :urgent and farms[stop.barn].capacity > 24 and stop.arrives < 140
+  ) else panic("no large urgent barn is due")
+  farm = farms[stop.barn]
+  (top, bottom) = (farm.at - vec2(0, 3), farm.at + vec2(0, farm.radius() - 3.5))
+  expect is_dark(viewer.color_at(top)) and is_gold(viewer.color_at(bottom))
+
+  viewer.skip(5s)
+  expect is_gold(viewer.color_at(top))
 }

@@ -1,6 +1,6 @@
 import test_tabs
 import ./ground
-import ../viewer { Viewer }
+import ../viewer { Viewer, is_green, is_snow }
 
 test "flakes fall in a spell, and are whiter than the snow that lies there" with test_tabs {
   set_time_limit(5m)
@@ -24,4 +24,12 @@ test "flakes fall in a spell, and are whiter than the snow that lies there" with
   large = quads.filter(quad => quad.across.x > 1.8 and (quad.center - middle).length() < 45)
   expect large.size > 0 and large.all(quad => viewer.color_at(quad.center).r > 215)
   expect viewer.color_at(middle).r < 200
+}
+
+test "the Cold tool lays snow where it's pressed, and nowhere else" with test_tabs {
+  set_time_limit(5m)
+  var viewer = Viewer()
+  viewer.click(vec2(1100, 420))
+  viewer.skip(1s)
+  expect is_snow(viewer.color_at(vec2(1100, 420))) and is_green(viewer.color_at(vec2(560, 640)))
 }

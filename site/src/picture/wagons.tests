@@ -1,5 +1,5 @@
 import test_tabs
-import ../viewer { Viewer, is_straw }
+import ../viewer { Viewer, is_blue, is_gold, is_straw, is_white }
 
 // The top of the arc of a large delivery that's in the air now, if that's over open ground.
 fn top_of_an_arc(world: World) -> Vec2? {
@@ -31,4 +31,21 @@ test "bales fly in an arc from a wagon to a barn" with test_tabs {
   viewer.tab.click("Pause")
   viewer.redraw()
   expect is_straw(viewer.color_at(top))
+}
+
+test "each wagon is drawn where it has got to, with a horse in front and its load behind"
+    with test_tabs {
+  set_time_limit(5m)
+  var viewer = Viewer()
+  viewer.skip(2s)
+
+  // The twin can be a frame ahead of the page, so this looks at the middles of things.
+  cargoes = viewer.world.valley.trade.ledger.wagons
+  expect cargoes.any(bales => bales >= 120) and cargoes.any(bales => bales <= 56)
+  for wagon, pose in viewer.world.poses {
+    expect is_white(viewer.color_at(pose.at + pose.horse * 6))
+    (front, back) = (vec2(-7, 2).rotate(pose.cart), vec2(-13, 2).rotate(pose.cart))
+    if cargoes[wagon] >= 120 { expect is_gold(viewer.color_at(pose.at + front)) }
+    if cargoes[wagon] <= 56 { expect is_blue(viewer.color_at(pose.at + back)) }
+  }
 }
