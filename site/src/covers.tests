@@ -1,4 +1,4 @@
-// Nothing is built through the panels that cover the valley.
+// What the panels that cover the valley do to a press, and to Enter.
 import random
 import shading { vec2 }
 import test_tabs { BoundingBox, css, wait }
@@ -25,6 +25,10 @@ test "letting go over the accounts or a button builds nothing, and the next clic
   expect tab.texts(css(".stock dd"))[4] == "9,731"
   viewer.click(vec2(560, 400))
   expect viewer.money()[0] == "2,140 pence" and tab.texts(css(".stock dd"))[4] == "10,181"
+}
+
+fn is_on(panel: Str, x: F64, y: F64, viewer: Viewer) -> Bool {
+  viewer.tab.bounding_box(css(panel)).overlaps(BoundingBox { x, y, width: 0.01, height: 0.01 })
 }
 
 const in_the_way = "The accounts are in the way."
@@ -97,8 +101,8 @@ test "in any window, Enter is refused just if it would build and the accounts co
     (width, height) = (rng.between(320, 1000), rng.between(320, 640))
     tab.resize(width, height)
     wait(6s)
-    middle = BoundingBox { x: F64(width) / 2, y: F64(height) / 2, width: 0.01, height: 0.01 }
-    (is_hidden, before) = (tab.bounding_box(css(".accounts")).overlaps(middle), viewer.answers())
+    is_hidden = is_on(".accounts", F64(width) / 2, F64(height) / 2, viewer)
+    before = viewer.answers()
     if is_hidden { times_hidden += 1 }
 
     viewer.press("1 enter 4 enter")
@@ -112,4 +116,26 @@ test "in any window, Enter is refused just if it would build and the accounts co
   }
 
   expect 3 <= times_hidden <= 12
+}
+
+// ## The panels that let a press through
+
+test "letting go over the forecast builds" {
+  set_time_limit(5m)
+  var viewer = Viewer.paused()
+  viewer.press("3")
+  viewer.hold_at(vec2(560, 400))
+  viewer.point_at_pixel(vec2(200, 500))
+  viewer.tab.pointer_up()
+  expect viewer.answers() == ["2,140 pence"] and is_on(".outlook", 200, 500, viewer)
+}
+
+test "a tap on a card reaches the valley" {
+  set_time_limit(5m)
+  viewer = Viewer.phone_with("Look")
+  viewer.tap(vec2(180, 320))
+  viewer.tab.tap("Stack")
+  expect viewer.card().first() == "Bramfield barn" and is_on(".details", 235, 487, viewer)
+  viewer.tap(vec2(235, 487))
+  expect viewer.answers() == ["2,140 pence"]
 }

@@ -53,6 +53,29 @@ test "the mouse and a finger pay what the keys do" {
   expect viewer.money() == ["2,236 pence"]
 }
 
+test "a sketch stops at the map's edge, and so does its price" {
+  set_time_limit(5m)
+  var viewer = Viewer.paused()
+  viewer.press("2")
+  viewer.hold_at(vec2(1500, 530))
+  viewer.point_at_pixel(vec2(990, 339))
+  expect viewer.money() == ["3,140 pence", "This lane costs 200"]
+  viewer.tab.pointer_up()
+  expect viewer.money() == ["2,940 pence"]
+}
+
+test "the whole sketch is paid for, even if only a part of it is new" {
+  set_time_limit(5m)
+  var viewer = Viewer.paused()
+  viewer.press("2")
+  viewer.stroke(vec2(560, 640), vec2(660, 640))
+  viewer.tab.pointer_up()
+  viewer.stroke(vec2(560, 640), vec2(700, 640))
+  expect viewer.money() == ["2,940 pence", "This lane costs 280"]
+  viewer.tab.pointer_up()
+  expect viewer.money() == ["2,660 pence"]
+}
+
 // ## Refusals
 
 const no_lane = "That's too short, or too close to a lane that's there."

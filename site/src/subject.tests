@@ -1,5 +1,6 @@
 import shading { vec2 }
-import ./valleys { on_day_two }
+import ./rules/trade { Delivery }
+import ./valleys { barn_of, card_of, on_day_two, run_to_day }
 
 test "pointing at a thing finds it, and pointing at the hills finds nothing" {
   valley = on_day_two()
@@ -88,4 +89,43 @@ test "a barn's card counts its own shortages, and gives the day of the last" {
   shortages = [(7, 3), (7, 20), (7, 55), (8, 60)].map(((barn, day)) => Shortage { barn, day })
   expect describe_shortages(7, shortages) == "It has run out 3 times, last on day 55."
   expect describe_shortages(9, shortages) is none
+}
+
+test "a wagon that has made its last stop is on its way home" {
+  expect Subject.wagon(9).card(on_day_two())
+    == Card { title: "Boxer's wagon", lines: ["It carries 88 bales.", "It's on its way home."] }
+}
+
+test "an empty barn's card gives the cold, its wagon and its record, in that order" {
+  set_time_limit(120s)
+  var valley = on_day_two()
+  valley.offers_top_ups = false
+  run_to_day(18, edit valley)
+  expect card_of("Birchfield", valley) == [
+    "It has 0 of 19 bales.",
+    "It has run out.",
+    "The cold takes 30% more bedding.",
+    "It's urgent, so Samson is due on day 18.",
+    "It has run out once, on day 17.",
+  ]
+}
+
+test "the cold can make a full barn urgent, and its wagon then delivers nothing" {
+  set_time_limit(120s)
+  var valley = Valley(3), last_card = List<Text>(), calls = List<Delivery>()
+  run_to_day(52, edit valley)
+  barn = barn_of("Rushshaw", valley)
+  while not calls.any(made => made.bales == 0) {
+    expect day_of(valley.trade.now) == 52
+    last_card = card_of("Rushshaw", valley)
+    calls = valley.tick().filter(made => made.barn == barn)
+  }
+
+  expect calls.map(made => "{names.horse(made.wagon)}, {made.purpose.name}") == ["Violet, urgent"]
+  expect last_card == [
+    "It has 10 of 10 bales.",
+    "It's forecast to be empty on day 57.",
+    "The cold takes 200% more bedding.",
+    "It's urgent, so Violet is due on day 52.",
+  ]
 }

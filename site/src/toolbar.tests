@@ -97,3 +97,15 @@ test "a new valley has no top-ups if they're turned off" {
   wait(1s)
   expect tab.texts(css(".key .top_up")) == ["0 to top up early"]
 }
+
+test "a new valley keeps the pause, the tool and the open accounts" {
+  set_time_limit(5m)
+  viewer = Viewer.paused()
+  tab = viewer.tab
+  for label in ["Loft", "Accounts", "New valley", "Move"] { tab.click(label) }
+  wait(10s)
+  expect tab.texts(css(".date")) == ["Day 2, Autumn"]
+  expect tab.texts(css(".tools [aria-pressed=true]")) == ["Loft"]
+  expect viewer.money() == ["3,207 pence", "This loft costs 80"]
+  expect viewer.column(2) == ["Year 1 so far", "4,000", "636", "1,429", "0", "0", "3,207", "-793"]
+}
