@@ -2,8 +2,8 @@
 import browser
 import shading { Vec2, vec2 }
 import extra/gestures { Motion, Pointers }
-import widgets/toasts
 import ./hand { Gesture, Tool }
+import ./refusals
 
 // With Shift, an arrow moves the view by this many pixels.
 const fine_step: F32 = 6
@@ -150,7 +150,7 @@ pub fn press_key(event: KeyEvent) {
 fn use_at_sight() {
   (width, height) = Window.size()
   if @tool.builds() and is_under(".accounts", F64(width) / 2, F64(height) / 2) {
-    toasts.show("The accounts are in the way.")
+    refusals.show(:behind_accounts)
     @waiting.push(:show_sight)
   } else {
     @waiting.push(:use_at_sight(@tool))

@@ -7,10 +7,10 @@ import widgets/toasts
 import ./controls
 import ./hand { Quote, Tool }
 import ./picture/picture { Picture }
+import ./refusals
 import ./report { Report, describe_profit }
 import ./session { Session }
 import ./subject { Card }
-import ./valley/valley { Refusal, most_stacks }
 
 // Each time that the browser grants a GPU, it gets a new number.
 type Graphics = awaited | missing | ready(number: Int)
@@ -57,7 +57,7 @@ task play {
 
     session.resize(size_of(canvas))
     for gesture in controls.take_gestures() {
-      session.make(gesture) catch refusal { toasts.show(explain(refusal)) }
+      session.make(gesture) catch refusal { refusals.show(refusal) }
     }
 
     years_before = session.world.valley.books.finished.size
@@ -99,18 +99,6 @@ fn Easel.draw(
   if edit @picture is some(picture) {
     graphics.resize_to_display(canvas)
     picture.draw(canvas, session.world, session.camera, session.guides(tool), session.has_sight())
-  }
-}
-
-fn explain(refusal: Refusal) -> Text {
-  match refusal {
-    :no_room => "There's no room for a stack there. Try an open field."
-    :too_many_stacks => "The merchant can keep only {most_stacks} stacks."
-    :no_lane => "That's too short, or too close to a lane that's there."
-    :no_barn => "There's no barn there."
-    :has_loft(farm) => "{farm} barn has a loft already."
-    :too_dear(price) => "The purse can't pay the {price.with_commas()} pence for that."
-    :wagon_short(horse, farm) => "{horse}'s wagon is on its way to {farm} barn, with too few bales to fill a loft too. Try again once it has called."
   }
 }
 

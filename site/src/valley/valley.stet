@@ -106,7 +106,8 @@ fn stock_barn(farm: Farm, edit rng: Rng) -> Barn {
 
 pub fn Valley.bring_cold(edit self, at: Vec2) { @weather.bring_cold(at) }
 
-// Why something couldn't be built.
+// Why something couldn't be built. The page finds `no_barn` and `behind_accounts` for itself,
+// before it asks the valley.
 pub type Refusal =
   | no_room
   | too_many_stacks
@@ -115,6 +116,7 @@ pub type Refusal =
   | has_loft(farm: Text)
   | too_dear(price: Int)
   | wagon_short(horse: Text, farm: Text)
+  | behind_accounts
 
 // Only the total is rounded, so that the price doesn't depend on how many points a line has.
 pub fn lane_price(points: [Vec2]) -> Size {
