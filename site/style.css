@@ -40,7 +40,8 @@ canvas.tool-look { cursor: grab; }
 
 .no-gpu { position: fixed; top: 45%; left: 50%; translate: -50%; padding: 1rem 1.5rem; }
 
-/* These panels are only to read, so the pointer goes through them. */
+/* These panels are only to read, so the pointer goes through them. The purse, the accounts, the
+   toolbar and the toasts stop it. `solid_panels` in src/controls/covers.stet has to agree. */
 .masthead, .stock, .outlook, .details {
   position: fixed;
   padding: 9px 13px;

@@ -4,7 +4,10 @@ import gpu
 import graphics
 import shading { Vec2, vec2 }
 import widgets/toasts
-import ./controls
+import ./controls/keys
+import ./controls/pointer
+import ./controls/queue
+import ./controls/settings
 import ./hand { Quote, Tool }
 import ./picture/picture { Picture }
 import ./refusals
@@ -44,9 +47,9 @@ task find_gpu {
 // The session belongs to this task, so it outlasts any one GPU.
 task play {
   run while @screen is some(canvas)
-  restart on controls.valley_number
+  restart on settings.valley_number
 
-  var session = Session(controls.valley_number, size_of(canvas), controls.offers_top_ups)
+  var session = Session(settings.valley_number, size_of(canvas), settings.offers_top_ups)
   var easel = Easel {}
   var last_frame = await Window.next_frame(), last_report = -report_gap
   loop {
@@ -56,19 +59,19 @@ task play {
     last_frame = now
 
     session.resize(size_of(canvas))
-    for gesture in controls.take_gestures() {
+    for gesture in queue.take_all() {
       session.make(gesture) catch refusal { refusals.show(refusal) }
     }
 
     years_before = session.world.valley.books.finished.size
-    session.advance(seconds * controls.speed, controls.offers_top_ups)
+    session.advance(seconds * settings.speed, settings.offers_top_ups)
     for year in session.world.valley.books.finished[years_before..] {
       toasts.show("Year {year.number} made {describe_profit(year)}.")
     }
 
-    easel.draw(canvas, session, @support, controls.tool)
+    easel.draw(canvas, session, @support, settings.tool)
     @has_sight = session.has_sight()
-    @quote = session.quote(controls.tool)
+    @quote = session.quote(settings.tool)
     if now - last_report >= report_gap {
       last_report = now
       @latest = Report(session.world.valley)
@@ -104,23 +107,23 @@ fn Easel.draw(
 
 pub view Stage() {
   <canvas
-    class="tool-{controls.tool.name}"
+    class="tool-{settings.tool.name}"
     role="img"
     aria-label="A valley of barns, lanes and straw wagons"
     tabindex="0"
-    on.keydown={controls.press_key(event)}
-    on.keyup={controls.lift_key(event)}
-    on.blur={controls.hide_sight()}
+    on.keydown={keys.press(event)}
+    on.keyup={keys.lift(event)}
+    on.blur={keys.lose_focus()}
     on.mount={
       @screen = element
-      controls.watch_for_pinches()
+      pointer.watch_for_pinches()
     }
-    on.pointerdown={controls.press(event)}
-    on.pointermove={controls.move(event)}
-    on.pointerup={controls.lift(event)}
-    on.pointercancel={controls.cancel(event)}
-    on.pointerleave={controls.leave()}
-    on.wheel={controls.turn_wheel(event)}
+    on.pointerdown={pointer.land(event)}
+    on.pointermove={pointer.move(event)}
+    on.pointerup={pointer.lift(event)}
+    on.pointercancel={pointer.cancel(event)}
+    on.pointerleave={pointer.give_up()}
+    on.wheel={pointer.turn_wheel(event)}
     on.contextmenu={event.prevent_default()}
   ></canvas>
   if @support == :missing { <p class="panel no-gpu">"This page needs WebGPU."</p> }

@@ -2,7 +2,7 @@
 import icons { Icon }
 import widgets/dialog
 import widgets/shortcuts { Command }
-import ./controls
+import ./controls/settings
 import ./hand { Tool }
 
 pub type Action = choose(Tool) | pause | hurry | toggle_top_ups | new_valley
@@ -58,10 +58,10 @@ pub fn press_key(event: KeyEvent) {
 
 fn run(action: Action) {
   match action {
-    :choose(tool) => controls.choose(tool)
-    :pause => controls.toggle_pause()
-    :hurry => controls.toggle_hurry()
-    :toggle_top_ups => controls.toggle_top_ups()
+    :choose(tool) => settings.choose(tool)
+    :pause => settings.toggle_pause()
+    :hurry => settings.toggle_hurry()
+    :toggle_top_ups => settings.toggle_top_ups()
     :new_valley => offer_new_valley()
   }
 }
@@ -72,17 +72,17 @@ action offer_new_valley() {
   detail =
     "The lanes, stacks and lofts that you've added here will be gone, and so will the accounts."
   if await dialog.confirm("Move to a new valley?", detail: detail, accept: "Move") {
-    controls.move_on()
+    settings.move_on()
   }
 }
 
 // Whether the action's button is pressed in. It's none for a button that doesn't stay in.
 fn is_on(action: Action) -> Bool? {
   match action {
-    :choose(tool) => controls.tool == tool
-    :pause => controls.is_paused
-    :hurry => controls.is_hurried
-    :toggle_top_ups => controls.offers_top_ups
+    :choose(tool) => settings.tool == tool
+    :pause => settings.is_paused
+    :hurry => settings.is_hurried
+    :toggle_top_ups => settings.offers_top_ups
     :new_valley => none
   }
 }
@@ -90,7 +90,7 @@ fn is_on(action: Action) -> Bool? {
 pub view Toolbar(has_sight: Bool) {
   <footer class="dock">
     <p class="hint">
-      {if has_sight { keys_for(controls.tool) } else { hint_for(controls.tool) }}
+      {if has_sight { keys_for(settings.tool) } else { hint_for(settings.tool) }}
     </p>
     <div class="panel toolbar">
       <div class="tools" role="group" aria-label="Tools">

@@ -1,7 +1,7 @@
 // A press, from its landing to its lifting.
 import shading { vec2 }
 import test_tabs { css }
-import ./viewer { Viewer, is_blue, is_white }
+import ../viewer { Viewer, is_blue, is_white }
 
 with test_tabs
 

@@ -2,7 +2,7 @@
 import random { Rng }
 import shading { Vec2, vec2 }
 import test_tabs { BrowserTab, css, wait }
-import ./viewer { Viewer, is_blue, is_green, pixel_near }
+import ../viewer { Viewer, is_blue, is_green, pixel_near }
 
 with test_tabs
 

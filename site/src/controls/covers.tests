@@ -2,7 +2,7 @@
 import random
 import shading { vec2 }
 import test_tabs { BoundingBox, css, wait }
-import ./viewer { Viewer }
+import ../viewer { Viewer }
 
 with test_tabs
 

@@ -1,8 +1,8 @@
 // Playing without a pointer.
 import shading { vec2 }
 import test_tabs { css, wait }
-import ./picture/camera { Camera }
-import ./viewer { Viewer, is_blue, is_bridge, is_dirt, is_gold, is_green, is_snow, is_white }
+import ../picture/camera { Camera }
+import ../viewer { Viewer, is_blue, is_bridge, is_dirt, is_gold, is_green, is_snow, is_white }
 
 with test_tabs
 

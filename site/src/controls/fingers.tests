@@ -2,9 +2,9 @@
 import random
 import shading { Vec2, vec2 }
 import test_tabs
-import ./hand { Tool }
-import ./session { Session }
-import ./viewer { Viewer, pixel_near }
+import ../hand { Tool }
+import ../session { Session }
+import ../viewer { Viewer, pixel_near }
 
 with test_tabs
 
