@@ -1,9 +1,13 @@
-// The prices of lanes, stacks and lofts, and buying them.
+// Buying lanes, stacks and lofts. Each purchase finds its refusals, then pays, and then builds, so
+// that a refusal leaves the valley as it was.
 part of valley
 
 pub const stack_price = 1000
 pub const loft_price = 80
 const pence_per_pace = 2
+
+// A stack that's bought starts with enough to load its wagons once.
+const new_stack_bales = wagons_per_stack * wagon_capacity
 
 // Why something couldn't be built. The page finds `no_barn` and `behind_accounts` for itself,
 // before it asks the valley.
@@ -16,6 +20,12 @@ pub type Refusal =
   | too_dear(price: Int)
   | wagon_short(horse: Text, farm: Text)
   | behind_accounts
+
+fn check_purse(books: Books, price: Size) {
+  if not books.can_pay(price) { fail Refusal.too_dear(price) }
+}
+
+// ## Lanes
 
 // Only the total is rounded, so that the price doesn't depend on how many points a line has.
 pub fn lane_price(points: [Vec2]) -> Size {
@@ -42,8 +52,23 @@ pub fn Valley.buy_lane(edit self, points: [Vec2]) {
   cost = lane_price(points)
   if cost == 0 { return }
   if not @district.lanes.would_grow(points) { fail Refusal.no_lane }
-  pay(edit @books, cost)
+  check_purse(@books, cost)
+
+  @books.pay_for_building(cost)
   @lay_lane(points)
+}
+
+// This and `place_stack` are private, so that the player can't build for nothing.
+fn Valley.lay_lane(edit self, points: [Vec2]) { @district.lay_lane(points) }
+
+// ## Stacks
+
+// Where a stack would stand if it were asked for here.
+pub fn Valley.site_for_stack(self, wanted: Vec2) -> Vec2? {
+  claim (result is not none)
+    == (@district.stacks.size < 12 and @district.site_near(wanted) is not none)
+
+  if @district.stacks.size < most_stacks { @district.site_near(wanted) } else { none }
 }
 
 // Pays for a stack and builds it, or fails with a `Refusal`.
@@ -65,10 +90,31 @@ pub fn Valley.buy_stack(edit self, wanted: Vec2) {
   }
 
   if @district.stacks.size >= most_stacks { fail Refusal.too_many_stacks }
-  if @site_for_stack(wanted) is none { fail Refusal.no_room }
-  pay(edit @books, stack_price)
-  _ = @place_stack(wanted)
+  site = @site_for_stack(wanted) else fail Refusal.no_room
+  check_purse(@books, stack_price)
+
+  @books.pay_for_building(stack_price)
+  @place_stack(site, new_stack_bales)
 }
+
+// Builds a stack with its own wagons, on a site that `site_for_stack` has found.
+fn Valley.place_stack(edit self, site: Vec2, bales: Size) {
+  proved require @district.stacks.size < most_stacks
+  claim @trade.ledger.stacks == old @trade.ledger.stacks + [min(bales, stack_capacity)]
+  claim @trade.ledger.wagons == old @trade.ledger.wagons + [0, 0, 0]
+  claim identical(@trade.ledger.barns, old @trade.ledger.barns)
+  claim identical(@district.stacks.get(old @district.stacks.size), some(site))
+
+  stack = @trade.add_stack()
+  @trade.harvest(stack, bales)
+  for home in @district.build_yard(site, wagons_per_stack) {
+    _ = @trade.add_wagon()
+    journey = Journey(@district.lanes.place_of(home), @trade.now)
+    @wagons.push(Wagon { stack, home, journey, returns: @trade.now })
+  }
+}
+
+// ## Lofts
 
 // Pays for a loft on this barn and builds it, or fails with a `Refusal`.
 pub fn Valley.buy_loft(edit self, barn: Int) {
@@ -113,51 +159,11 @@ pub fn Valley.buy_loft(edit self, barn: Int) {
 
   farm = @district.farms[barn].name
   if @trade.ledger.barns[barn].has_loft { fail Refusal.has_loft(farm) }
-  if not @books.can_pay(loft_price) { fail Refusal.too_dear(loft_price) }
+  check_purse(@books, loft_price)
   if @trade.wagon_short_for_loft(barn) is some(wagon) {
     fail Refusal.wagon_short(names.horse(wagon), farm)
   }
 
   @books.pay_for_building(loft_price)
   @trade.add_loft(barn)
-}
-
-fn pay(edit books: Books, price: Size) {
-  if not books.can_pay(price) { fail Refusal.too_dear(price) }
-  books.pay_for_building(price)
-}
-
-// This and `place_stack` are private, so that the player can't build for nothing.
-fn Valley.lay_lane(edit self, points: [Vec2]) { @district.lay_lane(points) }
-
-// Where a stack would stand if it were asked for here.
-pub fn Valley.site_for_stack(self, wanted: Vec2) -> Vec2? {
-  if @district.stacks.size < most_stacks { @district.site_near(wanted) } else { none }
-}
-
-// Builds a stack with its own wagons, and returns whether there was a site for it. It starts with
-// enough to load them once.
-fn Valley.place_stack(edit self, wanted: Vec2, bales: Size = 450) -> Bool {
-  claim result == (old @district.stacks.size < 12 and old @district.site_near(wanted) is not none)
-  claim if not result { identical(self, old self) }
-  claim if result {
-    @trade.ledger.stacks == old @trade.ledger.stacks + [min(bales, stack_capacity)]
-  }
-
-  claim if result { @trade.ledger.wagons == old @trade.ledger.wagons + [0, 0, 0] }
-  claim identical(@trade.ledger.barns, old @trade.ledger.barns)
-  claim if result {
-    identical(@district.stacks.get(old @district.stacks.size), old @site_for_stack(wanted))
-  }
-
-  site = @site_for_stack(wanted) else return false
-  stack = @trade.add_stack()
-  @trade.harvest(stack, bales)
-  for home in @district.build_yard(site, wagons_per_stack) {
-    _ = @trade.add_wagon()
-    journey = Journey(@district.lanes.place_of(home), @trade.now)
-    @wagons.push(Wagon { stack, home, journey, returns: @trade.now })
-  }
-
-  true
 }

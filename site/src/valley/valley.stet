@@ -85,7 +85,9 @@ fn place_first_stack(edit valley: Valley, usual: Vec2) {
 
   for step in 0..10 {
     wanted = usual.mix(land.size / 2, F32(step) / 10)
-    if valley.place_stack(wanted, bales: stack_capacity) { return }
+    if valley.site_for_stack(wanted) is some(site) {
+      return valley.place_stack(site, stack_capacity)
+    }
   }
 
   panic("the valley has room for six stacks")

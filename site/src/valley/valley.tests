@@ -5,6 +5,13 @@ import ./lanes { Lanes, Stretch }
 
 const year = 40 * ticks_per_day
 
+// Places a stack without paying, and returns whether there was a site for it.
+fn place_free_stack(edit valley: Valley, wanted: Vec2, bales: Size = new_stack_bales) -> Bool {
+  site = valley.site_for_stack(wanted) else return false
+  valley.place_stack(site, bales)
+  true
+}
+
 // Runs the valley, and returns how many barns were ever empty. A blizzard renews a band of cold
 // across the north every two days.
 fn barns_emptied(edit valley: Valley, ticks: Int, has_blizzard: Bool = false) -> Int {
@@ -35,7 +42,10 @@ test "left to itself, the merchant keeps the promise through a whole year" {
 test "a long blizzard empties barns, and more stacks save them" {
   set_time_limit(120s)
   var neglected = Valley(1), prepared = Valley(1)
-  for k in 0..6 { expect prepared.place_stack(vec2(200 + F32(k) * 240, 290)) }
+  for k in 0..6 {
+    expect place_free_stack(edit prepared, vec2(200 + F32(k) * 240, 290))
+  }
+
   expect barns_emptied(edit neglected, year / 2, has_blizzard: true) > 10
   expect barns_emptied(edit prepared, year / 2, has_blizzard: true) == 0
 }
@@ -79,7 +89,7 @@ fn is_passed(place: Vec2, edit valley: Valley) -> Bool {
 
 test "stacks that are all asked for in one place stand apart, with no lane through a yard" {
   var valley = Valley(1)
-  for _ in 0..6 { _ = valley.place_stack(vec2(560, 640)) }
+  for _ in 0..6 { _ = place_free_stack(edit valley, vec2(560, 640)) }
   District { stacks, lanes, .. } = valley.district
   expect stacks.size > 7
   for number, at in stacks {
@@ -109,7 +119,10 @@ test "in any valley and wherever stacks are placed, no lane runs through a barn 
 ) {
   set_time_limit(120s)
   var valley = Valley(Int(seed) + 1)
-  for (x, y) in places { _ = valley.place_stack(vec2(F32(x) * 6.25, F32(y) * 3.9)) }
+  for (x, y) in places {
+    _ = place_free_stack(edit valley, vec2(F32(x) * 6.25, F32(y) * 3.9))
+  }
+
   District { stacks, lanes, .. } = valley.district
   expect barns_run_over(valley.district) == []
   expect stacks.all(at => lanes.junction_near(at, yard_radius - 1) is none)
@@ -180,7 +193,7 @@ test "a valley has its six stacks, even if there's no room where one usually sta
 test "there's a limit to the stacks" {
   var valley = Valley(1)
   for k in 0..40 {
-    _ = valley.place_stack(vec2(200 + F32(k % 10) * 130, 200 + F32(k / 10) * 200))
+    _ = place_free_stack(edit valley, vec2(200 + F32(k % 10) * 130, 200 + F32(k / 10) * 200))
   }
 
   expect valley.district.stacks.size == 12 and valley.wagons.size == 36
@@ -188,7 +201,7 @@ test "there's a limit to the stacks" {
 
 test "the fields send each stack 96 bales a day, unless it's full" {
   var valley = Valley(1)
-  expect valley.place_stack(vec2(560, 640), bales: 0)
+  expect place_free_stack(edit valley, vec2(560, 640), bales: 0)
   before = valley.trade.ledger.baled
   for _ in 0..96 { _ = valley.tick() }
 
@@ -198,7 +211,7 @@ test "the fields send each stack 96 bales a day, unless it's full" {
 
 test "a new stack starts with just enough to load its three wagons" {
   var valley = Valley(1)
-  expect valley.place_stack(vec2(560, 640))
+  valley.buy_stack(vec2(560, 640))
   _ = valley.tick()
   expect valley.trade.ledger.wagons[18..] == [150, 150, 150] and valley.trade.ledger.stacks[6] == 1
 }
@@ -210,7 +223,7 @@ fn Move.play(self, edit valley: Valley) {
   at = vec2(F32(@x) * 7 - 90, F32(@y) * 4.5 - 70)
   match @kind {
     :lane => valley.lay_lane([at, vec2(at.y, at.x / 2)])
-    :stack => _ = valley.place_stack(at)
+    :stack => _ = place_free_stack(edit valley, at)
     :cold => valley.bring_cold(at)
     :lofts => for barn in Int(@x)..Int(@x) + 20 {
       valley.buy_loft(barn) catch _ {}
@@ -279,7 +292,7 @@ fn check_loading(valley: Valley, before: Ledger, deliveries: [Delivery]) {
 test "wagons that come home load from the stack where they stand, even when it runs low" {
   set_time_limit(120s)
   var valley = Valley(each(1, 2))
-  expect valley.place_stack(vec2(560, 640), bales: 100)
+  expect place_free_stack(edit valley, vec2(560, 640), bales: 100)
   for _ in 0..10 * ticks_per_day { tick_and_check(edit valley) }
 }
 
