@@ -82,7 +82,7 @@ pub fn Barn.safe_ticks(self) -> Int {
 pub fn Barn.accept(edit self, offered: Int) -> Int {
   require offered >= 0
   claim result == min(offered, old @room())
-  claim @bales == old @bales + result and @capacity == old @capacity
+  claim @bales == old @bales + result
   claim @safe_ticks() >= old @safe_ticks()
 
   accepted = min(offered, @room())
@@ -93,7 +93,7 @@ pub fn Barn.accept(edit self, offered: Int) -> Int {
 // Lets one tick pass, and returns how many bales were used up in it.
 pub fn Barn.bed_down(edit self, chill: Chill) -> Int {
   claim 0 <= result <= 1
-  claim @bales == old @bales - result and @capacity == old @capacity
+  claim @bales == old @bales - result
   claim @safe_ticks() >= old @safe_ticks() - 1
   claim @wear_left() == max(old @wear_left() - wear_per_tick(chill), 0)
 

@@ -36,6 +36,11 @@ pub fn Round.reserved(self) -> Int { @stops.sum(Stop.reserved) }
 // The bales that the top-ups ahead would like.
 pub fn Round.wished(self) -> Int { @stops.sum(Stop.wished) }
 
+// A top-up's share of the leftovers goes by its wish, and is rounded down.
+fn Round.share_for(self, top_up: Stop, leftovers: Int) -> Int {
+  leftovers * top_up.bales / max(@wished(), 1)
+}
+
 // Whether a stop can go in at this position, if it puts back all the later ones by `delay`. An
 // urgent barn that may already be too late is still worth going to, but never behind a top-up.
 pub fn Round.has_time_for(self, position: Int, stop: Stop, delay: Size) -> Bool {
@@ -74,7 +79,7 @@ pub fn Round.needed_for_loft(self, barn: Int) -> Int {
 
 // Whether some top-up's share of these leftovers would be rounded down to nothing.
 pub fn Round.starves_a_top_up(self, leftovers: Int) -> Bool {
-  @stops.any(stop => stop.purpose == :top_up and leftovers * stop.bales / max(@wished(), 1) < 1)
+  @stops.any(stop => stop.purpose == :top_up and @share_for(stop, leftovers) < 1)
 }
 
 pub fn Round.set_aside_for_loft(edit self, barn: Int) {
@@ -106,7 +111,7 @@ pub fn Round.offer(self, cargo: Int) -> Int {
 
   next = @stops[0]
   if next.purpose == :urgent { return next.bales }
-  (cargo - @reserved()) * next.bales / max(@wished(), 1)
+  @share_for(next, cargo - @reserved())
 }
 
 // The first stop's share of a cargo. It's written apart from `offer`, which it checks.
