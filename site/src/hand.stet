@@ -182,29 +182,28 @@ pub fn Hand.quote(self, chosen: Tool, books: Books, camera: Camera) -> Quote? {
 fn Hand.lane_start(self) -> Vec2? { (try @sight).lane_start }
 
 fn Hand.release(edit self, edit valley: Valley, camera: Camera) {
-  tool = @held.take()
+  tool = @held.take() else return
   pixel = @pointer else return
-  if tool == :lane { valley.buy_lane(replace(edit @sketch, [])) }
-  if tool == :stack { valley.buy_stack(camera.place_under(pixel)) }
-  if tool == :loft { buy_loft_under(pixel, edit valley, camera) }
+  build(tool, pixel, replace(edit @sketch, []), edit valley, camera)
 }
 
 fn Hand.use_at_sight(edit self, tool: Tool, edit valley: Valley, camera: Camera) {
   (place, lane) = (camera.place_under(camera.middle()), @sketched_lane(camera))
   is_starting_lane = tool == :lane and @lane_start() is none
   @sight = Sight { lane_start: if is_starting_lane { place } else { none } }
-  match tool {
-    :look => @pinned = subject_under(camera.middle(), valley, camera)
-    :lane => if not is_starting_lane { valley.buy_lane(lane) }
-    :stack => valley.buy_stack(place)
-    :cold => valley.bring_cold(place)
-    :loft => buy_loft_under(camera.middle(), edit valley, camera)
-  }
+  if tool == :look { @pinned = subject_under(camera.middle(), valley, camera) }
+  if tool == :cold { valley.bring_cold(place) }
+  if not is_starting_lane { build(tool, camera.middle(), lane, edit valley, camera) }
 }
 
-fn buy_loft_under(pixel: Vec2, edit valley: Valley, camera: Camera) {
-  barn = barn_under(pixel, valley, camera) else fail Refusal.no_barn
-  valley.buy_loft(barn)
+// Buys whatever the tool builds: the lane that's sketched, or a stack or a loft at the pixel.
+fn build(tool: Tool, pixel: Vec2, lane: [Vec2], edit valley: Valley, camera: Camera) {
+  match tool {
+    :lane => valley.buy_lane(lane)
+    :stack => valley.buy_stack(camera.place_under(pixel))
+    :loft => valley.buy_loft(barn_under(pixel, valley, camera) else fail Refusal.no_barn)
+    :look | :cold => {}
+  }
 }
 
 // Whether it's neither pressing a tool down nor partway through a lane.
