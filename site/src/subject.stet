@@ -6,6 +6,7 @@ import ./rules/round { Purpose, Stop }
 import ./valley/calendar { day_of }
 import ./valley/district { yard_radius }
 import ./valley/names
+import ./valley/settlement { Farm }
 import ./valley/valley { Valley, wagons_per_stack }
 
 pub type Subject = barn(Int) | wagon(Int) | stack(Int)
@@ -15,39 +16,35 @@ pub data Outline { at: Vec2, radius: F32 }
 
 pub fn Subject.outline(self, valley: Valley, time: F64) -> Outline {
   match self {
-    :barn(barn) => Outline {
-      at: valley.district.farms[barn].at,
-      radius: valley.district.farms[barn].radius(),
-    }
+    :barn(barn) => barn_outline(valley.district.farms[barn])
     :wagon(wagon) => Outline { at: valley.wagons[wagon].journey.place_at(time), radius: 17 }
     :stack(stack) => Outline { at: valley.district.stacks[stack], radius: yard_radius }
   }
 }
 
+fn barn_outline(farm: Farm) -> Outline { Outline { at: farm.at, radius: farm.radius() } }
+
 pub fn near(place: Vec2, reach: F32, valley: Valley) -> Subject? {
-  everything = all_barns(valley)
+  everything = List.filled_by(valley.district.farms.size, k => Subject.barn(k))
     + List.filled_by(valley.wagons.size, k => Subject.wagon(k))
     + List.filled_by(valley.district.stacks.size, k => Subject.stack(k))
 
-  nearest_of(everything, place, reach, valley)
+  now = F64(valley.trade.now)
+  everything[try nearest_of(everything, place, reach, subject => subject.outline(valley, now))]
 }
 
 pub fn barn_near(place: Vec2, reach: F32, valley: Valley) -> Int? {
-  :barn(barn) = try nearest_of(all_barns(valley), place, reach, valley) else panic("it's a barn")
-  barn
+  nearest_of(valley.district.farms, place, reach, barn_outline)
 }
 
-fn all_barns(valley: Valley) -> List<Subject> {
-  List.filled_by(valley.district.farms.size, k => Subject.barn(k))
-}
-
-// The subject whose middle is nearest, of those whose outlines come within `reach` of the place.
-fn nearest_of(subjects: [Subject], place: Vec2, reach: F32, valley: Valley) -> Subject? {
-  var nearest: Subject? = none, least: F32 = 1e9
-  for subject in subjects {
-    Outline { at, radius } = subject.outline(valley, F64(valley.trade.now))
+// The position of the thing whose middle is nearest, of those whose outlines come within `reach` of
+// the place.
+fn nearest_of<T>(things: [T], place: Vec2, reach: F32, outline_of: fn(T) -> Outline) -> Int? {
+  var nearest: Int? = none, least: F32 = 1e9
+  for position, thing in things {
+    Outline { at, radius } = outline_of(thing)
     distance = (at - place).length()
-    if distance < min(radius + reach, least) { (nearest, least) = (subject, distance) }
+    if distance < min(radius + reach, least) { (nearest, least) = (position, distance) }
   }
 
   nearest
