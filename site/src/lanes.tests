@@ -78,13 +78,13 @@ test "the whole sketch is paid for, even if only a part of it is new" {
 
 // ## Refusals
 
-const no_lane = "That's too short, or too close to a lane that's there."
+const adds_no_lane = "That's too short, or too close to a lane that's there."
 
 test "a lane of 10 paces is refused, and leaves room for a stack" {
   set_time_limit(5m)
   var viewer = Viewer.paused()
   viewer.press("2 left enter shift+right enter")
-  expect viewer.money() == ["3,140 pence"] and viewer.toasts() == [no_lane]
+  expect viewer.money() == ["3,140 pence"] and viewer.toasts() == [adds_no_lane]
 
   // The stack is found on every side of that place.
   viewer.press("3")
@@ -117,7 +117,8 @@ test "a lane that's close beside another, or only goes over one, is refused" {
   ] {
     viewer.stroke(start, start + vec2(100, 0))
     viewer.tab.pointer_up()
-    expect viewer.money() == [purse] and viewer.toasts() == List<Text>.filled(refusals, no_lane)
+    expect viewer.money() == [purse]
+      and viewer.toasts() == List<Text>.filled(refusals, adds_no_lane)
   }
 }
 
@@ -150,7 +151,7 @@ test "a lane that's too dear is red and refused, and one that empties the purse 
 
 test "a lane that's too short to lay is refused, and a stack can then stand just there" {
   var valley = on_day_two()
-  expect valley.buy_lane([vec2(634, 530), vec2(644, 530)]) fails Refusal.no_lane
+  expect valley.buy_lane([vec2(634, 530), vec2(644, 530)]) fails Refusal.adds_no_lane
   valley.buy_stack(vec2(634, 530))
   expect valley.district.stacks[6] == vec2(634, 530) and valley.books.purse == 2140
 }
@@ -159,6 +160,6 @@ test "going over any stretch of the valley's own lanes is refused" {
   set_time_limit(120s)
   var valley = on_day_two()
   for stretch in copy valley.district.lanes.stretches {
-    expect valley.buy_lane([stretch.from, stretch.to]) fails Refusal.no_lane
+    expect valley.buy_lane([stretch.from, stretch.to]) fails Refusal.adds_no_lane
   }
 }

@@ -29,7 +29,7 @@ test "below zero, whatever has a price is refused, and a sketch that has none is
   run_to_day(22, edit valley)
   before = copy valley
   expect valley.buy_stack(vec2(560, 400)) fails Refusal.too_dear(1000)
-  expect valley.buy_lane([vec2(634, 530), vec2(634, 536)]) fails Refusal.no_lane
+  expect valley.buy_lane([vec2(634, 530), vec2(634, 536)]) fails Refusal.adds_no_lane
   expect valley.buy_lane([vec2(634, 530), vec2(634, 550)]) fails Refusal.too_dear(40)
   valley.buy_lane([vec2(634, 530)])
   expect (valley.books, valley.trade) == (before.books, before.trade)

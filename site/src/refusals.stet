@@ -8,7 +8,7 @@ fn explain(refusal: Refusal) -> Text {
   match refusal {
     :no_room => "There's no room for a stack there. Try an open field."
     :too_many_stacks => "The merchant can keep only {most_stacks} stacks."
-    :no_lane => "That's too short, or too close to a lane that's there."
+    :adds_no_lane => "That's too short, or too close to a lane that's there."
     :no_barn => "There's no barn there."
     :has_loft(farm) => "{farm} barn has a loft already."
     :too_dear(price) => "The purse can't pay the {price.with_commas()} pence for that."

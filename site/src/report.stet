@@ -33,7 +33,7 @@ pub fn Report.new(valley: Valley) -> Report {
   Report {
     day: calendar.day_of(valley.trade.now),
     season: calendar.season_of(valley.trade.now),
-    promise: describe_promise(empty, valley.tally.last_shortage),
+    promise: describe_promise(empty, valley.tally.last_empty_tick),
     is_promise_broken: empty > 0,
     urgent: statuses.count(status => status is :urgent | :empty),
     top_ups: statuses.count(status => status == :top_up_coming),
@@ -47,12 +47,12 @@ pub fn Report.new(valley: Valley) -> Report {
   }
 }
 
-fn describe_promise(empty: Int, last_shortage: Int?) -> Text {
+fn describe_promise(empty: Int, last_empty_tick: Int?) -> Text {
   if empty > 0 {
     return "{empty.with_noun("barn has", "barns have")} run out!"
   }
 
-  tick = last_shortage else return "No barn has ever run out."
+  tick = last_empty_tick else return "No barn has ever run out."
   "No barn has run out since day {calendar.day_of(tick)}."
 }
 

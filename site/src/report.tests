@@ -34,7 +34,7 @@ test "each column of the outlook has the barns that would be empty that many day
   expect Report(valley).outlook.map(due => due.urgent + due.top_ups + due.others) == expected
 }
 
-test "a shortage is reported as soon as a barn is empty, and remembered afterward" {
+test "the broken promise is reported as soon as a barn is empty, and remembered afterward" {
   set_time_limit(120s)
   var valley = Valley(1)
   while valley.trade.ledger.barns.all(barn => barn.bales > 0) {

@@ -7,7 +7,7 @@ import shading {
 }
 import ../valley/valley { Status }
 import ../world { World }
-import ./paint { Look, coat, ember, gold, ink, mint, pale_gold, shadow_cast }
+import ./paint { Shot, coat, ember, gold, ink, mint, pale_gold, shadow_cast }
 
 const hollow = srgb(0x1c1c1e)
 const amber = srgb(0xe8951e)
@@ -24,7 +24,7 @@ table signal(status: Status) -> (Rgb, F32) {
   :empty         => (ember, 1)
 }
 
-pub fn draw(edit pass: RenderPass, world: World, look: Look) {
+pub fn draw(edit pass: RenderPass, world: World, shot: Shot) {
   var circles = List<Circle>()
   for barn, status in world.valley.statuses() {
     farm = world.valley.district.farms[barn]
@@ -43,11 +43,11 @@ pub fn draw(edit pass: RenderPass, world: World, look: Look) {
     gpu.Buffer.of(circles),
     :premultiplied,
     circle => Quad.square(circle.at, circle.radius + 7 + circle.alarm * 16),
-    (pixel, circle) => circle.color_at(pixel.position_2d() - circle.at, look),
+    (pixel, circle) => circle.color_at(pixel.position_2d() - circle.at, shot),
   )
 }
 
-fn Circle.color_at(self, offset: Vec2, look: Look) -> Rgba {
+fn Circle.color_at(self, offset: Vec2, shot: Shot) -> Rgba {
   outside = offset.length() - @radius
   var layers = transparent
   coat(
@@ -56,27 +56,27 @@ fn Circle.color_at(self, offset: Vec2, look: Look) -> Rgba {
     smoothstep(@radius + 2.5, @radius - 1, (offset - shadow_cast * 2.2).length()) * 0.6,
   )
 
-  pulse = fract(look.time / 16 + @at.x / 700)
+  pulse = fract(shot.time / 16 + @at.x / 700)
   ripple = smoothstep(1.6, 0, abs(outside - pulse * (5 + @alarm * 15))) * (1 - pulse)
   coat(edit layers, ember, (ripple + smoothstep(8, 0, outside) * 0.3) * @alarm)
 
-  coat(edit layers, ink, look.cover(outside - 0.9) * 0.85)
-  coat(edit layers, @rim, look.cover(outside))
+  coat(edit layers, ink, shot.cover(outside - 0.9) * 0.85)
+  coat(edit layers, @rim, shot.cover(outside))
   coat(
     edit layers,
     hollow.mix(ember, smoothstep(0.5, 1, @alarm) * 0.35),
-    look.cover(outside + 1.15),
+    shot.cover(outside + 1.15),
   )
 
   // The straw is a little heaped, and its surface is lighter than its depths.
   inner = @radius - 1.9
   heap = sin(offset.x * 0.6 + @at.y) * 0.3 * smoothstep(0, 0.1, @level)
   depth = offset.y - (1 - 2 * @level) * inner + heap
-  coat(edit layers, @straw(offset, depth, look), look.cover(max(outside + 1.9, -depth)))
+  coat(edit layers, @straw(offset, depth, shot), shot.cover(max(outside + 1.9, -depth)))
 
   gable = to_gable(offset + vec2(0, @radius))
-  coat(edit layers, ink, look.cover(gable - 1) * @roof)
-  coat(edit layers, whitewash, look.cover(gable) * @roof)
+  coat(edit layers, ink, shot.cover(gable - 1) * @roof)
+  coat(edit layers, whitewash, shot.cover(gable) * @roof)
   layers
 }
 
@@ -85,9 +85,9 @@ fn to_gable(from_top: Vec2) -> F32 {
   max(from_top.y - 2, (abs(from_top.x) - from_top.y - 3.5) * 0.707)
 }
 
-fn Circle.straw(self, offset: Vec2, depth: F32, look: Look) -> Rgb {
+fn Circle.straw(self, offset: Vec2, depth: F32, shot: Shot) -> Rgb {
   stalks = noise(vec2(offset.x * 0.55 + offset.y * 0.3, offset.y * 2.4 + sin(offset.x) * 0.7) + @at)
   body = gold.mix(amber, smoothstep(-0.4, 1.1, offset.y / @radius))
-  grain = (stalks - 0.5) * smoothstep(0.9, 0.3, look.pixel) * 0.55
+  grain = (stalks - 0.5) * smoothstep(0.9, 0.3, shot.pixel) * 0.55
   body.mix(pale_gold, smoothstep(2, 0, depth) * 0.7) * (1 + grain)
 }

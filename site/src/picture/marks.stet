@@ -10,7 +10,7 @@ import ../valley/valley { Valley }
 import ../valley/weather { spell_radius }
 import ../world { World }
 import ./camera { Camera }
-import ./paint { Look, ember, gold, ink, mint }
+import ./paint { Shot, ember, gold, ink, mint }
 
 const chalk = srgb(0xfffaf0)
 const frost = srgb(0xbfe0ff)
@@ -86,19 +86,19 @@ pub fn of_subject(subject: Subject, world: World) -> List<Mark> {
 }
 
 // Every dark outline goes down before any color, so that a line's pieces join up.
-pub fn draw(edit pass: RenderPass, marks: [Mark], look: Look) {
+pub fn draw(edit pass: RenderPass, marks: [Mark], shot: Shot) {
   buffer = gpu.Buffer.of(marks)
-  half_width = look.view.size.length() / 1150
+  half_width = shot.view.size.length() / 1150
   for is_outline in [true, false] {
     reach = if is_outline { half_width * 1.9 } else { half_width }
     pass.draw_quads(
       buffer,
       :alpha,
-      mark => mark.quad(reach * mark.weight + look.pixel),
+      mark => mark.quad(reach * mark.weight + shot.pixel),
       (pixel, mark) => {
         distance = abs(to_line(pixel.position_2d(), mark.from, mark.to) - mark.radius)
         (if is_outline { ink } else { mark.color }).with_alpha(
-          look.cover(distance - reach * mark.weight)
+          shot.cover(distance - reach * mark.weight)
         )
       },
     )

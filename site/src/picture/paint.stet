@@ -11,15 +11,16 @@ pub const ink = srgb(0x0b1417)
 // The sun is low in the northwest, so a thing one pace high throws its shadow this far.
 pub const shadow_cast = vec2(0.55, 0.7)
 
-// `pixel` is the width of one of the picture's pixels, in paces. `time` is the valley's, in ticks.
-pub data Look { land: Land, view: Camera2d, pixel: F32, time: F32, foliage: Foliage }
+// One frame's view of the valley. `pixel` is the width of one of the picture's pixels, in paces.
+// `time` is the valley's, in ticks.
+pub data Shot { land: Land, view: Camera2d, pixel: F32, time: F32, foliage: Foliage }
 
 // The colors that change with the seasons.
 pub data Foliage { pasture: Rgb, crop: Rgb, soil: Rgb, leaves: Rgb, other_leaves: Rgb }
 pub Foliage is vector
 
 // How much of a pixel a shape covers, given the distance to its edge, which is negative inside.
-pub fn Look.cover(self, distance: F32) -> F32 { saturate(0.5 - distance / @pixel) }
+pub fn Shot.cover(self, distance: F32) -> F32 { saturate(0.5 - distance / @pixel) }
 
 // Lays a coat of color over those so far, which are premultiplied by their alpha.
 pub fn coat(edit layers: Rgba, color: Rgb, alpha: F32) {

@@ -11,7 +11,7 @@ import ./barns
 import ./camera { Camera }
 import ./ground
 import ./marks { Mark }
-import ./paint { Look }
+import ./paint { Shot }
 import ./roads
 import ./sheep { Sheep }
 import ./snow
@@ -54,7 +54,7 @@ pub fn Picture.draw(
   if @scenery.edition != valley.district.edition { @scenery = Scenery(valley.district) }
 
   var frame = Frame.new(canvas)
-  look = Look {
+  shot = Shot {
     land: valley.district.land,
     view: camera.view(),
     pixel: camera.view().size.y / F32(frame.height),
@@ -63,25 +63,25 @@ pub fn Picture.draw(
   }
 
   @trails.update(world.wisps)
-  glow = @trails.render_glow(edit frame, look)
-  cold = snow.render_cold(edit frame, valley.weather, look)
+  glow = @trails.render_glow(edit frame, shot)
+  cold = snow.render_cold(edit frame, valley.weather, shot)
   frame.render_to_screen(black, (edit pass) => {
-    pass.camera = look.view
+    pass.camera = shot.view
     pass.fill(pixel => {
       at = pixel.position_2d()
-      ground.color_at(at, snow.cold_at(cold, at, look), look)
+      ground.color_at(at, snow.cold_at(cold, at, shot), shot)
     })
 
-    roads.draw(edit pass, @scenery.stretches, look)
-    @trails.draw(edit pass, glow, look)
-    sheep.draw(edit pass, @scenery.flocks, cold, look)
-    trees.draw(edit pass, @scenery.trees, cold, look)
-    snow.draw_mist(edit pass, cold, look)
-    stacks.draw(edit pass, valley, look)
-    barns.draw(edit pass, world, look)
-    marks.draw(edit pass, guides, look)
-    wagons.draw(edit pass, world, look)
-    snow.draw_flakes(edit pass, valley.weather, look)
-    if has_sight { marks.draw(edit pass, marks.of_sight(camera), look) }
+    roads.draw(edit pass, @scenery.stretches, shot)
+    @trails.draw(edit pass, glow, shot)
+    sheep.draw(edit pass, @scenery.flocks, cold, shot)
+    trees.draw(edit pass, @scenery.trees, cold, shot)
+    snow.draw_mist(edit pass, cold, shot)
+    stacks.draw(edit pass, valley, shot)
+    barns.draw(edit pass, world, shot)
+    marks.draw(edit pass, guides, shot)
+    wagons.draw(edit pass, world, shot)
+    snow.draw_flakes(edit pass, valley.weather, shot)
+    if has_sight { marks.draw(edit pass, marks.of_sight(camera), shot) }
   })
 }

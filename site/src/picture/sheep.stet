@@ -5,7 +5,7 @@ import graphics { RenderPass, Texture }
 import shading { Quad, Rgba, Vec2, direction, mix, noise, smoothstep, srgb, transparent, vec2 }
 import ../valley/district { District }
 import ../valley/land { to_line }
-import ./paint { Look, coat, ink }
+import ./paint { Shot, coat, ink }
 import ./snow
 
 const wool = srgb(0xc9c6b4)
@@ -35,17 +35,17 @@ pub fn flocks(district: District) -> List<Sheep> {
   all
 }
 
-pub fn draw(edit pass: RenderPass, flocks: gpu.Buffer<Sheep>, cold: Texture, look: Look) {
+pub fn draw(edit pass: RenderPass, flocks: gpu.Buffer<Sheep>, cold: Texture, shot: Shot) {
   pass.draw_quads(
     flocks,
     :premultiplied,
-    sheep => sheep.quad(snow.cold_at(cold, sheep.shelter, look), look),
-    (pixel, _) => color_at((pixel.uv - 0.5) * length, look),
+    sheep => sheep.quad(snow.cold_at(cold, sheep.shelter, shot), shot),
+    (pixel, _) => color_at((pixel.uv - 0.5) * length, shot),
   )
 }
 
-fn Sheep.quad(self, cold: F32, look: Look) -> Quad {
-  whim = vec2(look.time / 170 + @luck * 7, @luck * 300)
+fn Sheep.quad(self, cold: F32, shot: Shot) -> Quad {
+  whim = vec2(shot.time / 170 + @luck * 7, @luck * 300)
   wander = vec2(noise(whim), noise(whim + 50)) * 14 - 7
   huddle = smoothstep(0.15, 0.75, cold)
   inward = @shelter - @grazing
@@ -59,13 +59,13 @@ fn Sheep.quad(self, cold: F32, look: Look) -> Quad {
 }
 
 // The sheep faces along x.
-fn color_at(at: Vec2, look: Look) -> Rgba {
+fn color_at(at: Vec2, shot: Shot) -> Rgba {
   to_body = to_line(at, vec2(-0.8, 0), vec2(0.3, 0)) - 1.2
   var layers = transparent
   coat(edit layers, ink, smoothstep(0.7, 0, to_body) * 0.6)
-  coat(edit layers, wool * (0.85 - to_body * 0.2), look.cover(to_body))
-  coat(edit layers, ink, look.cover(to_line(at, vec2(1.4, 0), vec2(1.9, 0)) - 0.55))
+  coat(edit layers, wool * (0.85 - to_body * 0.2), shot.cover(to_body))
+  coat(edit layers, ink, shot.cover(to_line(at, vec2(1.4, 0), vec2(1.9, 0)) - 0.55))
 
   // From far off they're faint, so that they don't crowd the barns.
-  layers * (0.4 + 0.6 * smoothstep(1.3, 0.6, look.pixel))
+  layers * (0.4 + 0.6 * smoothstep(1.3, 0.6, shot.pixel))
 }

@@ -5,7 +5,7 @@ import shading {
   Quad, Rgb, Vec2, direction, fract, gray, noise, sin, smoothstep, srgb, vec2, white,
 }
 import ../valley/weather { Spell, Weather }
-import ./paint { Look, hash }
+import ./paint { Shot, hash }
 
 pub const drifts = srgb(0xa6bedb)
 const rime = srgb(0x6f8fae)
@@ -16,9 +16,9 @@ const most_flakes_per_spell = 220
 const most_flakes = 20_000
 
 // A small picture of how cold it is all over the view, which the other shaders read by `cold_at`.
-pub fn render_cold(edit frame: Frame, weather: Weather, look: Look) -> Texture {
+pub fn render_cold(edit frame: Frame, weather: Weather, shot: Shot) -> Texture {
   frame.render_to_texture(256, 160, gray(weather.background).opaque(), (edit pass) => {
-    pass.camera = look.view
+    pass.camera = shot.view
     pass.draw_quads(
       gpu.Buffer.of(weather.spells),
       :add,
@@ -28,8 +28,8 @@ pub fn render_cold(edit frame: Frame, weather: Weather, look: Look) -> Texture {
   })
 }
 
-pub fn cold_at(cold: Texture, at: Vec2, look: Look) -> F32 {
-  min(cold.sample((at - look.view.top_left) / look.view.size).r, 1)
+pub fn cold_at(cold: Texture, at: Vec2, shot: Shot) -> F32 {
+  min(cold.sample((at - shot.view.top_left) / shot.view.size).r, 1)
 }
 
 // A little cold only frosts a thing, and more covers it in patches that run together. Whatever
@@ -44,9 +44,9 @@ pub fn covered(color: Rgb, at: Vec2, cold: F32) -> Rgb {
   color.mix(rime * relief, cold * 0.5).mix(drifts * relief, depth * 0.82)
 }
 
-pub fn draw_mist(edit pass: RenderPass, cold: Texture, look: Look) {
+pub fn draw_mist(edit pass: RenderPass, cold: Texture, shot: Shot) {
   pass.fill_with_alpha(:alpha, pixel => {
-    at = pixel.position_2d() - vec2(1.3, 0.3) * look.time
+    at = pixel.position_2d() - vec2(1.3, 0.3) * shot.time
     billows = noise(at / vec2(150, 80)) * 0.65 + noise(at / vec2(48, 26)) * 0.35
     mist.with_alpha(
       smoothstep(0.3, 1, pixel.sample(cold, pixel.uv).r) * smoothstep(0.4, 0.9, billows) * 0.2
@@ -56,7 +56,7 @@ pub fn draw_mist(edit pass: RenderPass, cold: Texture, look: Look) {
 
 data Flake { spell: Spell, number: F32 }
 
-pub fn draw_flakes(edit pass: RenderPass, weather: Weather, look: Look) {
+pub fn draw_flakes(edit pass: RenderPass, weather: Weather, shot: Shot) {
   spells = gpu.Buffer.of(weather.spells)
   flakes_per_spell = (most_flakes / max(weather.spells.size, 1)).clamp(1, most_flakes_per_spell)
   flakes = gpu.Buffer.filled_by(weather.spells.size * flakes_per_spell, k => {
@@ -66,7 +66,7 @@ pub fn draw_flakes(edit pass: RenderPass, weather: Weather, look: Look) {
   pass.draw_quads(
     flakes,
     :alpha,
-    flake => flake.quad(look),
+    flake => flake.quad(shot),
     (pixel, _) => {
       white.with_alpha(smoothstep(0.5, 0.2, (pixel.uv - 0.5).length()) * 0.9)
     },
@@ -74,9 +74,9 @@ pub fn draw_flakes(edit pass: RenderPass, weather: Weather, look: Look) {
 }
 
 // A flake swells, blows a little way and melts, and then starts again from the same place.
-fn Flake.quad(self, look: Look) -> Quad {
+fn Flake.quad(self, shot: Shot) -> Quad {
   (x, y) = (hash(vec2(@number, 1)), hash(vec2(@number, 77)))
-  life = fract(look.time / 30 + x * 13 + @spell.at.y * 0.01)
+  life = fract(shot.time / 30 + x * 13 + @spell.at.y * 0.01)
   start = @spell.at + (vec2(x, y) * 2 - 1) * @spell.radius
   at = start + vec2(18 + sin(life * 6 + y * 40) * 5, 34) * (life - 0.5)
   size = smoothstep(0, 0.4, @spell.cold_at(start)) * sin(life * 3.14) * (1.1 + fract(y * 31) * 1.3)

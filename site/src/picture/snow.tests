@@ -12,7 +12,7 @@ test "flakes fall in a spell, and are whiter than the snow that lies there" with
   viewer.skip(1s)
 
   spell = viewer.world.valley.weather.spells[0]
-  look = Look {
+  shot = Shot {
     land: viewer.world.valley.district.land,
     view: viewer.camera.view(),
     pixel: 1,
@@ -20,7 +20,7 @@ test "flakes fall in a spell, and are whiter than the snow that lies there" with
     foliage: ground.foliage_at(0),
   }
 
-  quads = List.filled_by(most_flakes_per_spell, k => Flake { spell, number: F32(k) }.quad(look))
+  quads = List.filled_by(most_flakes_per_spell, k => Flake { spell, number: F32(k) }.quad(shot))
   large = quads.filter(quad => quad.across.x > 1.8 and (quad.center - middle).length() < 45)
   expect large.size > 0 and large.all(quad => viewer.color_at(quad.center).r > 215)
   expect viewer.color_at(middle).r < 200

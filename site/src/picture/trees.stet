@@ -5,7 +5,7 @@ import random
 import shading { Quad, Rgba, Vec2, noise, saturate, sin, smoothstep, srgb, transparent, vec2 }
 import ../valley/district { District, yard_radius }
 import ../valley/land { Land, river_half_width }
-import ./paint { Look, coat, ink, shadow_cast }
+import ./paint { Shot, coat, ink, shadow_cast }
 import ./snow
 
 const pine = srgb(0x1f4542)
@@ -44,24 +44,24 @@ fn Tree.is_clear_of(self, district: District) -> Bool {
     and district.farms.all(farm => (farm.at - @at).length() > farm.radius() + @radius + 8)
 }
 
-pub fn draw(edit pass: RenderPass, trees: gpu.Buffer<Tree>, cold: Texture, look: Look) {
+pub fn draw(edit pass: RenderPass, trees: gpu.Buffer<Tree>, cold: Texture, shot: Shot) {
   pass.draw_quads(
     trees,
     :premultiplied,
-    tree => Quad.square(tree.at + shadow_cast * tree.radius * 0.4, tree.radius * 1.5 + look.pixel),
-    (pixel, tree) => tree.color_at(pixel.position_2d(), snow.cold_at(cold, tree.at, look), look),
+    tree => Quad.square(tree.at + shadow_cast * tree.radius * 0.4, tree.radius * 1.5 + shot.pixel),
+    (pixel, tree) => tree.color_at(pixel.position_2d(), snow.cold_at(cold, tree.at, shot), shot),
   )
 }
 
-fn Tree.color_at(self, at: Vec2, cold: F32, look: Look) -> Rgba {
+fn Tree.color_at(self, at: Vec2, cold: F32, shot: Shot) -> Rgba {
   offset = (at - @at) / @radius
   lobes = sin(offset.y.atan2(offset.x + 1e-6) * 7 + @luck * 40) * 0.06
   clumps = noise(offset * 2.6 + @luck * 50)
   light = 0.62 - offset.dot(shadow_cast) * 0.42 + clumps * 0.35
 
   // Pines take over as the ground rises.
-  is_pine = look.land.rim(@at) > 0.98 + @luck * @luck * 0.22
-  broadleaf = look.foliage.other_leaves.mix(look.foliage.leaves, smoothstep(0.3, 0.8, @luck))
+  is_pine = shot.land.rim(@at) > 0.98 + @luck * @luck * 0.22
+  broadleaf = shot.foliage.other_leaves.mix(shot.foliage.leaves, smoothstep(0.3, 0.8, @luck))
   leaves = if is_pine { pine * (0.7 + @luck * 0.7) } else { broadleaf }
 
   snowy =
@@ -69,6 +69,6 @@ fn Tree.color_at(self, at: Vec2, cold: F32, look: Look) -> Rgba {
 
   var layers = transparent
   coat(edit layers, ink, smoothstep(1.1, 0.6, (offset - shadow_cast * 0.6).length()) * 0.5)
-  coat(edit layers, snowy * light, look.cover((offset.length() - 0.92 - lobes) * @radius))
+  coat(edit layers, snowy * light, shot.cover((offset.length() - 0.92 - lobes) * @radius))
   layers
 }

@@ -163,8 +163,8 @@ pub fn Trade.book(edit self, proposal: Proposal) -> Bool {
 
 // A wagon that's on its way to fill this barn, and hasn't the bales to fill a loft as well, or
 // would then have none for one of its top-ups.
-pub fn Trade.wagon_short_for_loft(self, barn: Int) -> Int? {
-  claim (result is none) == can_fill_loft(barn, self)
+pub fn Trade.wagon_blocking_loft(self, barn: Int) -> Int? {
+  claim (result is none) == rounds_allow_loft(barn, self)
 
   for wagon, round in @rounds {
     needed = round.needed_for_loft(barn)
@@ -177,8 +177,8 @@ pub fn Trade.wagon_short_for_loft(self, barn: Int) -> Int? {
 
 // Whether each wagon could still fill its urgent barns from empty if this one held 10 more bales,
 // and any that has to set those aside would still have a bale for each top-up. It's written apart
-// from `wagon_short_for_loft`, which it checks.
-pub spec fn can_fill_loft(barn: Int, trade: Trade) -> Bool {
+// from `wagon_blocking_loft`, which it checks.
+pub spec fn rounds_allow_loft(barn: Int, trade: Trade) -> Bool {
   every wagon, round in trade.rounds {
     calls = round.stops.count(stop => stop.barn == barn and stop.purpose == :urgent)
     round.stops.sum(Stop.reserved) + 10 * calls <= trade.ledger.wagons[wagon]
@@ -188,7 +188,7 @@ pub spec fn can_fill_loft(barn: Int, trade: Trade) -> Bool {
 
 // If the barn has an urgent stop booked, that will fill the loft too.
 pub fn Trade.add_loft(edit self, barn: Int) {
-  proved require not @ledger.barns[barn].has_loft and can_fill_loft(barn, self)
+  proved require not @ledger.barns[barn].has_loft and rounds_allow_loft(barn, self)
   claim @now == old @now
   claim every wagon, round in old @rounds {
     is_set_aside_for_loft(barn, @rounds[wagon].stops, round.stops)

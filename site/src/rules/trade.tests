@@ -56,16 +56,16 @@ test "an urgent barn's new loft is filled, out of what a top-up ahead of it woul
 }
 
 test "a wagon needs ten bales to spare for an urgent barn's loft, and none for any other's" {
-  (cargo, short) = each((29, some(0)), (30, none))
+  (cargo, blocking) = each((29, some(0)), (30, none))
   var trade = trade_with(Size(cargo))
-  expect trade.wagon_short_for_loft(0) is none
+  expect trade.wagon_blocking_loft(0) is none
   expect trade.book(rescue)
-  expect trade.wagon_short_for_loft(0) == short and trade.wagon_short_for_loft(1) is none
+  expect trade.wagon_blocking_loft(0) == blocking and trade.wagon_blocking_loft(1) is none
 }
 
 test "with a top-up on its round, a wagon needs an eleventh bale to spare for the loft" {
-  (cargo, short) = each((20, some(0)), (29, some(0)), (30, some(0)), (31, none))
+  (cargo, blocking) = each((20, some(0)), (29, some(0)), (30, some(0)), (31, none))
   var trade = trade_with(Size(cargo))
   expect trade.book(rescue) and trade.book(call_on_the_way(9))
-  expect trade.wagon_short_for_loft(0) == short and trade.wagon_short_for_loft(1) is none
+  expect trade.wagon_blocking_loft(0) == blocking and trade.wagon_blocking_loft(1) is none
 }

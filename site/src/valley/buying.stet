@@ -14,7 +14,7 @@ const new_stack_bales = wagons_per_stack * wagon_capacity
 pub type Refusal =
   | no_room
   | too_many_stacks
-  | no_lane
+  | adds_no_lane
   | no_barn
   | has_loft(farm: Text)
   | too_dear(price: Int)
@@ -51,7 +51,7 @@ pub fn Valley.buy_lane(edit self, points: [Vec2]) {
 
   cost = lane_price(points)
   if cost == 0 { return }
-  if not @district.lanes.would_grow(points) { fail Refusal.no_lane }
+  if not @district.lanes.would_grow(points) { fail Refusal.adds_no_lane }
   check_purse(@books, cost)
 
   @books.pay_for_building(cost)
@@ -121,7 +121,7 @@ pub fn Valley.buy_loft(edit self, barn: Int) {
   spec before = old @trade.ledger
   spec was = before.barns[barn]
   claim succeeds
-    == (not was.has_loft and old @books.purse >= 80 and can_fill_loft(barn, old @trade))
+    == (not was.has_loft and old @books.purse >= 80 and rounds_allow_loft(barn, old @trade))
   claim if fails { identical(self, old self) }
   claim if succeeds {
     @books.purse == old @books.purse - 80
@@ -160,7 +160,7 @@ pub fn Valley.buy_loft(edit self, barn: Int) {
   farm = @district.farms[barn].name
   if @trade.ledger.barns[barn].has_loft { fail Refusal.has_loft(farm) }
   check_purse(@books, loft_price)
-  if @trade.wagon_short_for_loft(barn) is some(wagon) {
+  if @trade.wagon_blocking_loft(barn) is some(wagon) {
     fail Refusal.wagon_short(names.horse(wagon), farm)
   }
 

@@ -42,6 +42,6 @@ fn keep_tally(edit tally: Tally, deliveries: [Delivery], trade: Trade, wagons: [
     paces += (wagon.journey.place_at(now) - wagon.journey.place_at(now - 1)).length()
   }
 
-  has_shortage = trade.ledger.barns.any(barn => barn.bales == 0)
-  tally.record(trade.now, F64(paces), deliveries.sum(made => made.bales), has_shortage)
+  has_empty_barn = trade.ledger.barns.any(barn => barn.bales == 0)
+  tally.record(trade.now, F64(paces), deliveries.sum(made => made.bales), has_empty_barn)
 }

@@ -6,7 +6,7 @@ import ../rules/barn { BaleLife, Bales, Barn, Chill, wear_per_tick }
 import ../rules/books { Books, Shortage, Year }
 import ../rules/ledger { Ledger, differ_only_at, stack_capacity, wagon_capacity }
 import ../rules/round { feeds_each_top_up, is_set_aside_for_loft }
-import ../rules/trade { Delivery, Trade, can_fill_loft, unloaded_from }
+import ../rules/trade { Delivery, Trade, rounds_allow_loft, unloaded_from }
 import ./calendar { day_of, ticks_per_day, ticks_per_year }
 import ./dispatcher { Wagon }
 import ./district { District }
