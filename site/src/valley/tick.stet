@@ -61,6 +61,7 @@ pub fn Valley.tick(edit self) -> List<Delivery> {
     @books.times_out(number) == old @books.times_out(number) + (if has_run_out { 1 } else { 0 })
   }
 
+  // A valley's claims don't hold partway through a tick, so each helper is given only some fields.
   opening = copy @trade.ledger
   @weather.tick(@trade.now, edit @rng)
   @chills = chills_at(@district.farms, @weather)
