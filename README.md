@@ -17,13 +17,14 @@ To play, run this command, and open http://127.0.0.1:8080 in a browser that has 
 
 1. Press **Tab**, then **P** to pause, then **N**, and click **Move**. You're in a new valley, on
    "Day 2, Autumn", with "3,207 pence". Leave the mouse alone from here on.
-2. Press **1** for Look, and **Enter**. A card comes up for Hazelfold barn, in the middle of the
-   window. It says "It has 8 of 15 bales." and "Maggie is passing on day 2, and will top it up."
-3. Press **5** for Loft, and the purse says "This loft costs 80". Press **Enter**. That leaves
+2. Press **4** for Cold, and **Enter** to bring snow to the middle of the window.
+3. Press **1** for Look, and then **Shift+Down** until a card comes up for Hazelfold barn, which
+   takes up to three presses. It says "It has 8 of 15 bales." and "Maggie is passing on day 2, and
+   will top it up."
+4. Press **5** for Loft, and the purse says "This loft costs 80". Press **Enter**. That leaves
    "3,127 pence", and the card says "It has 8 of 25 bales."
-4. Press **4** for Cold, **Enter** to bring snow, and **P** to go on. A moment later, the card says
-   "The cold takes 200% more bedding."
-5. Press **H** to hurry. After about 80 seconds, the page says "Year 1 made a profit of 15,362
+5. Press **P** to go on. Soon the card says "The cold takes 200% more bedding."
+6. Press **H** to hurry. After about 80 seconds, the page says "Year 1 made a profit of 15,362
    pence.", and still says "No barn has ever run out."
 
 Next, try the mouse. Draw a bridge with Lane, or turn Top-ups off and watch the paces driven per
