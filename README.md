@@ -40,7 +40,7 @@ The compiler **proves** these promises, whatever the player does:
 - A top-up never takes bales or time that an urgent barn on its round needs.
 - Every penny is accounted for, and you pay for just what's built.
 - Money never moves a bale or changes a round, so the trade runs the same however full the purse is.
-- Using a tool by the keys changes the valley exactly as the mouse would.
+- Using a tool at the keyboard's sight changes the valley exactly as the mouse would.
 
 It also proves each rule below that's marked *(proved)*. The proofs know nothing of distances, or of
 the page's buttons and keys, and would hold even if the dispatcher never proposed a stop or the
