@@ -85,6 +85,7 @@ pub fn Round.starves_a_top_up(self, leftovers: Int) -> Bool {
 pub fn Round.set_aside_for_loft(edit self, barn: Int) {
   claim is_set_aside_for_loft(barn, @stops, old @stops)
   claim @stops.sum(Stop.reserved) == old @stops.sum(Stop.reserved) + old @needed_for_loft(barn)
+  claim @stops.sum(Stop.wished) == old @stops.sum(Stop.wished)
 
   for at in 0..@stops.size {
     if @stops[at].fills(barn) { @stops[at].bales += loft_bales }
